@@ -1,0 +1,65 @@
+fn span(low: Int, high: Int) -> Range { Range { low, high } }
+
+test "a hole in a square leaves two blocks" {
+  square: Block = [[span(1, 9)], [span(1, 9)]]
+  hole: Block = [[span(4, 6)], [span(4, 6)]]
+  expect difference([square], [hole])
+    == [[[span(4, 6)], [span(1, 3), span(7, 9)]], [[span(1, 3), span(7, 9)], [span(1, 9)]]]
+}
+
+test "ranges that touch are joined" {
+  expect simplified([[[span(4, 6)]], [[span(1, 3)]], [[span(8, 8)]]])
+    == [[[span(1, 6), span(8, 8)]]]
+}
+
+test "the smallest and largest numbers are ordinary values" {
+  lowest = span(Int.min_value(), Int.min_value())
+  highest = span(Int.max_value(), Int.max_value())
+  between = difference([[[whole_range]]], [[[highest, lowest]]])
+  expect between == [[[span(Int.min_value() + 1, Int.max_value() - 1)]]]
+  expect difference([[[whole_range]]], between) == [[[lowest, highest]]]
+}
+
+test "a block with no fields holds the one empty row" {
+  expect difference([[], []], []) == [[]]
+  expect difference([[]], [[]]) == []
+}
+
+// With so few values, generated blocks often overlap. An end of 0 or 4 is left open.
+type Coordinate = Int where 0 <= it <= 4
+type Side = List<(Coordinate, Coordinate)> where it.size <= 2
+type Shape = (Side, Side, Side)
+
+fn values_of(side: Side) -> Values {
+  side.map(((a, b)) => Range {
+    low: if min(a, b) == 0 { Int.min_value() } else { min(a, b) },
+    high: if max(a, b) == 4 { Int.max_value() } else { max(a, b) },
+  })
+}
+
+fn blocks_of(shapes: [Shape]) -> Region {
+  shapes.map(((x, y, z)) => [values_of(x), values_of(y), values_of(z)])
+}
+
+fn times_held(blocks: [Block], row: [Int]) -> Int {
+  blocks.count(block => {
+    [0, 1, 2].all(at => block[at].any(range => range.low <= row[at] <= range.high))
+  })
+}
+
+test "each row of a difference or an intersection is in one block" (a: [Shape], b: [Shape]) {
+  (first, second) = (blocks_of(a), blocks_of(b))
+  only_first = difference(first, second)
+  both = intersection(first, second)
+  for n in 0..125 {
+    row = [n / 25, n / 5 % 5, n % 5]
+    (in_first, in_second) = (times_held(first, row) > 0, times_held(second, row) > 0)
+    expect times_held(only_first, row) == Int(in_first and not in_second)
+    expect times_held(both, row) == Int(in_first and in_second)
+  }
+}
+
+test "the same rows always give the same blocks" (a: [Shape], b: [Shape]) {
+  (first, second) = (blocks_of(a), blocks_of(b))
+  expect simplified(intersection(second, first) + difference(first, second)) == simplified(first)
+}
