@@ -1,3 +1,52 @@
 // Tracks which slices of a dataset have fully arrived, and works out which results can be trusted.
 
 pub module
+
+part conditions, fields, problem
+
+// Says that every row of `table` that meets all the conditions has arrived. With no conditions, it
+// covers the whole table.
+pub data Statement { id: Text, table: Text, conditions: List<Condition> }
+
+// The tables, and the statements that stand. It keeps no conclusions, so none can outlive a
+// withdrawal.
+pub type Ledger { tables: Map<Text, List<Field>>, standing: Map<Text, Statement> }
+
+pub fn Ledger.new() -> Ledger { Ledger { tables: Map(), standing: Map() } }
+
+// Declares a table. It needs only the fields that statements and queries will mention.
+pub fn Ledger.add_table(edit self, name: Str, fields: [Field]) fails Problem {
+  if @tables.has(name) { fail :duplicate_table(name) }
+  check_distinct(fields)
+  for field in fields {
+    // Such a table could hold no rows, so it would be complete without any statement.
+    if field.domain.is_empty() { fail :no_values(field.name) }
+  }
+
+  @tables[name] = categories_first(fields)
+}
+
+// Records that every row of `table` that meets all the conditions has arrived. You choose the id,
+// and withdraw the statement by it. Recording the same statement again changes nothing.
+pub fn Ledger.record(edit self, id: Str, table: Str, conditions: [Condition]) fails Problem {
+  check_conditions(conditions, @fields_of(table))
+
+  statement = Statement { id, table, conditions }
+  if @standing.get(id) is some(earlier) and earlier != statement { fail :id_in_use(id) }
+  @standing[id] = statement
+}
+
+// Takes a statement back. An unknown id fails, since the statement that was meant would still
+// stand.
+pub fn Ledger.withdraw(edit self, id: Str) fails Problem {
+  if @standing.swap_remove(id) is none { fail :unknown_statement(id) }
+}
+
+// Returns the statements that stand, in order of their ids.
+pub fn Ledger.statements(self) -> List<Statement> {
+  @standing.values().sorted_by(statement => statement.id[..])
+}
+
+fn Ledger.fields_of(self, table: Str) -> [Field] fails Problem {
+  @tables.get(table) else fail :unknown_table(table)
+}

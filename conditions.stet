@@ -1,0 +1,60 @@
+// Conditions on one field each. Statements, filters and reports are all written as lists of them.
+
+part of completeness
+
+pub data Condition { field: Text, allowed: Allowed }
+
+pub type Allowed = one_of(List<Text>) | none_of(List<Text>) | within(List<Interval>)
+
+// Both ends are included. An open end is the smallest or the largest Int.
+pub data Interval { low: Int, high: Int }
+
+// A category has this value.
+pub fn equals(field: Str, value: Str) -> Condition { one_of(field, [value]) }
+
+// A category has one of these values.
+pub fn one_of(field: Str, values: [Text]) -> Condition {
+  Condition { field, allowed: :one_of(values) }
+}
+
+// A category has any value but these.
+pub fn none_of(field: Str, values: [Text]) -> Condition {
+  Condition { field, allowed: :none_of(values) }
+}
+
+// A number is from `low` to `high`, including both.
+pub fn between(field: Str, low: Int, high: Int) -> Condition {
+  Condition { field, allowed: :within([Interval { low, high }]) }
+}
+
+pub fn exactly(field: Str, value: Int) -> Condition { between(field, value, value) }
+
+pub fn at_least(field: Str, low: Int) -> Condition { between(field, low, Int.max_value()) }
+
+pub fn at_most(field: Str, high: Int) -> Condition { between(field, Int.min_value(), high) }
+
+fn check_conditions(conditions: [Condition], fields: [Field]) fails Problem {
+  for condition in conditions {
+    check_condition(condition, field_named(fields, condition.field))
+  }
+}
+
+// A mistyped value in a filter would select no rows, and a result with no rows is complete. So a
+// value that the field can't have is refused.
+fn check_condition(condition: Condition, field: Field) fails Problem {
+  match (condition.allowed, field.domain) {
+    (:one_of(values) | :none_of(values), :listed(known)) => for value in values {
+      if not known.has(value) { fail :unknown_value(field.name, value) }
+    }
+    (:one_of(_) | :none_of(_), :any_text) => {}
+    (:within(intervals), :numbers(bounds)) => for interval in intervals {
+      if interval.overlap(bounds) is none { fail :empty_range(field.name, interval) }
+    }
+    else => fail :wrong_kind(field.name)
+  }
+}
+
+fn Interval.overlap(self, other: Interval) -> Interval? {
+  (low, high) = (max(@low, other.low), min(@high, other.high))
+  if low <= high { Interval { low, high } } else { none }
+}

@@ -1,0 +1,52 @@
+import completeness {
+  Interval, Statement, at_least, at_most, between, category, equals, exactly, none_of, number,
+}
+import ./shop { shop }
+
+test "a statement stands until it's withdrawn" {
+  var ledger = shop()
+  conditions = [equals("region", "north"), at_most("month", 3)]
+  ledger.record("b", "orders", conditions)
+  ledger.record("a", "orders", [])
+  expect ledger.statements().map(statement => statement.id) == ["a", "b"]
+
+  ledger.withdraw("a")
+  expect ledger.statements() == [Statement { id: "b", table: "orders", conditions }]
+  expect ledger.withdraw("a") fails :unknown_statement("a")
+}
+
+test "a statement can be repeated, but its id can't be given to another" {
+  var ledger = shop()
+  ledger.record("q1", "orders", [at_most("month", 3)])
+  before = ledger.statements()
+  ledger.record("q1", "orders", [at_most("month", 3)])
+  expect ledger.record("q1", "orders", [at_most("month", 4)]) fails :id_in_use("q1")
+  expect ledger.statements() == before
+}
+
+test "a statement that doesn't fit its table is refused" {
+  var ledger = shop()
+  expect ledger.record("a", "order", []) fails :unknown_table("order")
+  expect ledger.record("a", "orders", [exactly("day", 1)]) fails :unknown_field("day")
+  expect ledger.record("a", "orders", [exactly("region", 1)]) fails :wrong_kind("region")
+  expect ledger.record("a", "orders", [equals("month", "May")]) fails :wrong_kind("month")
+  expect ledger.record("a", "orders", [none_of("region", ["nroth"])]) fails :unknown_value(
+    "region",
+    "nroth",
+  )
+  expect ledger.record("a", "orders", [between("month", 4, 3)]) fails :empty_range(
+    "month",
+    Interval { low: 4, high: 3 },
+  )
+  expect ledger.record("a", "orders", [at_least("month", 13)]) fails :empty_range("month", _)
+  expect ledger.statements().is_empty()
+}
+
+test "a table needs a new name, and distinct fields that have values" {
+  var ledger = shop()
+  expect ledger.add_table("orders", []) fails :duplicate_table("orders")
+  expect ledger.add_table("t", [number("a"), category("a", ["x"])]) fails :duplicate_field("a")
+  expect ledger.add_table("t", [category("a", [])]) fails :no_values("a")
+  expect ledger.add_table("t", [number("a", 2, 1)]) fails :no_values("a")
+  expect ledger.record("a", "t", []) fails :unknown_table("t")
+}
