@@ -2,7 +2,10 @@
 
 pub module
 
-part conditions, fields, problem
+import ./flow { Gap, Plan }
+import ./region { Block, Range, Region, Values, whole_range }
+
+part codebook, conditions, fields, planner, problem, query, report
 
 // Says that every row of `table` that meets all the conditions has arrived. With no conditions, it
 // covers the whole table.

@@ -58,3 +58,38 @@ fn Interval.overlap(self, other: Interval) -> Interval? {
   (low, high) = (max(@low, other.low), min(@high, other.high))
   if low <= high { Interval { low, high } } else { none }
 }
+
+fn Condition.sort_key(self) -> (Text, Bool, List<Text>, List<(Int, Int)>) {
+  match @allowed {
+    :one_of(values) => (@field, false, values, [])
+    :none_of(values) => (@field, true, values, [])
+    :within(intervals) => (@field, false, [], intervals.map(each => (each.low, each.high)))
+  }
+}
+
+Condition is Shown {
+  fn text(self) -> Text {
+    match @allowed {
+      :one_of([value]) => "{@field} = {value}"
+      :one_of(values) => "{@field} in ({values.join(", ")})"
+      :none_of([value]) => "{@field} != {value}"
+      :none_of(values) => "{@field} not in ({values.join(", ")})"
+      :within([interval]) => interval.text_for(@field)
+      :within(intervals) => "({intervals.map(interval => interval.text_for(@field)).join(" or ")})"
+    }
+  }
+}
+
+fn Interval.text_for(self, field: Str) -> Text {
+  if @low == @high { return "{field} = {@low}" }
+  if @low == Int.min_value() { return "{field} <= {@high}" }
+  if @high == Int.max_value() { return "{field} >= {@low}" }
+
+  "{field} from {@low} to {@high}"
+}
+
+fn conditions_text(conditions: [Condition]) -> Text {
+  if conditions.is_empty() { return "everything" }
+
+  conditions.map(condition => "{condition}").join(" and ")
+}

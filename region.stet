@@ -30,6 +30,14 @@ pub fn simplified(blocks: [Block]) -> Region { difference(blocks, []) }
 
 pub fn intersection(a: [Block], b: [Block]) -> Region { difference(a, difference(a, b)) }
 
+// Returns the values of one field that are in both `a` and `b`.
+pub fn shared(a: Values, b: Values) -> Values { without(a, without(a, b)) }
+
+// Returns the values of one field that are in `kept` and not in `removed`.
+pub fn without(kept: Values, removed: Values) -> Values {
+  difference([[kept]], [[removed]]).flat_map(block => block[0])
+}
+
 // One range of a block's first field, with the block's other fields.
 type Strip { range: Range, rest: [Values] }
 

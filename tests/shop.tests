@@ -1,5 +1,5 @@
 // The tables that the example tests share.
-import completeness { Ledger, category, number, open_category }
+import completeness { Ledger, Report, category, number, open_category }
 
 pub fn shop() -> Ledger {
   var ledger = Ledger.new()
@@ -7,3 +7,9 @@ pub fn shop() -> Ledger {
   ledger.add_table("orders", [number("month", 1, 12), region, open_category("product")])
   ledger
 }
+
+pub fn complete(report: Report) -> List<Text> { report.complete.map(each => "{each}") }
+
+pub fn incomplete(report: Report) -> List<Text> { report.incomplete.map(each => "{each}") }
+
+pub fn needed(report: Report) -> List<Text> { report.needed.map(each => "{each}") }

@@ -1,0 +1,57 @@
+// What the statements say about one result.
+
+part of completeness
+
+// The rows of a result that meet all the conditions.
+pub data Part { conditions: List<Condition> }
+
+// The rows of a table that meet all the conditions. It can be recorded as it is, once they arrive.
+pub data Delivery { table: Text, conditions: List<Condition> }
+
+// Each row that the result could hold is in exactly one part, which is complete or incomplete. No
+// two deliveries overlap. A report doesn't follow later changes to the ledger.
+pub type Report {
+  pub readonly complete: List<Part>,
+  pub readonly incomplete: List<Part>,
+  pub readonly needed: List<Delivery>,
+}
+
+Report is Equal
+
+// Whether the whole result can be trusted.
+pub fn Report.is_complete(self) -> Bool { @needed.is_empty() }
+
+// Works out which parts of a query's result are complete, and which deliveries the others need.
+pub fn Ledger.assess(self, query: Query) -> Report fails Problem {
+  var planner = Planner { ledger: self }
+  Planned { fields, plan } = planner.plan(query)
+  gaps = flow.gaps(plan, plan.possible, planner.covered())
+
+  incomplete = region.simplified(gaps.flat_map(gap => gap.affected))
+  complete = region.difference(plan.possible, incomplete)
+  codebook = take planner.codebook
+  Report {
+    complete: codebook.describe(complete, fields).map(conditions => Part { conditions }),
+    incomplete: codebook.describe(incomplete, fields).map(conditions => Part { conditions }),
+    needed: @deliveries(gaps, codebook),
+  }
+}
+
+// A query can use a table several times, so its gaps are combined before they're described.
+fn Ledger.deliveries(self, gaps: [Gap], codebook: Codebook) -> List<Delivery> {
+  var missing = Map<Text, Region>()
+  for gap in gaps { missing.get_or_insert(gap.table, []).extend(gap.missing) }
+
+  missing.keys().sorted().flat_map(table => {
+    slices = codebook.describe(region.simplified(missing[table]), @tables[table])
+    slices.map(conditions => Delivery { table, conditions })
+  })
+}
+
+Part is Shown {
+  fn text(self) -> Text { conditions_text(@conditions) }
+}
+
+Delivery is Shown {
+  fn text(self) -> Text { "{@table}: {conditions_text(@conditions)}" }
+}
