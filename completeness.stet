@@ -2,7 +2,7 @@
 
 pub module
 
-import ./flow { Gap, Plan }
+import ./flow { Gap, Input, Plan, Source }
 import ./region { Block, Range, Region, Values, whole_range }
 
 part codebook, conditions, fields, planner, problem, query, report

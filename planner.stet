@@ -6,10 +6,54 @@ type Planner { ledger: read Ledger, codebook: Codebook = Codebook {}, tables: Se
 
 type Planned { fields: List<Field>, plan: Plan }
 
-fn Planner.plan(edit self, query: Query) -> Planned fails Problem {
-  fields = @ledger.fields_of(query.table)
-  @tables.add(query.table)
-  Planned { fields, plan: Plan { possible: [@codebook.whole_block(fields)], table: query.table } }
+fn Planned.new(take fields: List<Field>, take possible: Region, take source: Source) -> Planned {
+  Planned { plan: Plan { width: fields.size, possible, source }, fields }
+}
+
+fn Planner.plan(edit self, step: Step) -> Planned fails Problem {
+  match step {
+    :table(table) => @plan_table(table)
+    :filter(input, alternatives) => @plan_filter(@plan(input), alternatives)
+    :group(input, keys, totals) => plan_group(@plan(input), keys, totals)
+  }
+}
+
+fn Planner.plan_table(edit self, table: Str) -> Planned fails Problem {
+  fields = @ledger.fields_of(table)
+  @tables.add(table)
+  Planned(fields, [@codebook.whole_block(fields)], :table(table))
+}
+
+// A filter only narrows what's possible, so it needs no plan of its own.
+fn Planner.plan_filter(edit self, take input: Planned, alternatives: [List<Condition>]) -> Planned
+    fails Problem {
+  for conditions in alternatives { check_conditions(conditions, input.fields) }
+
+  passing = alternatives.map(conditions => @codebook.block(conditions, input.fields))
+  input.plan.possible = region.intersection(input.plan.possible, passing)
+  input
+}
+
+// Only the keys are carried over. A total can have any value, even if it's named after a field of
+// the input, so a filter on it never excuses a group from being complete.
+fn plan_group(take input: Planned, keys: [Text], totals: [Text]) -> Planned fails Problem {
+  key_fields = categories_first(keys.map(key => copy field_named(input.fields, key)))
+  fields = key_fields + totals.map(total => number(total))
+  check_distinct(fields)
+
+  rows = input.into_input(key_fields)
+  possible = if keys.is_empty() {
+    [Block.filled(fields.size, [whole_range])]
+  } else {
+    region.simplified(rows.carried(rows.plan.possible, fields.size))
+  }
+
+  Planned(fields, possible, :inputs([rows]))
+}
+
+// Carries each field over to the one of `result_fields` that has its name, if there is one.
+fn Planned.into_input(take self, result_fields: [Field]) -> Input {
+  Input { positions: @fields.map(field => position_of(result_fields, field.name)), plan: @plan }
 }
 
 // Returns the rows that statements cover, for each table that has been planned.

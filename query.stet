@@ -2,7 +2,27 @@
 
 part of completeness
 
-pub type Query { table: Text }
+pub type Query { step: Step }
+
+type Step = table(Text) | filter(Step, List<List<Condition>>) | group(Step, List<Text>, List<Text>)
 
 // All the rows of a table.
-pub fn rows_of(table: Str) -> Query { Query { table } }
+pub fn rows_of(table: Str) -> Query { Query { step: :table(table) } }
+
+// Keeps the rows that meet all the conditions.
+pub fn Query.filter(take self, conditions: [Condition]) -> Query { @filter_any([conditions]) }
+
+// Keeps the rows that meet all the conditions of at least one alternative.
+pub fn Query.filter_any(take self, alternatives: [List<Condition>]) -> Query {
+  Query { step: :filter(@step, alternatives) }
+}
+
+// Makes one row for each combination of `keys` that some row has. With no keys, it always makes one
+// row. `totals` names any numbers that are worked out from a group's rows, such as a sum or a
+// count.
+pub fn Query.group(take self, keys: [Text], totals: [Text] = []) -> Query {
+  Query { step: :group(@step, keys, totals) }
+}
+
+// Keeps only these fields. It makes no difference here whether duplicate rows are kept.
+pub fn Query.select(take self, fields: [Text]) -> Query { @group(fields) }

@@ -24,7 +24,7 @@ pub fn Report.is_complete(self) -> Bool { @needed.is_empty() }
 // Works out which parts of a query's result are complete, and which deliveries the others need.
 pub fn Ledger.assess(self, query: Query) -> Report fails Problem {
   var planner = Planner { ledger: self }
-  Planned { fields, plan } = planner.plan(query)
+  Planned { fields, plan } = planner.plan(query.step)
   gaps = flow.gaps(plan, plan.possible, planner.covered())
 
   incomplete = region.simplified(gaps.flat_map(gap => gap.affected))
