@@ -27,6 +27,19 @@ fn Domain.is_empty(self) -> Bool {
   }
 }
 
+// Returns a field that can have the values of either one.
+fn Field.widened(self, other: Field) -> Field fails Problem {
+  domain: Domain = match (@domain, other.domain) {
+    (:listed(a), :listed(b)) => :listed(a.union(b))
+    (:listed(_) | :any_text, :listed(_) | :any_text) => :any_text
+    (:numbers(a), :numbers(b)) =>
+      :numbers(Interval { low: min(a.low, b.low), high: max(a.high, b.high) })
+    else => fail :wrong_kind(@name)
+  }
+
+  Field { name: @name, domain }
+}
+
 // Regions are cut by their earlier fields first. This order gives "these branches, from this day
 // on", which is usually far shorter than a list of branches for each day.
 fn categories_first(fields: [Field]) -> List<Field> {

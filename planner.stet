@@ -15,6 +15,8 @@ fn Planner.plan(edit self, step: Step) -> Planned fails Problem {
     :table(table) => @plan_table(table)
     :filter(input, alternatives) => @plan_filter(@plan(input), alternatives)
     :group(input, keys, totals) => plan_group(@plan(input), keys, totals)
+    :rename(input, field, new_name) => plan_rename(@plan(input), field, new_name)
+    :union(left, right) => plan_union(@plan(left), @plan(right))
   }
 }
 
@@ -49,6 +51,22 @@ fn plan_group(take input: Planned, keys: [Text], totals: [Text]) -> Planned fail
   }
 
   Planned(fields, possible, :inputs([rows]))
+}
+
+fn plan_rename(take input: Planned, field: Str, new_name: Str) -> Planned fails Problem {
+  at = position_of(input.fields, field) else fail :unknown_field(field)
+  input.fields[at].name = new_name
+  check_distinct(input.fields)
+  input
+}
+
+fn plan_union(take left: Planned, take right: Planned) -> Planned fails Problem {
+  for field in right.fields { _ = field_named(left.fields, field.name) }
+  fields = left.fields.map(field => field.widened(field_named(right.fields, field.name)))
+
+  inputs: List<Input> = [left.into_input(fields), right.into_input(fields)]
+  possible = inputs.flat_map(input => input.carried(input.plan.possible, fields.size))
+  Planned(fields, region.simplified(possible), :inputs(inputs))
 }
 
 // Carries each field over to the one of `result_fields` that has its name, if there is one.

@@ -4,7 +4,12 @@ part of completeness
 
 pub type Query { step: Step }
 
-type Step = table(Text) | filter(Step, List<List<Condition>>) | group(Step, List<Text>, List<Text>)
+type Step =
+  | table(Text)
+  | filter(Step, List<List<Condition>>)
+  | group(Step, List<Text>, List<Text>)
+  | rename(Step, Text, Text)
+  | union(Step, Step)
 
 // All the rows of a table.
 pub fn rows_of(table: Str) -> Query { Query { step: :table(table) } }
@@ -26,3 +31,13 @@ pub fn Query.group(take self, keys: [Text], totals: [Text] = []) -> Query {
 
 // Keeps only these fields. It makes no difference here whether duplicate rows are kept.
 pub fn Query.select(take self, fields: [Text]) -> Query { @group(fields) }
+
+// Gives a field another name, as to line it up for a union or a join.
+pub fn Query.rename(take self, field: Str, new_name: Str) -> Query {
+  Query { step: :rename(@step, field, new_name) }
+}
+
+// The rows of both queries, which must have the same fields, in any order.
+pub fn Query.union(take self, take other: Query) -> Query {
+  Query { step: :union(@step, other.step) }
+}
