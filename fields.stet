@@ -40,6 +40,20 @@ fn Field.widened(self, other: Field) -> Field fails Problem {
   Field { name: @name, domain }
 }
 
+// Returns a field that can have the values that both have. There may be none.
+fn Field.narrowed(self, other: Field) -> Field fails Problem {
+  domain: Domain = match (@domain, other.domain) {
+    (:listed(a), :listed(b)) => :listed(a.intersection(b))
+    (:listed(values), :any_text) | (:any_text, :listed(values)) => :listed(values)
+    (:any_text, :any_text) => :any_text
+    (:numbers(a), :numbers(b)) =>
+      :numbers(Interval { low: max(a.low, b.low), high: min(a.high, b.high) })
+    else => fail :wrong_kind(@name)
+  }
+
+  Field { name: @name, domain }
+}
+
 // Regions are cut by their earlier fields first. This order gives "these branches, from this day
 // on", which is usually far shorter than a list of branches for each day.
 fn categories_first(fields: [Field]) -> List<Field> {

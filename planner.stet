@@ -17,6 +17,7 @@ fn Planner.plan(edit self, step: Step) -> Planned fails Problem {
     :group(input, keys, totals) => plan_group(@plan(input), keys, totals)
     :rename(input, field, new_name) => plan_rename(@plan(input), field, new_name)
     :union(left, right) => plan_union(@plan(left), @plan(right))
+    :join(left, right, on) => plan_join(@plan(left), @plan(right), on)
   }
 }
 
@@ -67,6 +68,27 @@ fn plan_union(take left: Planned, take right: Planned) -> Planned fails Problem 
   inputs: List<Input> = [left.into_input(fields), right.into_input(fields)]
   possible = inputs.flat_map(input => input.carried(input.plan.possible, fields.size))
   Planned(fields, region.simplified(possible), :inputs(inputs))
+}
+
+fn plan_join(take left: Planned, take right: Planned, on: [Text]) -> Planned fails Problem {
+  fields = joined_fields(left.fields, right.fields, on)
+  (a, b) = (left.into_input(fields), right.into_input(fields))
+  possible = region.intersection(
+    a.carried(a.plan.possible, fields.size),
+    b.carried(b.plan.possible, fields.size),
+  )
+
+  Planned(fields, possible, :inputs([a, b]))
+}
+
+// A name that both sides have is refused unless it's joined on. Treating the two fields as one
+// would overlook the pairs of rows in which they differ.
+fn joined_fields(left: [Field], right: [Field], on: [Text]) -> List<Field> fails Problem {
+  keys = on.map(key => field_named(left, key).narrowed(field_named(right, key)))
+  var fields = left.map(field => copy (keys.first_where(key => key.name == field.name) else field))
+  fields.append(right.filter(field => not on.has(field.name)))
+  check_distinct(fields)
+  categories_first(fields)
 }
 
 // Carries each field over to the one of `result_fields` that has its name, if there is one.

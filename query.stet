@@ -10,6 +10,7 @@ type Step =
   | group(Step, List<Text>, List<Text>)
   | rename(Step, Text, Text)
   | union(Step, Step)
+  | join(Step, Step, List<Text>)
 
 // All the rows of a table.
 pub fn rows_of(table: Str) -> Query { Query { step: :table(table) } }
@@ -40,4 +41,10 @@ pub fn Query.rename(take self, field: Str, new_name: Str) -> Query {
 // The rows of both queries, which must have the same fields, in any order.
 pub fn Query.union(take self, take other: Query) -> Query {
   Query { step: :union(@step, other.step) }
+}
+
+// An inner join, which pairs the rows that are equal in the fields `on`. The result has those once,
+// and the other fields of both sides, whose names must differ. With no `on`, all rows pair.
+pub fn Query.join(take self, take other: Query, on: [Text]) -> Query {
+  Query { step: :join(@step, other.step, on) }
 }
