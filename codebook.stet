@@ -16,12 +16,23 @@ fn Codebook.code(edit self, name: Str) -> Int {
 
 // Returns the rows that meet all the conditions, which have been checked against the fields.
 fn Codebook.block(edit self, conditions: [Condition], fields: [Field]) -> Block {
+  block_of(conditions, fields, name => @code(name))
+}
+
+// The same, for a codebook that's finished. A new name borrows a negative number, which regions
+// treat like any other value that wasn't named.
+fn Codebook.look_up_block(self, conditions: [Condition], fields: [Field]) -> Block {
+  var new_names = Codebook {}
+  block_of(conditions, fields, name => @codes.get(name) else (-1 - new_names.code(name)))
+}
+
+fn block_of(conditions: [Condition], fields: [Field], code_of: fn(Str) -> Int) -> Block {
   fields.map(field => {
     var values: Values? = none
     for condition in conditions {
       if condition.field != field.name { continue }
 
-      allowed = @values(condition.allowed)
+      allowed = values_of(condition.allowed, code_of)
       values = if values is some(earlier) { region.shared(earlier, allowed) } else { allowed }
     }
 
@@ -29,25 +40,20 @@ fn Codebook.block(edit self, conditions: [Condition], fields: [Field]) -> Block 
   })
 }
 
-fn Codebook.values(edit self, allowed: Allowed) -> Values {
+fn values_of(allowed: Allowed, code_of: fn(Str) -> Int) -> Values {
   match allowed {
-    :one_of(names) => @named(names)
-    :none_of(names) => region.without([whole_range], @named(names))
+    :one_of(names) => names.map(name => only(code_of(name)))
+    :none_of(names) => region.without([whole_range], names.map(name => only(code_of(name))))
     :within(intervals) => intervals.map(each => Range { low: each.low, high: each.high })
   }
 }
 
-fn Codebook.named(edit self, names: [Text]) -> Values {
-  names.map(name => {
-    code = @code(name)
-    Range { low: code, high: code }
-  })
-}
+fn only(code: Int) -> Range { Range { low: code, high: code } }
 
 // Returns every row that the fields allow.
 fn Codebook.whole_block(edit self, fields: [Field]) -> Block {
   fields.map(field => match field.domain {
-    :listed(names) => @named(names.keys())
+    :listed(names) => names.map(name => only(@code(name)))
     :any_text => [whole_range]
     :numbers(bounds) => [Range { low: bounds.low, high: bounds.high }]
   })

@@ -30,6 +30,17 @@ pub fn simplified(blocks: [Block]) -> Region { difference(blocks, []) }
 
 pub fn intersection(a: [Block], b: [Block]) -> Region { difference(a, difference(a, b)) }
 
+// Whether some row is in both blocks.
+pub fn overlaps(a: Block, b: Block) -> Bool {
+  for at, values in a {
+    if not values.any(range => b[at].any(other => range.meets(other))) { return false }
+  }
+
+  true
+}
+
+fn Range.meets(self, other: Range) -> Bool { @low <= other.high and other.low <= @high }
+
 // Returns the values of one field that are in both `a` and `b`.
 pub fn shared(a: Values, b: Values) -> Values { without(a, without(a, b)) }
 
@@ -85,7 +96,7 @@ fn sweep(all_kept: [Strip], all_removed: [Strip], window: Range) -> List<Piece> 
 fn reaching(strips: [Strip], window: Range) -> List<Strip> {
   if strips.first_where(strip => strip.fills(window)) is some(strip) { return [strip] }
 
-  strips.filter(strip => strip.range.low <= window.high and window.low <= strip.range.high)
+  strips.filter(strip => strip.range.meets(window))
 }
 
 fn Strip.fills(self, window: Range) -> Bool {

@@ -14,12 +14,28 @@ pub type Report {
   pub readonly complete: List<Part>,
   pub readonly incomplete: List<Part>,
   pub readonly needed: List<Delivery>,
+  fields: List<Field>,
+  codebook: Codebook,
+  complete_rows: Region,
+  incomplete_rows: Region,
 }
 
-Report is Equal
+// `outside` means that the result can never hold such rows, as when its filter leaves them out. So
+// their absence says nothing about what happened.
+pub type Status = complete | incomplete | outside
 
 // Whether the whole result can be trusted.
 pub fn Report.is_complete(self) -> Bool { @needed.is_empty() }
+
+// Says whether the result's rows that meet all the conditions can be trusted. If they're complete
+// and there are none, then nothing happened there.
+pub fn Report.status_of(self, conditions: [Condition]) -> Status fails Problem {
+  check_conditions(conditions, @fields)
+
+  asked = @codebook.look_up_block(conditions, @fields)
+  if @incomplete_rows.any(block => region.overlaps(block, asked)) { return :incomplete }
+  if @complete_rows.any(block => region.overlaps(block, asked)) { :complete } else { :outside }
+}
 
 // Works out which parts of a query's result are complete, and which deliveries the others need.
 pub fn Ledger.assess(self, query: Query) -> Report fails Problem {
@@ -34,6 +50,10 @@ pub fn Ledger.assess(self, query: Query) -> Report fails Problem {
     complete: codebook.describe(complete, fields).map(conditions => Part { conditions }),
     incomplete: codebook.describe(incomplete, fields).map(conditions => Part { conditions }),
     needed: @deliveries(gaps, codebook),
+    fields,
+    codebook,
+    complete_rows: complete,
+    incomplete_rows: incomplete,
   }
 }
 
