@@ -1,0 +1,119 @@
+// A slow, plain database that really runs queries, in a world small enough to list every row. It's
+// written from SPEC.md, and uses only the package's data types.
+import completeness { Condition }
+
+pub const field_names: List<Text> = ["region", "product", "month", "day", "total"]
+
+// Each field has a value from 0 to 3. A category's value is the word at that position. Nothing ever
+// names the last word, so it stands for all the values that an open category could still have.
+pub const words: List<Text> = ["x", "y", "z", "unnamed"]
+
+pub fn is_category(field: Size) -> Bool { field < 2 }
+
+// Has a place for each of `field_names`, which is none if the row lacks that field.
+pub type Row = List<Int?>
+
+pub data TableRow { table: Text, row: Row }
+
+pub type Expression =
+  | table(Text)
+  | filter(Expression, List<List<Condition>>)
+  | group(Expression, List<Size>, Size?)
+  | rename(Expression, Size, Size)
+  | union(Expression, Expression)
+  | join(Expression, Expression)
+
+// How often a row is in a result, and the positions of the table rows that went into it.
+pub data Origin { copies: Int, sources: Set<Size> }
+
+pub type Rows = Map<Row, Origin>
+
+// A total is the count of its group's rows, or else the group has a row for each possible total.
+pub type Totals = counted | every_value
+
+pub fn meets(row: Row, conditions: [Condition]) -> Bool {
+  conditions.all(condition => {
+    field = field_names.find(condition.field) else panic("an unknown field")
+    value = row[field] else panic("a field that the row lacks")
+    match condition.allowed {
+      :one_of(names) => names.has(words[value])
+      :none_of(names) => not names.has(words[value])
+      :within(intervals) => intervals.any(each => each.low <= value <= each.high)
+    }
+  })
+}
+
+pub fn run(expression: Expression, dataset: [TableRow], totals: Totals) -> Rows {
+  var result = Rows()
+  match expression {
+    :table(name) => for at, each in dataset {
+      if each.table == name {
+        add(edit result, each.row, Origin { copies: 1, sources: Set.of([at]) })
+      }
+    }
+    :filter(input, alternatives) => for row, origin in run(input, dataset, totals) {
+      if alternatives.any(conditions => meets(row, conditions)) { add(edit result, row, origin) }
+    }
+    :group(input, keys, total) => result = grouped(run(input, dataset, totals), keys, total, totals)
+    :rename(input, old_field, new_field) => for row, origin in run(input, dataset, totals) {
+      var renamed = copy row
+      renamed.swap(old_field, new_field)
+      add(edit result, renamed, origin)
+    }
+    :union(left, right) => {
+      result = run(left, dataset, totals)
+      for row, origin in run(right, dataset, totals) { add(edit result, row, origin) }
+    }
+    :join(left, right) => result = joined(run(left, dataset, totals), run(right, dataset, totals))
+  }
+
+  result
+}
+
+fn add(edit rows: Rows, row: Row, origin: Origin) {
+  edit found = rows.get_or_insert(row, Origin { copies: 0, sources: Set() })
+  found.copies += origin.copies
+  found.sources.add_all(origin.sources)
+}
+
+fn grouped(rows: Rows, keys: [Size], total: Size?, totals: Totals) -> Rows {
+  var groups = Rows(), result = Rows()
+  if keys.is_empty() {
+    add(edit groups, Row.filled(field_names.size, none), Origin { copies: 0, sources: Set() })
+  }
+
+  for row, origin in rows {
+    add(
+      edit groups,
+      Row.filled_by(row.size, at => if keys.has(at) { row[at] } else { none }),
+      origin,
+    )
+  }
+
+  for key, origin in groups {
+    values: List<Int> = if totals == :counted { [origin.copies] } else { [0, 1, 2, 3] }
+    for value in values {
+      var row = copy key
+      if total is some(field) { row[field] = value }
+      result[row] = Origin { copies: 1, sources: origin.sources }
+    }
+  }
+
+  result
+}
+
+// Pairs the rows that are equal in every field that both have.
+fn joined(left: Rows, right: Rows) -> Rows {
+  var result = Rows()
+  for a, first in left {
+    for b, second in right {
+      if [0, 1, 2, 3, 4].any(at => a[at] is some(x) and b[at] is some(y) and x != y) { continue }
+
+      sources = first.sources.union(second.sources)
+      row = Row.filled_by(a.size, at => a[at] else b[at])
+      add(edit result, row, Origin { copies: first.copies * second.copies, sources })
+    }
+  }
+
+  result
+}
