@@ -49,11 +49,18 @@ pub fn without(kept: Values, removed: Values) -> Values {
   difference([[kept]], [[removed]]).flat_map(block => block[0])
 }
 
-// One range of a block's first field, with the block's other fields.
-type Strip { range: Range, rest: [Values] }
+// A block without its first field.
+type Rest = [Values]
+
+// One range of a block's first field, and the position of its rest in a list of distinct rests.
+type Strip { range: Range, rest: Size }
 
 // A strip of the answer.
 type Piece { range: Range, rest: Block }
+
+// The distinct rests of each side, and the differences between choices of them. Many windows need
+// the same difference, and the time would multiply with each field if each worked it out again.
+type Rests { kept: List<Rest>, removed: List<Rest>, solved: Map<(List<Size>, List<Size>), Region> }
 
 // Settles the first field, and calls itself through `sweep` for the others.
 fn subtract(kept: [[Values]], removed: [[Values]]) -> Region {
@@ -62,47 +69,50 @@ fn subtract(kept: [[Values]], removed: [[Values]]) -> Region {
     return if removed.is_empty() { [[]] } else { [] }
   }
 
-  gathered(sweep(strips(kept), strips(removed), whole_range))
+  (kept_strips, kept_rests) = strips_of(kept)
+  (removed_strips, removed_rests) = strips_of(removed)
+  var rests = Rests { kept: kept_rests, removed: removed_rests, solved: Map() }
+  gathered(sweep(kept_strips, removed_strips, whole_range, edit rests))
 }
 
-fn strips(blocks: [[Values]]) -> List<Strip> {
-  var found = List<Strip>()
-  for block in blocks {
-    for range in block[0] { found.push(Strip { range, rest: block[1..] }) }
+// Ranges that have the same rest are merged. Otherwise nested ones, such as "through day 1" and
+// "through day 2", would take quadratic time.
+fn strips_of(blocks: [[Values]]) -> (List<Strip>, List<Rest>) {
+  var firsts = Map<Rest, Values>()
+  for block in blocks { firsts.get_or_insert(block[1..], []).extend(block[0]) }
+
+  var strips = List<Strip>(), rests = List<Rest>()
+  for rest, values in firsts {
+    for range in merged(values) { strips.push(Strip { range, rest: rests.size }) }
+    rests.push(rest)
   }
 
-  found
+  (strips, rests)
 }
 
 // Halves the window until no strip starts or ends inside it, and then subtracts the other fields.
 // The pieces come out in ascending order.
-fn sweep(all_kept: [Strip], all_removed: [Strip], window: Range) -> List<Piece> {
-  kept = reaching(all_kept, window)
+fn sweep(all_kept: [Strip], all_removed: [Strip], window: Range, edit rests: Rests) -> List<Piece> {
+  kept = all_kept.filter(strip => strip.range.meets(window))
   if kept.is_empty() { return [] }
 
-  removed = reaching(all_removed, window)
+  removed = all_removed.filter(strip => strip.range.meets(window))
   if middle_edge(kept, removed, window) is some(edge) {
-    below = sweep(kept, removed, Range { low: window.low, high: edge - 1 })
-    above = sweep(kept, removed, Range { low: edge, high: window.high })
+    below = sweep(kept, removed, Range { low: window.low, high: edge - 1 }, edit rests)
+    above = sweep(kept, removed, Range { low: edge, high: window.high }, edit rests)
     return below + above
   }
 
-  rests = subtract(kept.map(strip => strip.rest), removed.map(strip => strip.rest))
-  rests.map(rest => Piece { range: window, rest })
+  answer = rests.difference(kept.map(strip => strip.rest), removed.map(strip => strip.rest))
+  answer.map(rest => Piece { range: window, rest })
 }
 
-// Returns the strips that matter in the window. If one fills it, then the others don't. Without
-// that shortcut, nested ranges such as "through day 1", "through day 2" would take quadratic time.
-fn reaching(strips: [Strip], window: Range) -> List<Strip> {
-  if strips.first_where(strip => strip.fills(window)) is some(strip) { return [strip] }
+fn Rests.difference(edit self, kept: List<Size>, removed: List<Size>) -> Region {
+  if @solved.get((kept, removed)) is some(answer) { return answer }
 
-  strips.filter(strip => strip.range.meets(window))
-}
-
-fn Strip.fills(self, window: Range) -> Bool {
-  @range.low <= window.low
-    and window.high <= @range.high
-    and @rest.all(values => values.has(whole_range))
+  answer = subtract(kept.map(at => @kept[at]), removed.map(at => @removed[at]))
+  @solved[(kept, removed)] = answer
+  answer
 }
 
 // Picks a place inside the window where a strip starts, or has just ended. Any would give the same
@@ -140,9 +150,20 @@ fn gathered(take pieces: List<Piece>) -> Region {
   blocks
 }
 
+fn merged(take ranges: Values) -> Values {
+  ranges.sort_by_int(range => range.low)
+
+  var values = Values()
+  for range in ranges { add_range(edit values, range) }
+  values
+}
+
+// Extends the last range instead, if the new one starts inside it or just after it.
 fn add_range(edit values: Values, range: Range) {
-  if edit values.last() is some(last) and last.high < range.low and last.high + 1 == range.low {
-    last.high = range.high
+  if edit values.last() is some(last)
+      and last.low <= range.low
+      and i128(range.low) - 1 <= last.high {
+    last.high = max(last.high, range.high)
   } else {
     values.push(range)
   }

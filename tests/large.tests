@@ -1,0 +1,43 @@
+// Small inputs that would take far too long if the same work were done for each value of a field.
+import completeness {
+  Ledger, at_most, between, category, equals, none_of, number, one_of, open_category, rows_of,
+}
+
+test "a filter can pick scattered values from several categories" {
+  values = List<Text>.filled_by(400, at => "{at}")
+  picked = List<Text>.filled_by(200, at => "{at * 2}").sorted()
+  fields: List<Text> = ["branch", "product", "customer", "carrier", "channel"]
+  var ledger = Ledger.new()
+  ledger.add_table("orders", fields.map(field => category(field, values)))
+
+  conditions = fields.map(field => one_of(field, picked))
+  report = ledger.assess(rows_of("orders").filter(conditions))
+  expect report.needed.map(delivery => delivery.conditions) == [conditions]
+}
+
+test "statements can each be about a different field of a wide table" {
+  fields = List<Text>.filled_by(25, at => "field {at}")
+  var ledger = Ledger.new()
+  ledger.add_table("orders", fields.map(field => open_category(field)) + [number("month", 1, 3)])
+  for field in fields {
+    for value in ["a", "b", "c"] {
+      ledger.record("{field} {value}", "orders", [equals(field, value), at_most("month", 2)])
+    }
+  }
+
+  report = ledger.assess(rows_of("orders").filter([at_most("month", 2)]))
+  others = fields.map(field => none_of(field, ["a", "b", "c"]))
+  expect report.needed.map(delivery => delivery.conditions) == [others + [between("month", 1, 2)]]
+}
+
+test "many statements can each take in the ones before" {
+  var ledger = Ledger.new()
+  ledger.add_table("events", [number("second", 0, 50_000), number("sensor")])
+  for second in 0..50_000 {
+    ledger.record("{second}", "events", [at_most("second", second), at_most("sensor", 9)])
+  }
+
+  report = ledger.assess(rows_of("events").filter([between("sensor", 1, 9)]))
+  expect report.needed.map(delivery => "{delivery}")
+    == ["events: second = 50000 and sensor from 1 to 9"]
+}
