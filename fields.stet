@@ -27,17 +27,18 @@ fn Domain.is_empty(self) -> Bool {
   }
 }
 
-// Returns a field that can have the values of either one.
-fn Field.widened(self, other: Field) -> Field fails Problem {
-  domain: Domain = match (@domain, other.domain) {
-    (:listed(a), :listed(b)) => :listed(a.union(b))
+// Lets the field have the other one's values too.
+fn Field.widen(edit self, other: Field) fails Problem {
+  if edit @domain is :listed(values) and other.domain is :listed(more) {
+    return values.add_all(more)
+  }
+
+  @domain = match (@domain, other.domain) {
     (:listed(_) | :any_text, :listed(_) | :any_text) => :any_text
     (:numbers(a), :numbers(b)) =>
       :numbers(Interval { low: min(a.low, b.low), high: max(a.high, b.high) })
     else => fail :wrong_kind(@name)
   }
-
-  Field { name: @name, domain }
 }
 
 // Returns a field that can have the values that both have. There may be none.

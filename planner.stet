@@ -16,7 +16,7 @@ fn Planner.plan(edit self, step: Step) -> Planned fails Problem {
     :filter(input, alternatives) => @plan_filter(@plan(input), alternatives)
     :group(input, keys, totals) => plan_group(@plan(input), keys, totals)
     :rename(input, field, new_name) => plan_rename(@plan(input), field, new_name)
-    :union(left, right) => plan_union(@plan(left), @plan(right))
+    :union(first, others) => plan_union(@plan(first), others.map(other => @plan(other)))
     :join(left, right, on) => plan_join(@plan(left), @plan(right), on)
   }
 }
@@ -61,11 +61,15 @@ fn plan_rename(take input: Planned, field: Str, new_name: Str) -> Planned fails 
   input
 }
 
-fn plan_union(take left: Planned, take right: Planned) -> Planned fails Problem {
-  for field in right.fields { _ = field_named(left.fields, field.name) }
-  fields = left.fields.map(field => field.widened(field_named(right.fields, field.name)))
+fn plan_union(take first: Planned, take others: List<Planned>) -> Planned fails Problem {
+  var fields = first.fields
+  for other in others {
+    for field in other.fields { _ = field_named(fields, field.name) }
+    for edit field in fields { field.widen(field_named(other.fields, field.name)) }
+  }
 
-  inputs: List<Input> = [left.into_input(fields), right.into_input(fields)]
+  var inputs: List<Input> = [first.into_input(fields)]
+  for other in take others { inputs.push(other.into_input(fields)) }
   possible = inputs.flat_map(input => input.carried(input.plan.possible, fields.size))
   Planned(fields, region.simplified(possible), :inputs(inputs))
 }

@@ -9,7 +9,7 @@ type Step =
   | filter(Step, List<List<Condition>>)
   | group(Step, List<Text>, List<Text>)
   | rename(Step, Text, Text)
-  | union(Step, Step)
+  | union(Step, List<Step>)
   | join(Step, Step, List<Text>)
 
 // All the rows of a table.
@@ -40,7 +40,13 @@ pub fn Query.rename(take self, field: Str, new_name: Str) -> Query {
 
 // The rows of both queries, which must have the same fields, in any order.
 pub fn Query.union(take self, take other: Query) -> Query {
-  Query { step: :union(@step, other.step) }
+  // A chain of unions is one step, so that a gap isn't carried through each link in turn.
+  if edit @step is :union(_, others) {
+    others.push(other.step)
+    return self
+  }
+
+  Query { step: :union(@step, [other.step]) }
 }
 
 // An inner join, which pairs the rows that are equal in the fields `on`. The result has those once,

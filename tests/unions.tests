@@ -30,6 +30,15 @@ test "a table that's used twice isn't asked for the same rows twice" {
   expect needed(shop().assess(early.union(late))) == ["orders: month from 1 to 8"]
 }
 
+test "every link of a chain of unions counts" {
+  var query = rows_of("returns").filter([exactly("month", 1)])
+  for month in [2, 4, 5] {
+    query = query.union(rows_of("returns").filter([exactly("month", month)]))
+  }
+
+  expect needed(shop().assess(query)) == ["returns: (month from 1 to 2 or month from 4 to 5)"]
+}
+
 test "a result has the new name of a field, and a delivery has the table's" {
   var ledger = shop()
   ledger.record("a", "orders", [exactly("month", 1)])
