@@ -40,7 +40,8 @@ fn Planner.plan_filter(edit self, take input: Planned, alternatives: [List<Condi
 // Only the keys are carried over. A total can have any value, even if it's named after a field of
 // the input, so a filter on it never excuses a group from being complete.
 fn plan_group(take input: Planned, keys: [Text], totals: [Text]) -> Planned fails Problem {
-  key_fields = categories_first(keys.map(key => copy field_named(input.fields, key)))
+  for key in keys { _ = field_named(input.fields, key) }
+  key_fields = input.fields.filter(field => keys.has(field.name))
   fields = key_fields + totals.map(total => number(total))
   check_distinct(fields)
 

@@ -43,6 +43,13 @@ test "a selected row depends on the fields that were dropped" {
   expect complete(ledger.assess(rows_of("orders").select(["product"]))) == ["product = tea"]
 }
 
+test "the order of the keys doesn't change a report" {
+  var ledger = shop()
+  ledger.record("a", "orders", [equals("region", "north"), equals("product", "tea")])
+  report = ledger.assess(rows_of("orders").group(["month", "product", "region"]))
+  expect incomplete(report) == ["region = north and product != tea", "region != north"]
+}
+
 test "a grouping's names are checked" {
   orders = rows_of("orders")
   expect shop().assess(orders.group(["day"])) fails :unknown_field("day")
