@@ -4,6 +4,8 @@
 // Everything here is built on `difference`. Its blocks never overlap, and they depend only on which
 // rows it holds, and not on how its arguments were cut up or ordered.
 
+part subtraction
+
 // Both ends are included.
 pub data Range { low: Int, high: Int } where low <= high
 
@@ -22,16 +24,32 @@ pub const whole_range = Range { low: Int.min_value(), high: Int.max_value() }
 
 // Returns the rows that are in `kept` and not in `removed`. All the blocks have the same fields.
 pub fn difference(kept: [Block], removed: [Block]) -> Region {
+  claim every row: List<Int> {
+    times(result, row) == Int(has(kept, row) and not has(removed, row))
+  }
+
   subtract(kept.map(block => block[..]), removed.map(block => block[..]))
 }
 
 // Returns the same rows, as blocks that don't overlap.
-pub fn simplified(blocks: [Block]) -> Region { difference(blocks, []) }
+pub fn simplified(blocks: [Block]) -> Region {
+  claim every row: List<Int> { times(result, row) == Int(has(blocks, row)) }
 
-pub fn intersection(a: [Block], b: [Block]) -> Region { difference(a, difference(a, b)) }
+  difference(blocks, [])
+}
+
+pub fn intersection(a: [Block], b: [Block]) -> Region {
+  claim every row: List<Int> { times(result, row) == Int(has(a, row) and has(b, row)) }
+
+  difference(a, difference(a, b))
+}
 
 // Whether some row is in both blocks.
 pub fn overlaps(a: Block, b: Block) -> Bool {
+  claim every row: List<Int> {
+    if holds(a, row) and holds(b, row) { result }
+  }
+
   for at, values in a {
     if not values.any(range => b[at].any(other => range.meets(other))) { return false }
   }
@@ -49,122 +67,27 @@ pub fn without(kept: Values, removed: Values) -> Values {
   difference([[kept]], [[removed]]).flat_map(block => block[0])
 }
 
-// A block without its first field.
-type Rest = [Values]
+// The claims above are written in these terms.
 
-// One range of a block's first field, and the position of its rest in a list of distinct rests.
-type Strip { range: Range, rest: Size }
+spec fn Range.has(self, value: Int) -> Bool { @low <= value <= @high }
 
-// A strip of the answer.
-type Piece { range: Range, rest: Block }
-
-// The distinct rests of each side, and the differences between choices of them. Many windows need
-// the same difference, and the time would multiply with each field if each worked it out again.
-type Rests { kept: List<Rest>, removed: List<Rest>, solved: Map<(List<Size>, List<Size>), Region> }
-
-// Settles the first field, and calls itself through `sweep` for the others.
-fn subtract(kept: [[Values]], removed: [[Values]]) -> Region {
-  if kept.is_empty() { return [] }
-  if kept[0].is_empty() {
-    return if removed.is_empty() { [[]] } else { [] }
-  }
-
-  (kept_strips, kept_rests) = strips_of(kept)
-  (removed_strips, removed_rests) = strips_of(removed)
-  var rests = Rests { kept: kept_rests, removed: removed_rests, solved: Map() }
-  gathered(sweep(kept_strips, removed_strips, whole_range, edit rests))
+pub spec fn allows(values: [Range], value: Int) -> Bool {
+  any range in values { range.has(value) }
 }
 
-// Ranges that have the same rest are merged. Otherwise nested ones, such as "through day 1" and
-// "through day 2", would take quadratic time.
-fn strips_of(blocks: [[Values]]) -> (List<Strip>, List<Rest>) {
-  var firsts = Map<Rest, Values>()
-  for block in blocks { firsts.get_or_insert(block[1..], []).extend(block[0]) }
+pub spec fn holds(block: [Values], row: [Int]) -> Bool {
+  opaque
 
-  var strips = List<Strip>(), rests = List<Rest>()
-  for rest, values in firsts {
-    for range in merged(values) { strips.push(Strip { range, rest: rests.size }) }
-    rests.push(rest)
-  }
-
-  (strips, rests)
+  block.size == row.size and every at in 0..block.size { allows(block[at], row[at]) }
 }
 
-// Halves the window until no strip starts or ends inside it, and then subtracts the other fields.
-// The pieces come out in ascending order.
-fn sweep(all_kept: [Strip], all_removed: [Strip], window: Range, edit rests: Rests) -> List<Piece> {
-  kept = all_kept.filter(strip => strip.range.meets(window))
-  if kept.is_empty() { return [] }
-
-  removed = all_removed.filter(strip => strip.range.meets(window))
-  if middle_edge(kept, removed, window) is some(edge) {
-    below = sweep(kept, removed, Range { low: window.low, high: edge - 1 }, edit rests)
-    above = sweep(kept, removed, Range { low: edge, high: window.high }, edit rests)
-    return below + above
-  }
-
-  answer = rests.difference(kept.map(strip => strip.rest), removed.map(strip => strip.rest))
-  answer.map(rest => Piece { range: window, rest })
+pub spec fn has(blocks: [Block], row: [Int]) -> Bool {
+  any block in blocks { holds(block, row) }
 }
 
-fn Rests.difference(edit self, kept: List<Size>, removed: List<Size>) -> Region {
-  if @solved.get((kept, removed)) is some(answer) { return answer }
+// How many of the blocks hold a row. They don't overlap if it's never more than 1.
+pub spec fn times(blocks: [Block], row: [Int]) -> Int {
+  claim result >= 0 and (result > 0) == has(blocks, row)
 
-  answer = subtract(kept.map(at => @kept[at]), removed.map(at => @removed[at]))
-  @solved[(kept, removed)] = answer
-  answer
-}
-
-// Picks a place inside the window where a strip starts, or has just ended. Any would give the same
-// answer, and the median keeps the recursion shallow.
-fn middle_edge(kept: [Strip], removed: [Strip], window: Range) -> Int? {
-  var edges = kept.filter_map(strip => edge_inside(strip.range, window))
-  edges.append(removed.filter_map(strip => edge_inside(strip.range, window)))
-  edges.sort_by_int(edge => edge)
-  edges.get(edges.size / 2)
-}
-
-fn edge_inside(range: Range, window: Range) -> Int? {
-  if window.low < range.low <= window.high { return range.low }
-  if window.low <= range.high < window.high { return range.high + 1 }
-
-  none
-}
-
-// Makes one block of all the pieces that agree in their other fields.
-fn gathered(take pieces: List<Piece>) -> Region {
-  // The sort is stable, so each block's ranges still arrive in ascending order.
-  pieces.sort_with((a, b) => a.rest < b.rest)
-
-  var blocks = Region()
-  for piece in take pieces {
-    if edit blocks.last() is some(block) and block[1..] == piece.rest {
-      add_range(edit block[0], piece.range)
-    } else {
-      var block = take piece.rest
-      block.insert(0, [piece.range])
-      blocks.push(block)
-    }
-  }
-
-  blocks
-}
-
-fn merged(take ranges: Values) -> Values {
-  ranges.sort_by_int(range => range.low)
-
-  var values = Values()
-  for range in ranges { add_range(edit values, range) }
-  values
-}
-
-// Extends the last range instead, if the new one starts inside it or just after it.
-fn add_range(edit values: Values, range: Range) {
-  if edit values.last() is some(last)
-      and last.low <= range.low
-      and i128(range.low) - 1 <= last.high {
-    last.high = max(last.high, range.high)
-  } else {
-    values.push(range)
-  }
+  blocks.count(block => holds(block, row))
 }

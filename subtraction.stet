@@ -1,0 +1,264 @@
+// Subtracts one region from another, a field at a time.
+
+part of region
+
+// A block without its first field.
+type Rest = [Values]
+
+// One range of a block's first field, and the position of its rest in a list of distinct rests.
+type Strip { range: Range, rest: Size }
+
+// A strip of the answer.
+type Piece { range: Range, rest: Block }
+
+// The distinct rests of each side, and the differences between choices of them. Many windows need
+// the same difference, and the time would multiply with each field if each worked it out again.
+type Rests { kept: List<Rest>, removed: List<Rest>, solved: Map<(List<Size>, List<Size>), Region> }
+  claim every choice, answer in @solved { solves(answer, choice.0, choice.1, @kept, @removed) }
+
+// Settles the first field, and calls itself through `sweep` for the others.
+fn subtract(kept: [[Values]], removed: [[Values]]) -> Region {
+  claim is_difference(result, kept, removed)
+
+  if kept.is_empty() { return [] }
+  if kept.all(block => block.is_empty()) {
+    return if removed.any(block => block.is_empty()) { [] } else { [[]] }
+  }
+
+  (kept_strips, kept_rests) = strips_of(kept)
+  (removed_strips, removed_rests) = strips_of(removed)
+  var rests = Rests { kept: kept_rests, removed: removed_rests, solved: Map() }
+
+  // allow(may-not-terminate): Each call either narrows the window or drops a field.
+  gathered(sweep(kept_strips, removed_strips, whole_range, edit rests))
+}
+
+// Ranges that have the same rest are merged. Otherwise nested ones, such as "through day 1" and
+// "through day 2", would take quadratic time.
+fn strips_of(blocks: [[Values]]) -> (List<Strip>, List<Rest>) {
+  claim not has(blocks, [])
+  claim every row: List<Int> {
+    if row.size > 0 {
+      strips_have(result.0, result.1, row[0], row[1..]) == has(blocks, row)
+    }
+  }
+
+  var strips = List<Strip>(), rests = List<Rest>()
+  firsts = by_rest(blocks)
+  for rest, values in firsts {
+    invariant every strip in strips { strip.rest < rests.size }
+    invariant every first: Int, others: List<Int> {
+      strips_have(strips, rests, first, others) == any key, ranges in firsts {
+        not _rest.has(key) and allows(ranges, first) and holds(key, others)
+      }
+    }
+
+    add_strips(edit strips, edit rests, merged(values), rest)
+  }
+
+  (strips, rests)
+}
+
+// Gives `rest` the next position, and adds a strip for each range that leads to it.
+fn add_strips(edit strips: List<Strip>, edit rests: List<Rest>, values: Values, rest: Rest) {
+  from rest
+  proved require every strip in strips { strip.rest < rests.size }
+  claim every strip in strips { strip.rest < rests.size }
+  claim every first: Int, others: List<Int> {
+    strips_have(strips, rests, first, others)
+      == (strips_have(old strips, old rests, first, others)
+        or (allows(values, first) and holds(rest, others)))
+  }
+
+  strips.append(values.map(range => Strip { range, rest: rests.size }))
+  rests.push(rest)
+}
+
+// Collects the first fields of the blocks that have the same rest.
+fn by_rest(blocks: [[Values]]) -> Map<Rest, Values> {
+  claim every block in blocks { block.size > 0 }
+  claim every first: Int, others: List<Int> {
+    (any rest, values in result { allows(values, first) and holds(rest, others) })
+      == any block in blocks { allows(block[0], first) and holds(block[1..], others) }
+  }
+
+  var firsts = Map<Rest, Values>()
+  for at, block in blocks {
+    invariant every earlier in blocks[..at] { earlier.size > 0 }
+    invariant every first: Int, others: List<Int> {
+      (any rest, values in firsts { allows(values, first) and holds(rest, others) })
+        == any earlier in blocks[..at] { allows(earlier[0], first) and holds(earlier[1..], others) }
+    }
+
+    firsts.get_or_insert(block[1..], []).extend(block[0])
+  }
+
+  firsts
+}
+
+// Halves the window until no strip starts or ends inside it, and then subtracts the other fields.
+// The pieces come out in ascending order.
+fn sweep(all_kept: [Strip], all_removed: [Strip], window: Range, edit rests: Rests) -> List<Piece> {
+  claim rests.kept == old rests.kept and rests.removed == old rests.removed
+  claim every first: Int, others: List<Int> {
+    times_in_pieces(result, first, others) == Int(
+      window.has(first)
+        and strips_have(all_kept, rests.kept, first, others)
+        and not strips_have(all_removed, rests.removed, first, others)
+    )
+  }
+
+  kept = all_kept.filter(strip => strip.range.meets(window))
+  if kept.is_empty() { return [] }
+
+  removed = all_removed.filter(strip => strip.range.meets(window))
+  if middle_edge(kept, removed, window) is some(edge) {
+    below = sweep(kept, removed, Range { low: window.low, high: edge - 1 }, edit rests)
+    above = sweep(kept, removed, Range { low: edge, high: window.high }, edit rests)
+    return below + above
+  }
+
+  answer = rests.difference(kept.map(strip => strip.rest), removed.map(strip => strip.rest))
+  answer.map(rest => Piece { range: window, rest })
+}
+
+fn Rests.difference(edit self, kept: List<Size>, removed: List<Size>) -> Region {
+  claim @kept == old @kept and @removed == old @removed
+  claim solves(result, kept, removed, @kept, @removed)
+
+  if @solved.get((kept, removed)) is some(answer) { return answer }
+
+  answer = subtract(kept.map(at => @kept[at]), removed.map(at => @removed[at]))
+  @solved[(kept, removed)] = answer
+  answer
+}
+
+// Picks a place inside the window where a strip starts, or has just ended. Any would give the same
+// answer, and the median keeps the recursion shallow.
+fn middle_edge(kept: [Strip], removed: [Strip], window: Range) -> Int? {
+  claim if result is some(edge) {
+    window.low < edge <= window.high
+  } else {
+    every strip in kept + removed { edge_inside(strip.range, window) is none }
+  }
+
+  var edges = kept.filter_map(strip => edge_inside(strip.range, window))
+  edges.append(removed.filter_map(strip => edge_inside(strip.range, window)))
+  edges.sort_by_int(edge => edge)
+  edges.get(edges.size / 2)
+}
+
+fn edge_inside(range: Range, window: Range) -> Int? {
+  if window.low < range.low <= window.high { return range.low }
+  if window.low <= range.high < window.high { return range.high + 1 }
+
+  none
+}
+
+// Makes one block of all the pieces that agree in their other fields.
+fn gathered(take pieces: List<Piece>) -> Region {
+  claim times(result, []) == 0
+  claim every row: List<Int> {
+    if row.size > 0 and times_in_pieces(old pieces, row[0], row[1..]) <= 1 {
+      times(result, row) == times_in_pieces(old pieces, row[0], row[1..])
+    }
+  }
+
+  // The sort is stable, so each block's ranges still arrive in ascending order.
+  pieces.sort_with((a, b) => a.rest < b.rest)
+
+  var blocks = Region()
+  spec sorted = pieces
+  for at, piece in take pieces {
+    invariant times(blocks, []) == 0
+    invariant every row: List<Int> {
+      if row.size > 0 and times_in_pieces(sorted[..at], row[0], row[1..]) <= 1 {
+        times(blocks, row) == times_in_pieces(sorted[..at], row[0], row[1..])
+      }
+    }
+
+    add_piece(edit blocks, piece)
+  }
+
+  blocks
+}
+
+// Extends the last block instead, if it has the same rest.
+fn add_piece(edit blocks: Region, take piece: Piece) {
+  claim every row: List<Int> {
+    if row.size > 0 and (old piece).range.has(row[0]) and holds((old piece).rest, row[1..]) {
+      if times(old blocks, row) == 0 { times(blocks, row) == 1 }
+    } else {
+      times(blocks, row) == times(old blocks, row)
+    }
+  }
+
+  if edit blocks.last() is some(block) and block[1..] == piece.rest {
+    add_range(edit block[0], piece.range)
+  } else {
+    var block = take piece.rest
+    block.insert(0, [piece.range])
+    blocks.push(block)
+  }
+}
+
+fn merged(take ranges: Values) -> Values {
+  claim every value: Int { allows(result, value) == allows(old ranges, value) }
+
+  ranges.sort_by_int(range => range.low)
+
+  var values = Values()
+  for range in ranges { add_range(edit values, range) }
+  values
+}
+
+// Extends the last range instead, if the new one starts inside it or just after it.
+fn add_range(edit values: Values, range: Range) {
+  claim every value: Int {
+    allows(values, value) == (allows(old values, value) or range.has(value))
+  }
+
+  if edit values.last() is some(last)
+      and last.low <= range.low
+      and i128(range.low) - 1 <= last.high {
+    last.high = max(last.high, range.high)
+  } else {
+    values.push(range)
+  }
+}
+
+// The claims above are written in these terms. A row is split into its `first` field and the
+// `others`.
+
+spec fn is_difference(answer: [Block], kept: [Block], removed: [Block]) -> Bool {
+  every row: List<Int> {
+    times(answer, row) == Int(has(kept, row) and not has(removed, row))
+  }
+}
+
+spec fn strips_have(strips: [Strip], rests: [Block], first: Int, others: [Int]) -> Bool {
+  any strip in strips {
+    strip.range.has(first) and strip.rest < rests.size and holds(rests[strip.rest], others)
+  }
+}
+
+spec fn times_in_pieces(pieces: [Piece], first: Int, others: [Int]) -> Int {
+  pieces.count(piece => piece.range.has(first) and holds(piece.rest, others))
+}
+
+spec fn chosen_have(positions: [Size], rests: [Block], row: [Int]) -> Bool {
+  any at in positions { at < rests.size and holds(rests[at], row) }
+}
+
+spec fn solves(
+  answer: [Block],
+  kept: [Size],
+  removed: [Size],
+  kept_rests: [Block],
+  removed_rests: [Block],
+) -> Bool {
+  every row: List<Int> {
+    times(answer, row)
+      == Int(chosen_have(kept, kept_rests, row) and not chosen_have(removed, removed_rests, row))
+  }
+}
