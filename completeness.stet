@@ -2,7 +2,7 @@
 
 pub module
 
-import ./flow { Gap, Input, Plan, Source }
+import ./flow { Input, Outcome, Plan, Source }
 import ./region { Block, Range, Region, Values, whole_range }
 
 part codebook, conditions, fields, planner, problem, query, report

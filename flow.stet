@@ -2,7 +2,7 @@
 //
 // Every operation has the same shape here. A row of its result can draw on a row of an input if
 // both are possible, and they agree in the fields that the operation carries over.
-import ./region { Block, Region, whole_range }
+import ./region { Block, Region, has, times, whole_range }
 
 // How a result is made. `possible` has every row that it could ever hold, each of `width` fields.
 pub data Plan { width: Size, possible: Region, source: Source }
@@ -12,15 +12,57 @@ pub type Source = table(Text) | inputs(List<Input>)
 // `positions` says where each of the input's fields goes in the result, if it's carried over.
 pub data Input { plan: Plan, positions: List<Size?> }
 
-// Rows of a table that no statement covers, and the rows of the result that they could change.
-pub data Gap { table: Text, missing: Region, affected: Region }
+// The rows of a result that can and can't be trusted, and the rows that each table still owes it.
+pub data Outcome { complete: Region, incomplete: Region, missing: Map<Text, Region> }
 
-// Finds what's missing from the `wanted` rows of a plan's result. `covered` has the rows of each of
-// the plan's tables that statements cover.
+// `covered` has the rows that statements cover, for each of the plan's tables.
+pub fn outcome(plan: Plan, covered: Map<Text, Region>) -> Outcome {
+  // A row isn't complete while an uncovered row could change it, and that row is asked for.
+  claim every row: List<Int>, table: Text, source: List<Int> {
+    if draws_on(plan, row, table, source) and not lists(covered, table, source) {
+      not has(result.complete, row) and lists(result.missing, table, source)
+    }
+  }
+
+  // Each possible row is in exactly one block, which is complete or incomplete.
+  claim every row: List<Int> {
+    times(result.complete, row) + times(result.incomplete, row) == Int(has(plan.possible, row))
+  }
+
+  // No row is asked for twice, or when it's covered.
+  claim every table, blocks in result.missing {
+    every source: List<Int> {
+      times(blocks, source) <= Int(not lists(covered, table, source))
+    }
+  }
+
+  found = gaps(plan, plan.possible, covered)
+  incomplete = region.simplified(found.flat_map(gap => gap.affected))
+  Outcome {
+    complete: region.difference(plan.possible, incomplete),
+    incomplete,
+    missing: missing_by_table(found),
+  }
+}
+
+// Rows of a table that no statement covers, and the rows of the result that they could change.
+data Gap { table: Text, missing: Region, affected: Region }
+
+// Finds what's missing from the `wanted` rows of a plan's result.
 //
 // Each use of a table keeps a gap of its own. Combining those of a join would multiply their
 // blocks, only for a later grouping to drop the fields that told them apart.
-pub fn gaps(plan: Plan, wanted: [Block], covered: Map<Text, Region>) -> List<Gap> {
+fn gaps(plan: Plan, wanted: [Block], covered: Map<Text, Region>) -> List<Gap> {
+  claim every row: List<Int>, table: Text, source: List<Int> {
+    if has(wanted, row)
+        and draws_on(plan, row, table, source)
+        and not lists(covered, table, source) {
+      any gap in result { gap.links(row, table, source) }
+    }
+  }
+
+  claim every gap in result { gap.is_within(plan.possible, covered) }
+
   rows = region.intersection(wanted, plan.possible)
   match plan.source {
     :table(table) => {
@@ -29,11 +71,13 @@ pub fn gaps(plan: Plan, wanted: [Block], covered: Map<Text, Region>) -> List<Gap
     }
     :inputs(inputs) => {
       var found = List<Gap>()
-      for input in inputs {
-        for gap in take gaps(input.plan, input.drawn_on_by(rows), covered) {
-          affected = region.intersection(input.carried(gap.affected, plan.width), rows)
-          found.push(Gap { ..gap, affected })
+      for at, input in inputs {
+        invariant every gap in found { gap.is_within(rows, covered) }
+        invariant every earlier in inputs[..at] {
+          accounts_for(found, earlier, rows, plan.width, covered)
         }
+
+        found.append(input.gaps(rows, plan.width, covered))
       }
 
       found
@@ -41,8 +85,49 @@ pub fn gaps(plan: Plan, wanted: [Block], covered: Map<Text, Region>) -> List<Gap
   }
 }
 
+// Finds the gaps that reach these rows of a result through one of its inputs.
+fn Input.gaps(self, rows: [Block], width: Size, covered: Map<Text, Region>) -> List<Gap> {
+  claim accounts_for(result, self, rows, width, covered)
+  claim every gap in result { gap.is_within(rows, covered) }
+
+  gaps(@plan, @drawn_on_by(rows), covered).map(gap => {
+    Gap { ..gap, affected: region.intersection(@carried(gap.affected, width), rows) }
+  })
+}
+
+// A query can use a table several times, and those gaps may overlap.
+fn missing_by_table(found: [Gap]) -> Map<Text, Region> {
+  claim every table: Text, source: List<Int> {
+    lists(result, table, source)
+      == any gap in found { gap.table == table and has(gap.missing, source) }
+  }
+
+  claim every _, blocks in result {
+    every source: List<Int> { times(blocks, source) <= 1 }
+  }
+
+  var by_table = Map<Text, Region>(), missing = Map<Text, Region>()
+  for at, gap in found {
+    invariant every table: Text, source: List<Int> {
+      lists(by_table, table, source)
+        == any earlier in found[..at] { earlier.table == table and has(earlier.missing, source) }
+    }
+
+    by_table.get_or_insert(gap.table, []).extend(gap.missing)
+  }
+
+  for table, blocks in by_table { missing[table] = region.simplified(blocks) }
+  missing
+}
+
 // Returns the rows of the result that agree with these rows of the input.
 pub fn Input.carried(self, blocks: [Block], width: Size) -> Region {
+  claim every row: List<Int>, inner: List<Int> {
+    if row.size == width and agrees(row, @positions, inner) and has(blocks, inner) {
+      has(result, row)
+    }
+  }
+
   rearranged(blocks, List.filled_by(width, at => @positions.find(at)))
 }
 
@@ -52,5 +137,67 @@ fn Input.drawn_on_by(self, blocks: [Block]) -> Region { rearranged(blocks, @posi
 // Gives each block one field for each pick. It's a copy of the field at that position, or allows
 // any value if there's none.
 fn rearranged(blocks: [Block], picks: [Size?]) -> Region {
+  claim every row: List<Int>, picked: List<Int> {
+    if has(blocks, row) and agrees(row, picks, picked) { has(result, picked) }
+  }
+
   blocks.map(block => picks.map(pick => if pick is some(at) { block[at] } else { [whole_range] }))
+}
+
+// The claims above are written in these terms.
+
+// Whether adding the row `source` to a table could change the `row` of a plan's result.
+spec fn draws_on(plan: Plan, row: [Int], table: Text, source: [Int]) -> Bool {
+  row.size == plan.width and has(plan.possible, row) and match plan.source {
+    :table(name) => name == table and row == source
+    :inputs(inputs) => any input in inputs {
+      any inner: List<Int> {
+        agrees(row, input.positions, inner) and draws_on(input.plan, inner, table, source)
+      }
+    }
+  }
+}
+
+// Whether each field of `picked` has the value of the field of `row` that its pick names.
+spec fn agrees(row: [Int], picks: [Size?], picked: [Int]) -> Bool {
+  picked.size == picks.size and every index, pick in picks {
+    if pick is some(at) { at < row.size and picked[index] == row[at] }
+  }
+}
+
+spec fn lists(tables: Map<Text, Region>, table: Text, source: [Int]) -> Bool {
+  tables.get(table) is some(blocks) and has(blocks, source)
+}
+
+spec fn Gap.links(self, row: [Int], table: Text, source: [Int]) -> Bool {
+  @table == table and has(@missing, source) and has(@affected, row)
+}
+
+// Whether the gap asks for nothing that's covered, and affects only these rows.
+spec fn Gap.is_within(self, rows: [Block], covered: Map<Text, Region>) -> Bool {
+  (every source: List<Int> {
+    not (has(@missing, source) and lists(covered, @table, source))
+  })
+    and every row: List<Int> {
+      if has(@affected, row) { has(rows, row) }
+    }
+}
+
+// Whether the gaps have every uncovered row that could change one of `rows` through this input.
+spec fn accounts_for(
+  found: [Gap],
+  input: Input,
+  rows: [Block],
+  width: Size,
+  covered: Map<Text, Region>,
+) -> Bool {
+  every row: List<Int>, inner: List<Int>, table: Text, source: List<Int> {
+    if row.size == width
+        and has(rows, row)
+        and agrees(row, input.positions, inner)
+        and draws_on(input.plan, inner, table, source)
+        and not lists(covered, table, source) {
+      any gap in found { gap.links(row, table, source) }
+    }
+  }
 }

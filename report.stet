@@ -41,15 +41,13 @@ pub fn Report.status_of(self, conditions: [Condition]) -> Status fails Problem {
 pub fn Ledger.assess(self, query: Query) -> Report fails Problem {
   var planner = Planner { ledger: self }
   Planned { fields, plan } = planner.plan(query.step)
-  gaps = flow.gaps(plan, plan.possible, planner.covered())
+  Outcome { complete, incomplete, missing } = flow.outcome(plan, planner.covered())
 
-  incomplete = region.simplified(gaps.flat_map(gap => gap.affected))
-  complete = region.difference(plan.possible, incomplete)
   codebook = take planner.codebook
   Report {
     complete: codebook.describe(complete, fields).map(conditions => Part { conditions }),
     incomplete: codebook.describe(incomplete, fields).map(conditions => Part { conditions }),
-    needed: @deliveries(gaps, codebook),
+    needed: @deliveries(missing, codebook),
     fields,
     codebook,
     complete_rows: complete,
@@ -57,13 +55,9 @@ pub fn Ledger.assess(self, query: Query) -> Report fails Problem {
   }
 }
 
-// A query can use a table several times, so its gaps are combined before they're described.
-fn Ledger.deliveries(self, gaps: [Gap], codebook: Codebook) -> List<Delivery> {
-  var missing = Map<Text, Region>()
-  for gap in gaps { missing.get_or_insert(gap.table, []).extend(gap.missing) }
-
+fn Ledger.deliveries(self, missing: Map<Text, Region>, codebook: Codebook) -> List<Delivery> {
   missing.keys().sorted().flat_map(table => {
-    slices = codebook.describe(region.simplified(missing[table]), @tables[table])
+    slices = codebook.describe(missing[table], @tables[table])
     slices.map(conditions => Delivery { table, conditions })
   })
 }
