@@ -15,10 +15,17 @@ pub data Statement { id: Text, table: Text, conditions: List<Condition> }
 // withdrawal.
 pub type Ledger { tables: Map<Text, List<Field>>, standing: Map<Text, Statement> }
 
-pub fn Ledger.new() -> Ledger { Ledger { tables: Map(), standing: Map() } }
+pub fn Ledger.new() -> Ledger {
+  claim result.tables.is_empty() and result.standing.is_empty()
+
+  Ledger { tables: Map(), standing: Map() }
+}
 
 // Declares a table. It needs only the fields that statements and queries will mention.
 pub fn Ledger.add_table(edit self, name: Str, fields: [Field]) fails Problem {
+  claim identical(@standing, old @standing)
+  claim if fails { identical(self, old self) }
+
   if @tables.has(name) { fail :duplicate_table(name) }
   check_distinct(fields)
   for field in fields {
@@ -32,6 +39,17 @@ pub fn Ledger.add_table(edit self, name: Str, fields: [Field]) fails Problem {
 // Records that every row of `table` that meets all the conditions has arrived. You choose the id,
 // and withdraw the statement by it. Recording the same statement again changes nothing.
 pub fn Ledger.record(edit self, id: Str, table: Str, conditions: [Condition]) fails Problem {
+  claim if succeeds {
+    @standing.get(id) is some(found)
+      and found.id == id
+      and found.table == table
+      and found.conditions == conditions
+  } else {
+    identical(self, old self)
+  }
+
+  claim @differs_only_at(id, old self)
+
   check_conditions(conditions, @fields_of(table))
 
   statement = Statement { id, table, conditions }
@@ -42,6 +60,9 @@ pub fn Ledger.record(edit self, id: Str, table: Str, conditions: [Condition]) fa
 // Takes a statement back. An unknown id fails, since the statement that was meant would still
 // stand.
 pub fn Ledger.withdraw(edit self, id: Str) fails Problem {
+  claim fails == not (old @standing).has(id)
+  claim not @standing.has(id) and @differs_only_at(id, old self)
+
   if @standing.swap_remove(id) is none { fail :unknown_statement(id) }
 }
 
@@ -52,4 +73,11 @@ pub fn Ledger.statements(self) -> List<Statement> {
 
 fn Ledger.fields_of(self, table: Str) -> [Field] fails Problem {
   @tables.get(table) else fail :unknown_table(table)
+}
+
+// Whether the ledgers have the same tables, and the same statement under every other id.
+spec fn Ledger.differs_only_at(self, id: Str, other: Ledger) -> Bool {
+  identical(@tables, other.tables) and every each: Text {
+    each == id or @standing.get(each) == other.standing.get(each)
+  }
 }

@@ -46,15 +46,30 @@ pub fn intersection(a: [Block], b: [Block]) -> Region {
 
 // Whether some row is in both blocks.
 pub fn overlaps(a: Block, b: Block) -> Bool {
-  claim every row: List<Int> {
-    if holds(a, row) and holds(b, row) { result }
+  require a.size == b.size
+  claim result == every at in 0..a.size {
+    any value: Int { allows(a[at], value) and allows(b[at], value) }
   }
 
   for at, values in a {
-    if not values.any(range => b[at].any(other => range.meets(other))) { return false }
+    if not have_common_value(values, b[at]) { return false }
   }
 
   true
+}
+
+fn have_common_value(a: Values, b: Values) -> Bool {
+  claim result == any value: Int { allows(a, value) and allows(b, value) }
+
+  prove every x in a {
+    every y in b {
+      if x.meets(y) {
+        allows(a, max(x.low, y.low)) and allows(b, max(x.low, y.low))
+      }
+    }
+  }
+
+  a.any(range => b.any(other => range.meets(other)))
 }
 
 fn Range.meets(self, other: Range) -> Bool { @low <= other.high and other.low <= @high }
