@@ -41,18 +41,19 @@ fn Field.widen(edit self, other: Field) fails Problem {
   }
 }
 
-// Returns a field that can have the values that both have. There may be none.
-fn Field.narrowed(self, other: Field) -> Field fails Problem {
-  domain: Domain = match (@domain, other.domain) {
-    (:listed(a), :listed(b)) => :listed(a.intersection(b))
-    (:listed(values), :any_text) | (:any_text, :listed(values)) => :listed(values)
-    (:any_text, :any_text) => :any_text
-    (:numbers(a), :numbers(b)) =>
-      :numbers(Interval { low: max(a.low, b.low), high: min(a.high, b.high) })
-    else => fail :wrong_kind(@name)
+// Returns the field that a join has for two that it makes equal. It knows the values of both, so
+// that one which only one side has isn't taken for a typing mistake. An open category defers to a
+// listed one, or reports would have to spell out the whole list.
+fn Field.joined_to(self, other: Field) -> Field fails Problem {
+  match (@domain, other.domain) {
+    (:listed(_), :any_text) => self
+    (:any_text, :listed(_)) => other
+    else => {
+      var field = copy self
+      field.widen(other)
+      field
+    }
   }
-
-  Field { name: @name, domain }
 }
 
 // Regions are cut by their earlier fields first. This order gives "these branches, from this day

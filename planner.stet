@@ -89,7 +89,7 @@ fn plan_join(take left: Planned, take right: Planned, on: [Text]) -> Planned fai
 // A name that both sides have is refused unless it's joined on. Treating the two fields as one
 // would overlook the pairs of rows in which they differ.
 fn joined_fields(left: [Field], right: [Field], on: [Text]) -> List<Field> fails Problem {
-  keys = on.map(key => field_named(left, key).narrowed(field_named(right, key)))
+  keys = on.map(key => field_named(left, key).joined_to(field_named(right, key)))
   var fields = left.map(field => copy (keys.first_where(key => key.name == field.name) else field))
   fields.append(right.filter(field => not on.has(field.name)))
   check_distinct(fields)

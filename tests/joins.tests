@@ -36,6 +36,13 @@ test "rows that can have no partner aren't needed" {
     == ["orders: region = north and month from 1 to 6", "returns: region = north"]
 }
 
+test "a value that only one side lists is outside the result, and not a mistake" {
+  report = shop().assess(rows_of("orders").join(rows_of("returns"), on: ["region", "month"]))
+  expect report.status_of([equals("region", "south")]) == :outside
+  expect report.status_of([exactly("month", 7)]) == :outside
+  expect report.status_of([equals("region", "nroth")]) fails :unknown_value("region", "nroth")
+}
+
 test "a table joined to itself needs both of the months that it compares" {
   earlier = rows_of("returns").rename("month", "earlier").filter([exactly("earlier", 1)])
   query = rows_of("returns").filter([between("month", 4, 5)]).join(earlier, on: ["region"])
