@@ -1,13 +1,14 @@
-// Times some large ledgers, and checks their answers. The argument is the number of branches.
+// Times ledgers of over a million statements, and checks their answers.
 import completeness {
   Ledger, Query, Report, at_most, category, equals, exactly, number, open_category, rows_of,
 }
 
+const branches = 3000
 const days = 365
 
 fn branch(at: Int) -> Text { "branch {at}" }
 
-fn empty_ledger(branches: Size) -> Ledger {
+fn empty_ledger() -> Ledger {
   var ledger = Ledger.new()
   names = category("branch", List.filled_by(branches, at => branch(at)))
   ledger.add_table("orders", [names, number("day", 1, days)])
@@ -27,8 +28,8 @@ fn timed(title: Str, ledger: Ledger, query: Query) -> Report {
 }
 
 // Each branch sends each day by itself, and loses one of them.
-fn one_statement_a_day(branches: Size) {
-  var ledger = empty_ledger(branches)
+fn one_statement_a_day() {
+  var ledger = empty_ledger()
   ledger.record("branches", "branches", [])
   for day in 1..=days {
     for at in 0..branches {
@@ -38,7 +39,7 @@ fn one_statement_a_day(branches: Size) {
   }
 
   report = timed("a statement for each branch and day", ledger, daily_totals())
-  if report.needed.size != min(branches, days) { panic("expected one delivery for each lost day") }
+  if report.needed.size != days { panic("expected one delivery for each lost day") }
 
   start = Clock.monotonic()
   var incomplete = 0
@@ -54,8 +55,8 @@ fn one_statement_a_day(branches: Size) {
 }
 
 // Each statement takes in the branch's earlier ones.
-fn running_statements(branches: Size) {
-  var ledger = empty_ledger(branches)
+fn running_statements() {
+  var ledger = empty_ledger()
   for day in 1..days {
     for at in 0..branches {
       ledger.record("{at}/{day}", "orders", [equals("branch", branch(at)), at_most("day", day)])
@@ -67,7 +68,7 @@ fn running_statements(branches: Size) {
 }
 
 // Each branch has a table of its own.
-fn long_union(branches: Size) {
+fn long_union() {
   var ledger = Ledger.new(), query = rows_of(branch(0))
   for at in 0..branches {
     ledger.add_table(branch(at), [number("day", 1, days)])
@@ -80,10 +81,7 @@ fn long_union(branches: Size) {
 }
 
 fn main() {
-  [argument] = Env.args() else panic("expected the number of branches")
-  branches =
-    Size.of(argument.to_int() else panic("expected a number")) else panic("expected a count")
-  one_statement_a_day(branches)
-  running_statements(branches)
-  long_union(branches)
+  one_statement_a_day()
+  running_statements()
+  long_union()
 }
