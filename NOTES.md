@@ -12,3 +12,16 @@
 4. I'm never asked for a slice that a statement covers, or that can't affect my result.
 5. Missing slices don't overlap, so I never ask for the same row twice.
 6. Once I withdraw a statement, every answer is as if I had never made it. What other statements support still stands.
+
+## Other rules
+- Recording the same statement under the same id again changes nothing. A different statement under that id is refused, and so is withdrawing an id that isn't in use.
+- A condition is refused if it names a value that a listed category lacks, or a range that's backward or wholly out of bounds. A range that's partly out of bounds is accepted.
+- An empty list of values is accepted, and matches no rows. A result that can hold no rows is complete, and has no parts.
+- A table can't be declared twice, or with a field that has no possible values.
+- Names and category values are compared exactly, including case and spaces.
+- A statement covers every value of a field that it doesn't mention.
+- A group with no rows has no row in the result, except that a grouping with no keys always has one.
+- A total could have any value, so a filter on it never makes a group complete or a delivery unnecessary.
+- A join's key or a union's field accepts the values of either side. But if a join pairs a listed category with an open one, it accepts only the listed values.
+- A report depends only on which rows are covered, and not on how the statements were split or ordered. Slices are cut by categories first and then by numbers, in the order they were declared, so they're short but not always the fewest possible.
+- A slice leaves out a field if it has all of its values, and names the values that it lacks if those are fewer.

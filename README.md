@@ -1,2 +1,88 @@
 # completeness
-A Stet package that tracks which slices of a dataset have fully arrived, and works out which filtered, joined or grouped results can already be trusted as complete.
+A Stet package that tracks which slices of a dataset have fully arrived, and works out which filtered, joined or grouped results can already be trusted.
+
+A total of zero may mean that nothing happened, or that a branch hasn't reported. Record statements such as "all northern orders through March are present", and describe your query. You get back the parts of its result that are complete, and the deliveries that the rest still needs. The package never sees your rows, so having rows can't make anything complete.
+
+Add it to a program with `stet add DIR local/completeness`, where DIR is this folder.
+
+```stet
+import local/completeness { Ledger, at_most, category, equals, number, rows_of }
+
+fn main() {
+  var ledger = Ledger.new()
+  ledger.add_table("orders", [category("region", ["north", "south"]), number("month", 1, 12)])
+  ledger.record("north-q1", "orders", [equals("region", "north"), at_most("month", 3)])
+  ledger.record("south-jan", "orders", [equals("region", "south"), at_most("month", 1)])
+
+  sales = rows_of("orders").filter([at_most("month", 3)]).group(["region"], totals: ["sales"])
+  report = ledger.assess(sales)
+  for done in report.complete { Console.print("complete: {done}") }
+  for delivery in report.needed { Console.print("waiting for {delivery}") }
+
+  // A report is a snapshot, so assess again after a change.
+  ledger.withdraw("north-q1")
+  Console.print("north is now {ledger.assess(sales).status_of([equals("region", "north")])}")
+}
+```
+```text
+complete: region = north
+waiting for orders: region = south and month from 2 to 3
+north is now incomplete
+```
+demo/main.stet is a longer example, with a join.
+
+## Tables and statements
+| Call | What it does |
+|-|-|
+| `ledger.add_table(name, fields)` | Declares a table, with the fields that statements and queries will mention. |
+| `ledger.record(id, table, conditions)` | States that every row that meets all the conditions has arrived. With none, that's the whole table. |
+| `ledger.withdraw(id)` | Takes a statement back. Whatever other statements cover stays complete. |
+| `ledger.statements()` | Lists the statements that stand, as plain data that you can save and record again. |
+
+| Field | Its values | Conditions on it |
+|-|-|-|
+| `category(name, values)` | Only these, so statements about each add up to the whole | `equals`, `one_of`, `none_of` |
+| `open_category(name)` | Any text, so there may always be others | The same |
+| `number(name, low, high)` | Whole numbers, and the bounds can be left out | `exactly`, `between`, `at_least`, `at_most` |
+
+Ranges include both ends. Answers assume that no row has a value outside those you declared. For the shortest reports, declare the number that deliveries advance along, such as the day, after the other numbers.
+
+## Queries
+Start with `rows_of(table)`.
+
+| Call | The result |
+|-|-|
+| `.filter(conditions)` | The rows that meet all of them. `.filter_any(alternatives)` takes several such lists. |
+| `.union(other)` | The rows of both, which must have the same fields. |
+| `.join(other, on: fields)` | An inner join on equal fields. Other names must differ. **It can't stand for an outer join.** |
+| `.group(keys, totals: names)` | A row for each group. A total is any number that's worked out from the group's rows. |
+| `.select(fields)`, `.rename(field, new_name)` | The rows with fewer fields, or with a new name for one. |
+
+## Reports
+`ledger.assess(query)` returns a report. Its parts and deliveries are lists of conditions, which you can print or read as data.
+
+| Member | What it says |
+|-|-|
+| `is_complete()` | Whether the whole result can be trusted. |
+| `complete`, `incomplete` | The parts of the result that no late row can change, and the others. |
+| `needed` | The slices of each table that are still missing. Record one as it is when it arrives. |
+| `status_of(conditions)` | `complete` or `incomplete` for some of the result's rows, or `outside` if the result can't hold such rows. |
+
+To get the deliveries for just one part, assess the query with a filter for it. A call with an unknown name or value fails with a `Problem`, and changes nothing.
+
+Assessing a million statements (3,000 branches for 365 days) takes about 0.2 s, and the program about 600 MB. Many statements that each limit a different mix of fields can take far longer, since the answer itself can grow exponentially with the number of fields.
+
+## What's proved
+A query is first turned into a plan, with numbers in place of names. For every plan, whenever the call returns:
+- A row of the result isn't complete while an uncovered table row could change it, and that table row is among the missing ones.
+- No row is in two missing slices, and no covered row is in any.
+- Each row that the plan allows is in exactly one part, which is complete or incomplete.
+
+It's also proved that recording or withdrawing a statement leaves all the others as they were, and that a withdrawn one is gone from the ledger.
+
+## What's only tested
+- Turning queries and statements into a plan and its covered rows, and turning the answer into a report, including `status_of`.
+- That nothing is called incomplete or asked for without need.
+- That after a withdrawal, reports are as if the statement had never been made.
+
+Random statements and queries test these against a plain database that really runs the queries, and traces every possible row of a small world. That every call ends without a panic is also only tested.

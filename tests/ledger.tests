@@ -50,3 +50,9 @@ test "a table needs a new name, and distinct fields that have values" {
   expect ledger.add_table("t", [number("a", 2, 1)]) fails :no_values("a")
   expect ledger.record("a", "t", []) fails :unknown_table("t")
 }
+
+test "a refusal says what was wrong" {
+  var ledger = shop(), message = ""
+  ledger.record("a", "orders", [equals("region", "nroth")]) catch e { message = "{e}" }
+  expect message == "nroth isn't a value of region"
+}
