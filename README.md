@@ -70,7 +70,7 @@ Start with `rows_of(table)`.
 
 To get the deliveries for just one part, assess the query with a filter for it. A call with an unknown name or value fails with a `Problem`, and changes nothing.
 
-Assessing a million statements (3,000 branches for 365 days) takes about 0.2 s, and the program about 600 MB. Many statements that each limit a different mix of fields can take far longer, since the answer itself can grow exponentially with the number of fields.
+Assessing a million statements (3,000 branches for 365 days) takes about 0.2 s, and the program about 600 MB. Many statements that each limit a different mix of fields can take far longer: at worst, the time and the size of the answer grow exponentially with the number of fields.
 
 ## What's proved
 A query is first turned into a plan, with numbers in place of names. For every plan, whenever the call returns:
