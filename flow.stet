@@ -72,7 +72,6 @@ fn gaps(plan: Plan, wanted: [Block], covered: Map<Text, Region>) -> List<Gap> {
     :inputs(inputs) => {
       var found = List<Gap>()
       for at, input in inputs {
-        invariant every gap in found { gap.is_within(rows, covered) }
         invariant every earlier in inputs[..at] {
           accounts_for(found, earlier, rows, plan.width, covered)
         }

@@ -170,7 +170,6 @@ fn gathered(take pieces: List<Piece>) -> Region {
   var blocks = Region()
   spec sorted = pieces
   for at, piece in take pieces {
-    invariant times(blocks, []) == 0
     invariant every row: List<Int> {
       if row.size > 0 and times_in_pieces(sorted[..at], row[0], row[1..]) <= 1 {
         times(blocks, row) == times_in_pieces(sorted[..at], row[0], row[1..])
