@@ -34,3 +34,8 @@ test "a mistyped filter isn't taken for an empty, complete result" {
   query = rows_of("orders").filter([equals("region", "nroth")])
   expect shop().assess(query) fails :unknown_value("region", "nroth")
 }
+
+test "every one of a long list of alternatives is needed" {
+  query = rows_of("orders").filter_any(List.filled_by(9, at => [exactly("month", at + 1)]))
+  expect needed(shop().assess(query)) == ["orders: month from 1 to 9"]
+}

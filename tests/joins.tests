@@ -1,4 +1,6 @@
-import completeness { Query, at_most, between, equals, exactly, none_of, rows_of }
+import completeness {
+  Ledger, Query, at_most, between, category, equals, exactly, none_of, number, rows_of,
+}
 import ./shop { complete, needed, shop }
 
 fn sales() -> Query { rows_of("orders").join(rows_of("catalog"), on: ["product"]) }
@@ -57,4 +59,19 @@ test "a join's names are checked" {
 
   counts = returns.group([], totals: ["region"])
   expect shop().assess(orders.join(counts, on: ["region"])) fails :wrong_kind("region")
+}
+
+test "every key of a join is checked, and accepts the values of both sides" {
+  keys: List<Text> = ["a", "b", "c", "d", "e"]
+  key = keys[each(0..5)]
+  var ledger = Ledger.new()
+  ledger.add_table("left", keys.map(name => category(name, ["both", "left"])))
+  ledger.add_table("right", keys.map(name => category(name, ["both", "right"])))
+  (left, right) = (rows_of("left"), rows_of("right"))
+  report = ledger.assess(left.join(right, on: keys))
+  expect report.status_of([equals(key, each("left", "right"))]) == :outside
+
+  others = keys.filter(name => name != key)
+  expect ledger.assess(left.join(right.select(others), on: keys)) fails :unknown_field(key)
+  expect ledger.assess(left.join(right.group(others, [key]), on: keys)) fails :wrong_kind(key)
 }

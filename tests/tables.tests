@@ -1,5 +1,6 @@
 import completeness {
-  Ledger, at_least, at_most, between, equals, exactly, none_of, number, one_of, rows_of,
+  Ledger, at_least, at_most, between, equals, exactly, none_of, number, one_of, open_category,
+  rows_of,
 }
 import ./shop { complete, incomplete, needed, shop }
 
@@ -66,4 +67,24 @@ test "a table with no declared fields arrives all at once" {
 
   ledger.record("b", "rates", [])
   expect complete(ledger.assess(rows_of("rates"))) == ["everything"]
+}
+
+test "every one of a long list of conditions counts" {
+  var ledger = shop()
+  ledger.record("a", "orders", List.filled_by(9, at => at_least("month", at + 2)))
+  expect complete(ledger.assess(rows_of("orders"))) == ["month from 10 to 12"]
+}
+
+test "names and values that differ in case or spaces are different" {
+  var ledger = Ledger.new()
+  ledger.add_table("t", [number("day", 1, 9), number("Day", 1, 9), number("day ", 1, 9)])
+  ledger.add_table("T", [open_category("branch")])
+  ledger.record("a", "t", [exactly("Day", 1)])
+  ledger.record("A", "T", [equals("branch", "north")])
+  expect complete(ledger.assess(rows_of("t"))) == ["Day = 1"]
+
+  report = ledger.assess(rows_of("T"))
+  expect report.status_of([equals("branch", "north")]) == :complete
+  expect report.status_of([equals("branch", each("North", "north "))]) == :incomplete
+  expect report.status_of([equals("Branch", "north")]) fails :unknown_field("Branch")
 }
