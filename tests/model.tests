@@ -2,13 +2,27 @@
 // written from SPEC.md, and uses only the package's data types.
 import completeness { Condition }
 
-pub const field_names: List<Text> = ["region", "product", "month", "day", "total"]
+// Some names and words differ only in their case or their spaces.
+pub const field_names: List<Text> = [
+  "region", "product", "Region", "region ", "month", "day", "total", "Month",
+]
+
+pub const all_fields: List<Size> = List.filled_by(field_names.size, at => at)
 
 // Each field has a value from 0 to 3. A category's value is the word at that position. Nothing ever
 // names the last word, so it stands for all the values that an open category could still have.
-pub const words: List<Text> = ["x", "y", "z", "unnamed"]
+pub const words: List<Text> = ["x", "X", "x ", "unnamed"]
 
-pub fn is_category(field: Size) -> Bool { field < 2 }
+pub fn is_category(field: Size) -> Bool { field < 4 }
+
+// A number's 0 stands for those below it too, and its 3 for those above.
+pub fn lowest(value: Int) -> Int {
+  if value == 0 { Int.min_value() } else { value }
+}
+
+pub fn highest(value: Int) -> Int {
+  if value == 3 { Int.max_value() } else { value }
+}
 
 // Has a place for each of `field_names`, which is none if the row lacks that field.
 pub type Row = List<Int?>
@@ -18,7 +32,7 @@ pub data TableRow { table: Text, row: Row }
 pub type Expression =
   | table(Text)
   | filter(Expression, List<List<Condition>>)
-  | group(Expression, List<Size>, Size?)
+  | group(Expression, List<Size>, List<Size>)
   | rename(Expression, Size, Size)
   | union(Expression, Expression)
   | join(Expression, Expression)
@@ -54,7 +68,7 @@ pub fn run(expression: Expression, dataset: [TableRow], totals: Totals) -> Rows 
     :filter(input, alternatives) => for row, origin in run(input, dataset, totals) {
       if alternatives.any(conditions => meets(row, conditions)) { add(edit result, row, origin) }
     }
-    :group(input, keys, total) => result = grouped(run(input, dataset, totals), keys, total, totals)
+    :group(input, keys, added) => result = grouped(run(input, dataset, totals), keys, added, totals)
     :rename(input, old_field, new_field) => for row, origin in run(input, dataset, totals) {
       var renamed = copy row
       renamed.swap(old_field, new_field)
@@ -76,7 +90,7 @@ fn add(edit rows: Rows, row: Row, origin: Origin) {
   found.sources.add_all(origin.sources)
 }
 
-fn grouped(rows: Rows, keys: [Size], total: Size?, totals: Totals) -> Rows {
+fn grouped(rows: Rows, keys: [Size], total_fields: [Size], totals: Totals) -> Rows {
   var groups = Rows(), result = Rows()
   if keys.is_empty() {
     add(edit groups, Row.filled(field_names.size, none), Origin { copies: 0, sources: Set() })
@@ -92,14 +106,20 @@ fn grouped(rows: Rows, keys: [Size], total: Size?, totals: Totals) -> Rows {
 
   for key, origin in groups {
     values: List<Int> = if totals == :counted { [origin.copies] } else { [0, 1, 2, 3] }
-    for value in values {
-      var row = copy key
-      if total is some(field) { row[field] = value }
-      result[row] = Origin { copies: 1, sources: origin.sources }
-    }
+    var filled: List<Row> = [key]
+    for field in total_fields { filled = with_each_value(filled, field, values) }
+    for row in filled { result[row] = Origin { copies: 1, sources: origin.sources } }
   }
 
   result
+}
+
+pub fn with_each_value(rows: [Row], field: Size, values: [Int]) -> List<Row> {
+  rows.flat_map(row => values.map(value => {
+    var filled = copy row
+    filled[field] = value
+    filled
+  }))
 }
 
 // Pairs the rows that are equal in every field that both have.
@@ -107,7 +127,7 @@ fn joined(left: Rows, right: Rows) -> Rows {
   var result = Rows()
   for a, first in left {
     for b, second in right {
-      if [0, 1, 2, 3, 4].any(at => a[at] is some(x) and b[at] is some(y) and x != y) { continue }
+      if all_fields.any(at => a[at] is some(x) and b[at] is some(y) and x != y) { continue }
 
       sources = first.sources.union(second.sources)
       row = Row.filled_by(a.size, at => a[at] else b[at])

@@ -1,15 +1,17 @@
-// The rules in NOTES.md, tried on random statements and queries.
-import completeness { Condition, Ledger, Part, Report, Statement, Status }
+// The rules in NOTES.md, tried on random tables, statements and queries.
+import completeness { Condition, Ledger, Part, Report, Statement, Status, equals }
 import random { Rng }
-import ./model { Row, Rows, TableRow, meets }
-import ./samples { Sample, all_rows, draw_conditions, draw_query, draw_statements, ledger_with }
+import ./model { Row, TableRow, field_names, is_category, meets, words }
+import ./samples { Sample, draw_conditions, draw_query, draw_statements }
+import ./worlds { World, WorldKind, draw_world }
 
-type Case { statements: List<Statement>, sample: Sample, report: Report }
+type Case { world: World, statements: List<Statement>, sample: Sample, report: Report }
 
-fn draw_case(edit rng: Rng) -> Case {
-  statements = draw_statements(edit rng)
-  sample = draw_query(edit rng, rng.between(1, 4))
-  Case { report: ledger_with(statements).assess(sample.query), statements, sample }
+fn draw_case(edit rng: Rng, kind: WorldKind) -> Case {
+  world = draw_world(edit rng, kind)
+  statements = draw_statements(edit rng, world)
+  sample = draw_query(edit rng, world, rng.between(1, 4))
+  Case { report: world.ledger_with(statements).assess(sample.query), world, statements, sample }
 }
 
 fn Case.covers(self, each: TableRow) -> Bool {
@@ -26,9 +28,9 @@ fn same_answers(a: Report, b: Report) -> Bool {
 
 test "rows that no statement covers never change a complete part" (seed: u32) {
   var rng = random.new(seed)
-  case = draw_case(edit rng)
-  arrived = all_rows.filter(each => case.covers(each) and rng.chance(0.7))
-  late = all_rows.filter(each => not case.covers(each) and rng.chance(0.7))
+  case = draw_case(edit rng, each(WorldKind.all))
+  arrived = case.world.rows.filter(each => case.covers(each) and rng.chance(0.7))
+  late = case.world.rows.filter(each => not case.covers(each) and rng.chance(0.7))
 
   before = model.run(case.sample.expression, arrived, :counted)
   after = model.run(case.sample.expression, arrived + late, :counted)
@@ -40,13 +42,24 @@ test "rows that no statement covers never change a complete part" (seed: u32) {
 }
 
 test "a report is exactly what tracing every possible row gives" (seed: u32) {
+  check_by_tracing(seed, each(WorldKind.all))
+}
+
+// A slip that needs a long list or a wide table shows in only a few cases out of a hundred.
+test "the same holds for many more cases" {
+  set_time_limit(120s)
+  kind = each(WorldKind.all)
+  for seed in 0..500 { check_by_tracing(u32(seed), kind) }
+}
+
+fn check_by_tracing(seed: u32, kind: WorldKind) {
   var rng = random.new(seed)
-  case = draw_case(edit rng)
-  asked = draw_conditions(edit rng, case.sample)
+  case = draw_case(edit rng, kind)
+  asked = draw_conditions(edit rng, case.world, case.sample)
 
   var matters = Set<Size>(), status = Status.outside
-  for row, origin in model.run(case.sample.expression, all_rows, :every_value) {
-    is_complete = origin.sources.all(at => case.covers(all_rows[at]))
+  for row, origin in model.run(case.sample.expression, case.world.rows, :every_value) {
+    is_complete = origin.sources.all(at => case.covers(case.world.rows[at]))
     expect times_in(case.report.complete, row) == Int(is_complete)
     expect times_in(case.report.incomplete, row) == Int(not is_complete)
 
@@ -57,8 +70,8 @@ test "a report is exactly what tracing every possible row gives" (seed: u32) {
   }
 
   expect case.report.status_of(asked) == status
-  expect case.report.is_complete() == matters.all(at => case.covers(all_rows[at]))
-  for at, each in all_rows {
+  expect case.report.is_complete() == matters.all(at => case.covers(case.world.rows[at]))
+  for at, each in case.world.rows {
     times_needed = case.report.needed.count(delivery => {
       delivery.table == each.table and meets(each.row, delivery.conditions)
     })
@@ -67,10 +80,35 @@ test "a report is exactly what tracing every possible row gives" (seed: u32) {
   }
 }
 
+test "a result accepts just the fields and values that it should" (seed: u32) {
+  var rng = random.new(seed)
+  case = draw_case(edit rng, each(WorldKind.all))
+  for field, name in field_names {
+    for value, word in words {
+      text = equals(name, word)
+      number = Condition { field: name, allowed: :within([samples.interval(value, value)]) }
+      (condition, other_kind) = if is_category(field) { (text, number) } else { (number, text) }
+      column = case.sample.column(field) else {
+        expect case.report.status_of([condition]) fails :unknown_field(name)
+        continue
+      }
+
+      expect case.report.status_of([other_kind]) fails :wrong_kind(name)
+      if column.values.has(value) {
+        expect case.report.status_of([condition]) succeeds
+      } else if is_category(field) {
+        expect case.report.status_of([condition]) fails :unknown_value(name, word)
+      } else {
+        expect case.report.status_of([condition]) fails :empty_range(name, _)
+      }
+    }
+  }
+}
+
 test "the needed deliveries complete a result, and none can be spared" (seed: u32) {
   var rng = random.new(seed)
-  case = draw_case(edit rng)
-  var ledger = ledger_with(case.statements)
+  case = draw_case(edit rng, each(WorldKind.all))
+  var ledger = case.world.ledger_with(case.statements)
   for at, delivery in case.report.needed {
     ledger.record("delivery {at}", delivery.table, delivery.conditions)
   }
@@ -86,22 +124,24 @@ test "the needed deliveries complete a result, and none can be spared" (seed: u3
 
 test "withdrawn statements leave no trace, and nor does the order of the others" (seed: u32) {
   var rng = random.new(seed)
-  case = draw_case(edit rng)
-  mistakes = draw_statements(edit rng).map(each => Statement { ..each, id: "mistake {each.id}" })
+  case = draw_case(edit rng, each(WorldKind.all))
+  mistakes =
+    draw_statements(edit rng, case.world).map(each => Statement { ..each, id: "mistake {each.id}" })
   var statements = case.statements + mistakes
   rng.shuffle(edit statements)
 
-  var ledger = ledger_with(statements)
+  var ledger = case.world.ledger_with(statements)
   _ = ledger.assess(case.sample.query)
   for mistake in mistakes { ledger.withdraw(mistake.id) }
   expect same_answers(ledger.assess(case.sample.query), case.report)
 }
 
 test "the random cases include every kind of answer" {
+  kind = each(WorldKind.all)
   var complete = 0, mixed = 0, incomplete = 0
   for seed in 0..200 {
     var rng = random.new(seed)
-    report = draw_case(edit rng).report
+    report = draw_case(edit rng, kind).report
     match (report.complete.is_empty(), report.incomplete.is_empty()) {
       (false, true) => complete += 1
       (false, false) => mixed += 1

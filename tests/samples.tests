@@ -1,137 +1,136 @@
-// Draws statements and queries about the model's small world.
-import completeness {
-  Condition, Interval, Ledger, Query, Statement, at_least, at_most, category, exactly, none_of,
-  number, one_of, open_category, rows_of,
-}
+// Draws statements and queries about one of the model's small worlds.
+import completeness { Condition, Interval, Query, Statement, none_of, one_of, rows_of }
 import random { Rng }
-import ./model { Expression, Row, TableRow, field_names, is_category, words }
+import ./model { Expression, Row, all_fields, field_names, is_category, meets, words }
+import ./worlds { Column, Table, World, any_value }
 
-const tables: List<Text> = ["orders", "returns", "prices"]
+// One query, as the package and the model each write it. Its columns have the values that a
+// condition may name, going by NOTES.md.
+pub data Sample { query: Query, expression: Expression, columns: List<Column> }
 
-pub fn ledger_with(statements: [Statement]) -> Ledger {
-  var ledger = Ledger.new()
-  ledger.add_table("orders", [
-    number("month"),
-    category("region", ["x", "y"]),
-    open_category("product"),
-  ])
-  ledger.add_table("returns", [category("region", ["z", "y", "x"]), number("month", 1, 2)])
-  ledger.add_table("prices", [open_category("product"), number("day", 1)])
-  for each in statements { ledger.record(each.id, each.table, each.conditions) }
-  ledger
-}
+// Keeps the model quick. It's every row of five fields.
+const max_joined_rows = 1024
 
-pub const all_rows: List<TableRow> = every_table_row()
-
-fn every_table_row() -> List<TableRow> {
-  var rows = List<TableRow>()
-  for a in 0..4 {
-    for b in 0..4 {
-      for region in 0..2 {
-        rows.push(TableRow { table: "orders", row: [region, a, b, none, none] })
-      }
-
-      if a < 3 and 1 <= b <= 2 {
-        rows.push(TableRow { table: "returns", row: [a, none, b, none, none] })
-      }
-
-      if b >= 1 {
-        rows.push(TableRow { table: "prices", row: [none, a, none, b, none] })
-      }
-    }
-  }
-
-  rows
-}
-
-pub fn draw_statements(edit rng: Rng) -> List<Statement> {
+pub fn draw_statements(edit rng: Rng, world: World) -> List<Statement> {
   List.filled_by(rng.below(12), at => {
-    table = pick(edit rng, tables)
-    Statement { id: "{at}", table, conditions: draw_conditions(edit rng, table_sample(table)) }
+    table = pick(edit rng, world.tables)
+    conditions = draw_conditions(edit rng, world, table_sample(table))
+    Statement { id: "{at}", table: table.name, conditions }
   })
 }
 
-// One query, as the package and the model each write it.
-pub data Sample { query: Query, expression: Expression, fields: List<Size> }
+pub fn draw_query(edit rng: Rng, world: World, depth: Int) -> Sample {
+  if depth == 0 { return table_sample(pick(edit rng, world.tables)) }
 
-pub fn draw_query(edit rng: Rng, depth: Int) -> Sample {
-  if depth == 0 { return table_sample(pick(edit rng, tables)) }
-
-  input = draw_query(edit rng, depth - 1)
+  input = draw_query(edit rng, world, depth - 1)
+  fields = input.fields()
   match rng.below(6) {
-    0 | 1 =>
-      filtered(input, List.filled_by(rng.between(1, 2), _ => draw_conditions(edit rng, input)))
+    0 | 1 => {
+      rows = input.possible_rows(world)
+      count = draw_length(edit rng)
+      filtered(input, List.filled_by(count, _ => conditions_for(edit rng, input.columns, rows)))
+    }
     2 => {
-      keys = rng.sample(input.fields, rng.between(0, input.fields.size))
-      total = rng.between(2, 4)
-      grouped(input, keys, if keys.has(total) { none } else { total })
+      keys = rng.sample(fields, rng.between(0, fields.size))
+      totals = rng.sample(all_fields.filter(at => not is_category(at)), rng.between(1, 2))
+      grouped(input, keys, totals.filter(total => not keys.has(total)))
     }
     3 => {
-      field = rng.choice(input.fields) else return input
-      unused = [0, 1, 2, 3, 4].filter(at => not input.fields.has(at))
-      new_field = unused.first_where(at => is_category(at) == is_category(field)) else return input
-      renamed(input, field, new_field)
+      field = rng.choice(fields) else return input
+      unused = all_fields.filter(at => not fields.has(at) and is_category(at) == is_category(field))
+      renamed(input, field, rng.choice(unused) else field)
     }
-    4 => united(input, draw_query(edit rng, rng.below(depth)))
-    else => joined(input, draw_query(edit rng, rng.below(depth)))
+    4 => {
+      count = draw_length(edit rng)
+      united(input, List.filled_by(count, _ => draw_query(edit rng, world, rng.below(depth))))
+    }
+    else => {
+      join = joined(input, draw_query(edit rng, world, rng.below(depth)))
+      var rows = 1
+      for column in join.columns { rows *= column.values.size }
+      if rows <= max_joined_rows { join } else { input }
+    }
   }
 }
 
-// Takes values from the rows that the sample can have, so that the conditions aren't refused.
-pub fn draw_conditions(edit rng: Rng, sample: Sample) -> List<Condition> {
-  rows = model.run(sample.expression, all_rows, :every_value).keys()
-  if rows.is_empty() or sample.fields.is_empty() or rng.below(12) == 0 { return [] }
+// Most lists are short, but any may be long.
+fn draw_length(edit rng: Rng) -> Int {
+  rng.between(1, if rng.chance(0.6) { 2 } else { 9 })
+}
 
-  List.filled_by(rng.between(1, 2), _ => {
-    field = pick(edit rng, sample.fields)
-    values = List.filled_by(2, _ => pick(edit rng, rows)[field] else panic("a row lacks a field"))
-    name = field_names[field]
-    if is_category(field) {
-      named = values.filter(value => value < 3).map(value => words[value])
-      if rng.chance(0.5) { one_of(name, named) } else { none_of(name, named) }
-    } else {
-      match rng.below(3) {
-        0 if values[0] > 0 => at_least(name, values[0])
-        1 if values[0] < 3 => at_most(name, values[0])
-        else => Condition { field: name, allowed: :within(values.map(interval_at)) }
-      }
-    }
+pub fn draw_conditions(edit rng: Rng, world: World, sample: Sample) -> List<Condition> {
+  conditions_for(edit rng, sample.columns, sample.possible_rows(world))
+}
+
+// Hardly any row would meet a long list by chance, so most lists are made to fit one.
+fn conditions_for(edit rng: Rng, columns: [Column], rows: [Row]) -> List<Condition> {
+  if columns.is_empty() or rng.below(12) == 0 { return [] }
+
+  target = if rng.chance(0.7) { rng.choice(rows) } else { none }
+  count = draw_length(edit rng)
+  var conditions = List<Condition>()
+  while conditions.size < count {
+    condition = draw_condition(edit rng, pick(edit rng, columns))
+    if target is some(row) and not meets(row, [condition]) { continue }
+    conditions.push(condition)
+  }
+
+  conditions
+}
+
+fn draw_condition(edit rng: Rng, column: Column) -> Condition {
+  name = field_names[column.field]
+  values = List.filled_by(draw_length(edit rng), _ => pick(edit rng, column.values))
+  if is_category(column.field) {
+    named = values.filter(value => value < 3).map(value => words[value])
+    return if rng.chance(0.5) { one_of(name, named) } else { none_of(name, named) }
+  }
+
+  intervals = values.map(value => match rng.below(4) {
+    0 => interval(value, rng.between(value, 3))
+    1 => interval(rng.between(0, value), value)
+    else => interval(value, value)
   })
+
+  Condition { field: name, allowed: :within(intervals) }
 }
 
-// In the model, 0 stands for the numbers below it too, and 3 for those above.
-fn interval_at(value: Int) -> Interval {
-  Interval {
-    low: if value == 0 { Int.min_value() } else { value },
-    high: if value == 3 { Int.max_value() } else { value },
-  }
+pub fn interval(low: Int, high: Int) -> Interval {
+  Interval { low: model.lowest(low), high: model.highest(high) }
 }
 
 fn pick<T: Copy>(edit rng: Rng, items: [T]) -> T { items[rng.below(items.size)] }
 
 fn names(fields: [Size]) -> List<Text> { fields.map(field => field_names[field]) }
 
-fn table_sample(table: Str) -> Sample {
-  example = all_rows.first_where(each => each.table == table) else panic("an unknown table")
-  fields =
-    List<Size>.filled_by(field_names.size, at => at).filter(at => example.row[at] is not none)
-  Sample { query: rows_of(table), expression: :table(table), fields }
+fn Sample.fields(self) -> List<Size> { @columns.map(column => column.field) }
+
+pub fn Sample.column(self, field: Size) -> Column? {
+  @columns.first_where(column => column.field == field)
+}
+
+fn Sample.possible_rows(self, world: World) -> List<Row> {
+  model.run(@expression, world.rows, :every_value).keys()
+}
+
+fn table_sample(table: Table) -> Sample {
+  Sample { query: rows_of(table.name), expression: :table(table.name), columns: table.columns }
 }
 
 fn filtered(input: Sample, alternatives: [List<Condition>]) -> Sample {
   Sample {
     query: input.query.filter_any(alternatives),
     expression: :filter(input.expression, alternatives),
-    fields: input.fields,
+    columns: input.columns,
   }
 }
 
-fn grouped(input: Sample, keys: [Size], total: Size?) -> Sample {
-  totals: List<Size> = if total is some(field) { [field] } else { [] }
+fn grouped(input: Sample, keys: [Size], totals: [Size]) -> Sample {
   Sample {
     query: input.query.group(names(keys), names(totals)),
-    expression: :group(input.expression, keys, total),
-    fields: keys + totals,
+    expression: :group(input.expression, keys, totals),
+    columns: keys.filter_map(key => input.column(key))
+      + totals.map(field => Column { field, values: any_value }),
   }
 }
 
@@ -139,23 +138,54 @@ fn renamed(input: Sample, field: Size, new_field: Size) -> Sample {
   Sample {
     query: input.query.rename(field_names[field], field_names[new_field]),
     expression: :rename(input.expression, field, new_field),
-    fields: input.fields.map(each => if each == field { new_field } else { each }),
+    columns: input.columns.map(each => {
+      Column { ..each, field: if each.field == field { new_field } else { each.field } }
+    }),
   }
 }
 
-fn united(left: Sample, right: Sample) -> Sample {
-  fields = left.fields.filter(field => right.fields.has(field))
-  (a, b) = (grouped(left, fields, none), grouped(right, fields.reversed(), none))
-  Sample { query: a.query.union(b.query), expression: :union(a.expression, b.expression), fields }
+// Makes a chain of unions. A link is only grouped if it has fields that another lacks.
+fn united(first: Sample, others: [Sample]) -> Sample {
+  fields = first.fields().filter(field => others.all(other => other.fields().has(field)))
+  var chain = first.with_only(fields)
+  for other in others {
+    link = other.with_only(fields.reversed())
+    chain = Sample {
+      query: chain.query.union(link.query),
+      expression: :union(chain.expression, link.expression),
+      columns: chain.columns.map(each => widened(each, link.column(each.field) else each)),
+    }
+  }
+
+  chain
+}
+
+fn Sample.with_only(self, fields: [Size]) -> Sample {
+  if @columns.size == fields.size { self } else { grouped(self, fields, []) }
 }
 
 fn joined(left: Sample, right: Sample) -> Sample {
+  keys = left.fields().filter(field => right.fields().has(field))
   Sample {
-    query: left.query.join(
-      right.query,
-      names(left.fields.filter(field => right.fields.has(field))),
-    ),
+    query: left.query.join(right.query, names(keys)),
     expression: :join(left.expression, right.expression),
-    fields: left.fields + right.fields.filter(field => not left.fields.has(field)),
+    columns: left.columns.map(each => paired(each, right.column(each.field) else each))
+      + right.columns.filter(each => not keys.has(each.field)),
   }
+}
+
+fn paired(a: Column, b: Column) -> Column {
+  if a.is_open() == b.is_open() { widened(a, b) } else if a.is_open() { b } else { a }
+}
+
+// Two ranges of numbers take in the numbers between them too.
+fn widened(a: Column, b: Column) -> Column {
+  both = a.values + b.values
+  values = any_value.filter(value => if is_category(a.field) {
+    both.has(value)
+  } else {
+    both.any(each => each <= value) and both.any(each => each >= value)
+  })
+
+  Column { field: a.field, values }
 }

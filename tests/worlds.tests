@@ -1,0 +1,110 @@
+// Draws the tables of a small world, and lists every row that they could hold.
+import completeness { Field, Ledger, Statement, category, number, open_category }
+import random { Rng }
+import ./model { Row, TableRow, all_fields, field_names, is_category, words }
+
+// A field of the model, and the values that it may have, in ascending order.
+pub data Column { field: Size, values: List<Int> }
+
+pub data Table { name: Text, columns: List<Column> }
+
+pub data World { tables: List<Table>, rows: List<TableRow> }
+
+// `shop` is always the same three tables. `narrow` and `wide` ones are drawn.
+pub type WorldKind = shop | narrow | wide
+
+pub const any_value: List<Int> = [0, 1, 2, 3]
+
+// Keeps the model quick.
+const max_table_rows = 64
+
+pub fn draw_world(edit rng: Rng, kind: WorldKind) -> World {
+  tables = match kind {
+    :shop => shop_tables()
+    :narrow => draw_tables(edit rng, width: rng.between(1, 3))
+    :wide => draw_tables(edit rng, width: rng.between(4, 7))
+  }
+
+  World { rows: tables.flat_map(table => table.every_row()), tables }
+}
+
+fn shop_tables() -> List<Table> {
+  product = column("product", any_value)
+  [
+    Table {
+      name: "orders",
+      columns: [column("month", any_value), column("region", [0, 1]), product],
+    },
+    Table { name: "returns", columns: [column("region", [0, 1, 2]), column("month", [1, 2])] },
+    Table { name: "prices", columns: [product, column("day", [1, 2, 3])] },
+  ]
+}
+
+fn column(name: Str, values: [Int]) -> Column {
+  Column { field: field_names.find(name) else panic("an unknown field"), values }
+}
+
+// Most tables have the same fields, so that they can be united as they are, or joined on many keys.
+fn draw_tables(edit rng: Rng, width: Int) -> List<Table> {
+  names: List<Text> = ["orders", "Orders", "orders ", "returns"]
+  usual_fields = rng.sample(all_fields, width)
+  names.first_items(rng.between(1, 4)).map(name => {
+    var fields = if rng.chance(0.7) {
+      copy usual_fields
+    } else {
+      rng.sample(all_fields, rng.below(width + 1))
+    }
+
+    var columns = List<Column>(), rows = 1
+    rng.shuffle(edit fields)
+    for field in fields {
+      values = draw_values(edit rng, field, rng.between(1, min(4, max_table_rows / rows)))
+      rows *= values.size
+      columns.push(Column { field, values })
+    }
+
+    rng.shuffle(edit columns)
+    Table { name, columns }
+  })
+}
+
+// Most fields can have the value 1, so that most joins can have rows.
+fn draw_values(edit rng: Rng, field: Size, count: Int) -> List<Int> {
+  if count == 4 { return any_value }
+  if count == 1 and rng.chance(0.8) { return [1] }
+  if is_category(field) { return rng.sample([0, 1, 2], count).sorted() }
+
+  low = if count == 1 { rng.between(1, 2) } else { rng.between(0, 4 - count) }
+  any_value[low..low + count]
+}
+
+fn Table.every_row(self) -> List<TableRow> {
+  var rows: List<Row> = [Row.filled(field_names.size, none)]
+  for column in @columns {
+    rows = model.with_each_value(rows, column.field, column.values)
+  }
+
+  rows.map(row => TableRow { table: @name, row })
+}
+
+pub fn Column.is_open(self) -> Bool { is_category(@field) and @values.has(3) }
+
+fn Column.declared(self) -> Field {
+  name = field_names[@field]
+  if @is_open() { return open_category(name) }
+  if is_category(@field) {
+    return category(name, @values.map(value => words[value]).reversed())
+  }
+
+  number(name, model.lowest(@values[0]), model.highest(@values[@values.size - 1]))
+}
+
+pub fn World.ledger_with(self, statements: [Statement]) -> Ledger {
+  var ledger = Ledger.new()
+  for table in @tables {
+    ledger.add_table(table.name, table.columns.map(each => each.declared()))
+  }
+
+  for each in statements { ledger.record(each.id, each.table, each.conditions) }
+  ledger
+}
