@@ -14,6 +14,10 @@ pub data Statement { id: Text, table: Text, conditions: List<Condition> }
 // The tables, and the statements that stand. It keeps no conclusions, so none can outlive a
 // withdrawal.
 pub type Ledger { tables: Map<Text, List<Field>>, standing: Map<Text, Statement> }
+  claim every _, fields in @tables { can_declare(fields) }
+  claim every id, statement in @standing {
+    statement.id == id and can_state(@tables, statement.table, statement.conditions)
+  }
 
 pub fn Ledger.new() -> Ledger {
   claim result.tables.is_empty() and result.standing.is_empty()
@@ -23,8 +27,17 @@ pub fn Ledger.new() -> Ledger {
 
 // Declares a table. It needs only the fields that statements and queries will mention.
 pub fn Ledger.add_table(edit self, name: Str, fields: [Field]) fails Problem {
+  claim fails == ((old @tables).has(name) or not can_declare(fields))
+  claim if succeeds {
+    @tables.get(name) is some(declared) and is_permutation(declared, fields)
+  } else {
+    identical(self, old self)
+  }
+
   claim identical(@standing, old @standing)
-  claim if fails { identical(self, old self) }
+  claim every other: Text {
+    other == name or identical(@tables.get(other), (old @tables).get(other))
+  }
 
   if @tables.has(name) { fail :duplicate_table(name) }
   check_distinct(fields)
@@ -39,6 +52,12 @@ pub fn Ledger.add_table(edit self, name: Str, fields: [Field]) fails Problem {
 // Records that every row of `table` that meets all the conditions has arrived. You choose the id,
 // and withdraw the statement by it. Recording the same statement again changes nothing.
 pub fn Ledger.record(edit self, id: Str, table: Str, conditions: [Condition]) fails Problem {
+  claim succeeds
+    == (can_state(@tables, table, conditions)
+      and if (old @standing).get(id) is some(earlier) {
+        earlier.table == table and earlier.conditions == conditions
+      })
+
   claim if succeeds {
     @standing.get(id) is some(found)
       and found.id == id
@@ -68,6 +87,9 @@ pub fn Ledger.withdraw(edit self, id: Str) fails Problem {
 
 // Returns the statements that stand, in order of their ids.
 pub fn Ledger.statements(self) -> List<Statement> {
+  claim is_permutation(result, @standing.values())
+    and result.is_sorted_by(statement => statement.id)
+
   @standing.values().sorted_by(statement => statement.id[..])
 }
 
@@ -80,4 +102,12 @@ spec fn Ledger.differs_only_at(self, id: Str, other: Ledger) -> Bool {
   identical(@tables, other.tables) and every each: Text {
     each == id or @standing.get(each) == other.standing.get(each)
   }
+}
+
+spec fn can_declare(fields: [Field]) -> Bool {
+  are_distinct(fields) and every field in fields { field.domain.has_values() }
+}
+
+spec fn can_state(tables: Map<Text, List<Field>>, table: Text, conditions: [Condition]) -> Bool {
+  tables.get(table) is some(fields) and can_ask(conditions, fields)
 }

@@ -34,6 +34,8 @@ pub fn at_least(field: Str, low: Int) -> Condition { between(field, low, Int.max
 pub fn at_most(field: Str, high: Int) -> Condition { between(field, Int.min_value(), high) }
 
 fn check_conditions(conditions: [Condition], fields: [Field]) fails Problem {
+  claim if are_distinct(fields) { succeeds == can_ask(conditions, fields) }
+
   for condition in conditions {
     check_condition(condition, field_named(fields, condition.field))
   }
@@ -42,6 +44,8 @@ fn check_conditions(conditions: [Condition], fields: [Field]) fails Problem {
 // A mistyped value in a filter would select no rows, and a result with no rows is complete. So a
 // value that the field can't have is refused.
 fn check_condition(condition: Condition, field: Field) fails Problem {
+  claim succeeds == condition.allowed.suits(field.domain)
+
   match (condition.allowed, field.domain) {
     (:one_of(values) | :none_of(values), :listed(known)) => for value in values {
       if not known.has(value) { fail :unknown_value(field.name, value) }
@@ -92,4 +96,28 @@ fn conditions_text(conditions: [Condition]) -> Text {
   if conditions.is_empty() { return "everything" }
 
   conditions.map(condition => "{condition}").join(" and ")
+}
+
+// The claims above are written in these terms.
+
+// Whether each condition is about one of the fields, and suits it.
+spec fn can_ask(conditions: [Condition], fields: [Field]) -> Bool {
+  every condition in conditions {
+    any field in fields {
+      field.name == condition.field and condition.allowed.suits(field.domain)
+    }
+  }
+}
+
+spec fn Allowed.suits(self, domain: Domain) -> Bool {
+  match self {
+    :one_of(values) | :none_of(values) => domain is :any_text
+      or (domain is :listed(known) and every value in values { known.has(value) })
+    :within(intervals) => domain is :numbers(bounds) and every each in intervals {
+      each.low <= each.high
+        and each.low <= bounds.high
+        and bounds.low <= each.high
+        and bounds.low <= bounds.high
+    }
+  }
 }

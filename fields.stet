@@ -59,6 +59,9 @@ fn Field.joined_to(self, other: Field) -> Field fails Problem {
 // Regions are cut by their earlier fields first. This order gives "these branches, from this day
 // on", which is usually far shorter than a list of branches for each day.
 fn categories_first(fields: [Field]) -> List<Field> {
+  claim is_permutation(result, fields)
+  claim if are_distinct(fields) { are_distinct(result) }
+
   fields.sorted_by(field => field.domain is :numbers(_))
 }
 
@@ -73,7 +76,21 @@ fn field_named(fields: [Field], name: Str) -> read Field fails Problem {
 }
 
 fn check_distinct(fields: [Field]) fails Problem {
+  claim succeeds == are_distinct(fields)
+
   for at, field in fields {
     if position_of(fields, field.name) != at { fail :duplicate_field(field.name) }
+  }
+}
+
+// The claims above are written in these terms.
+
+spec fn are_distinct(fields: [Field]) -> Bool { fields.all_distinct(field => field.name) }
+
+spec fn Domain.has_values(self) -> Bool {
+  match self {
+    :listed(values) => values.size > 0
+    :any_text => true
+    :numbers(bounds) => bounds.low <= bounds.high
   }
 }
