@@ -28,18 +28,36 @@ pub fn difference(kept: [Block], removed: [Block]) -> Region {
     times(result, row) == Int(has(kept, row) and not has(removed, row))
   }
 
-  subtract(kept.map(block => block[..]), removed.map(block => block[..]))
+  claim none_is_empty(result)
+  claim every width: Size {
+    if have_width(kept, width) { have_width(result, width) }
+  }
+
+  blocks = subtract(kept.map(block => block[..]), removed.map(block => block[..]))
+  prove every block in blocks {
+    holds(block, corner(block)) and has(blocks, corner(block)) and has(kept, corner(block))
+  }
+
+  blocks
 }
 
 // Returns the same rows, as blocks that don't overlap.
 pub fn simplified(blocks: [Block]) -> Region {
   claim every row: List<Int> { times(result, row) == Int(has(blocks, row)) }
+  claim none_is_empty(result)
+  claim every width: Size {
+    if have_width(blocks, width) { have_width(result, width) }
+  }
 
   difference(blocks, [])
 }
 
 pub fn intersection(a: [Block], b: [Block]) -> Region {
   claim every row: List<Int> { times(result, row) == Int(has(a, row) and has(b, row)) }
+  claim none_is_empty(result)
+  claim every width: Size {
+    if have_width(a, width) { have_width(result, width) }
+  }
 
   difference(a, difference(a, b))
 }
@@ -105,4 +123,25 @@ pub spec fn times(blocks: [Block], row: [Int]) -> Int {
   claim result >= 0 and (result > 0) == has(blocks, row)
 
   blocks.count(block => holds(block, row))
+}
+
+pub spec fn have_width(blocks: [Block], width: Int) -> Bool {
+  every block in blocks { block.size == width }
+}
+
+pub spec fn has_rows(block: [Values]) -> Bool {
+  every values in block { values.size > 0 }
+}
+
+pub spec fn none_is_empty(blocks: [Block]) -> Bool {
+  every block in blocks { has_rows(block) }
+}
+
+// One of a block's rows.
+pub spec fn corner(block: [Values]) -> [Int] {
+  claim result.size == block.size
+  claim every value in result { Int.min_value() <= value <= Int.max_value() }
+  claim if has_rows(block) { holds(block, result) }
+
+  block.map(values => if values.size > 0 { values[0].low } else { 0 })
 }

@@ -15,10 +15,11 @@ type Piece { range: Range, rest: Block }
 // the same difference, and the time would multiply with each field if each worked it out again.
 type Rests { kept: List<Rest>, removed: List<Rest>, solved: Map<(List<Size>, List<Size>), Region> }
   claim every choice, answer in @solved { solves(answer, choice.0, choice.1, @kept, @removed) }
+  claim every _, answer in @solved { none_is_empty(answer) }
 
 // Settles the first field, and calls itself through `sweep` for the others.
 fn subtract(kept: [[Values]], removed: [[Values]]) -> Region {
-  claim is_difference(result, kept, removed)
+  claim is_difference(result, kept, removed) and none_is_empty(result)
 
   if kept.is_empty() { return [] }
   if kept.all(block => block.is_empty()) {
@@ -100,6 +101,7 @@ fn by_rest(blocks: [[Values]]) -> Map<Rest, Values> {
 // The pieces come out in ascending order.
 fn sweep(all_kept: [Strip], all_removed: [Strip], window: Range, edit rests: Rests) -> List<Piece> {
   claim rests.kept == old rests.kept and rests.removed == old rests.removed
+  claim every piece in result { has_rows(piece.rest) }
   claim every first: Int, others: List<Int> {
     times_in_pieces(result, first, others) == Int(
       window.has(first)
@@ -124,7 +126,7 @@ fn sweep(all_kept: [Strip], all_removed: [Strip], window: Range, edit rests: Res
 
 fn Rests.difference(edit self, kept: List<Size>, removed: List<Size>) -> Region {
   claim @kept == old @kept and @removed == old @removed
-  claim solves(result, kept, removed, @kept, @removed)
+  claim solves(result, kept, removed, @kept, @removed) and none_is_empty(result)
 
   if @solved.get((kept, removed)) is some(answer) { return answer }
 
@@ -158,6 +160,7 @@ fn edge_inside(range: Range, window: Range) -> Int? {
 // Makes one block of all the pieces that agree in their other fields.
 fn gathered(take pieces: List<Piece>) -> Region {
   claim times(result, []) == 0
+  claim if every piece in old pieces { has_rows(piece.rest) } { none_is_empty(result) }
   claim every row: List<Int> {
     if row.size > 0 and times_in_pieces(old pieces, row[0], row[1..]) <= 1 {
       times(result, row) == times_in_pieces(old pieces, row[0], row[1..])
@@ -170,6 +173,7 @@ fn gathered(take pieces: List<Piece>) -> Region {
   var blocks = Region()
   spec sorted = pieces
   for at, piece in take pieces {
+    invariant if every each in sorted { has_rows(each.rest) } { none_is_empty(blocks) }
     invariant every row: List<Int> {
       if row.size > 0 and times_in_pieces(sorted[..at], row[0], row[1..]) <= 1 {
         times(blocks, row) == times_in_pieces(sorted[..at], row[0], row[1..])
@@ -184,6 +188,7 @@ fn gathered(take pieces: List<Piece>) -> Region {
 
 // Extends the last block instead, if it has the same rest.
 fn add_piece(edit blocks: Region, take piece: Piece) {
+  claim if none_is_empty(old blocks) and has_rows((old piece).rest) { none_is_empty(blocks) }
   claim every row: List<Int> {
     if row.size > 0 and (old piece).range.has(row[0]) and holds((old piece).rest, row[1..]) {
       if times(old blocks, row) == 0 { times(blocks, row) == 1 }
@@ -213,6 +218,7 @@ fn merged(take ranges: Values) -> Values {
 
 // Extends the last range instead, if the new one starts inside it or just after it.
 fn add_range(edit values: Values, range: Range) {
+  claim values.size > 0
   claim every value: Int {
     allows(values, value) == (allows(old values, value) or range.has(value))
   }
