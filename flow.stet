@@ -2,7 +2,11 @@
 //
 // Every operation has the same shape here. A row of its result can draw on a row of an input if
 // both are possible, and they agree in the fields that the operation carries over.
-import ./region { Block, Region, has, times, whole_range }
+import ./region {
+  Block, Region, corner, has, has_rows, have_width, holds, none_is_empty, times, whole_range,
+}
+
+part proofs/flow
 
 // How a result is made. `possible` has every row that it could ever hold, each of `width` fields.
 pub data Plan { width: Size, possible: Region, source: Source }
@@ -24,6 +28,29 @@ pub fn outcome(plan: Plan, covered: Map<Text, Region>) -> Outcome {
     }
   }
 
+  // Nothing else is incomplete, or asked for.
+  claim if plan.is_well_formed() {
+    every row: List<Int> {
+      if has(result.incomplete, row) {
+        any table: Text, source: List<Int> {
+          draws_on(plan, row, table, source) and not lists(covered, table, source)
+        }
+      }
+    }
+  }
+
+  claim if plan.is_well_formed() {
+    every table: Text, source: List<Int> {
+      if lists(result.missing, table, source) {
+        any row: List<Int> { draws_on(plan, row, table, source) }
+      }
+    }
+  }
+
+  // No block is empty.
+  claim none_is_empty(result.complete) and none_is_empty(result.incomplete)
+  claim every _, blocks in result.missing { none_is_empty(blocks) }
+
   // Each possible row is in exactly one block, which is complete or incomplete.
   claim every row: List<Int> {
     times(result.complete, row) + times(result.incomplete, row) == Int(has(plan.possible, row))
@@ -38,6 +65,12 @@ pub fn outcome(plan: Plan, covered: Map<Text, Region>) -> Outcome {
 
   found = gaps(plan, plan.possible, covered)
   incomplete = region.simplified(found.flat_map(gap => gap.affected))
+  prove every row: List<Int> {
+    if has(incomplete, row) {
+      any gap in found { has(gap.affected, row) }
+    }
+  }
+
   Outcome {
     complete: region.difference(plan.possible, incomplete),
     incomplete,
@@ -62,11 +95,20 @@ fn gaps(plan: Plan, wanted: [Block], covered: Map<Text, Region>) -> List<Gap> {
   }
 
   claim every gap in result { gap.is_within(plan.possible, covered) }
+  claim if plan.is_well_formed() and have_width(wanted, plan.width) {
+    every gap in result { gap.is_real(plan, wanted) }
+  }
 
   rows = region.intersection(wanted, plan.possible)
   match plan.source {
     :table(table) => {
       missing = region.difference(rows, covered[table])
+      prove every row: List<Int> {
+        if plan.is_well_formed() and has(missing, row) {
+          has(wanted, row) and draws_on(plan, row, table, row)
+        }
+      }
+
       if missing.is_empty() { [] } else { [Gap { table, missing, affected: missing }] }
     }
     :inputs(inputs) => {
@@ -76,7 +118,18 @@ fn gaps(plan: Plan, wanted: [Block], covered: Map<Text, Region>) -> List<Gap> {
           accounts_for(found, earlier, rows, plan.width, covered)
         }
 
-        found.append(input.gaps(rows, plan.width, covered))
+        invariant if plan.is_well_formed() and have_width(wanted, plan.width) {
+          every gap in found { gap.is_real(plan, wanted) }
+        }
+
+        more = input.gaps(rows, plan.width, covered)
+        prove every gap in more {
+          if plan.is_well_formed() and have_width(wanted, plan.width) { gap.is_real(plan, wanted) }
+        } by {
+          real_through_input(gap, plan, wanted, at, rows)
+        }
+
+        found.append(more)
       }
 
       found
@@ -88,6 +141,12 @@ fn gaps(plan: Plan, wanted: [Block], covered: Map<Text, Region>) -> List<Gap> {
 fn Input.gaps(self, rows: [Block], width: Size, covered: Map<Text, Region>) -> List<Gap> {
   claim accounts_for(result, self, rows, width, covered)
   claim every gap in result { gap.is_within(rows, covered) }
+  claim if @fits_into(width)
+      and @plan.is_well_formed()
+      and have_width(rows, width)
+      and none_is_empty(rows) {
+    every gap in result { gap.is_real_through(self, rows, width) }
+  }
 
   gaps(@plan, @drawn_on_by(rows), covered).map(gap => {
     Gap { ..gap, affected: region.intersection(@carried(gap.affected, width), rows) }
@@ -102,7 +161,7 @@ fn missing_by_table(found: [Gap]) -> Map<Text, Region> {
   }
 
   claim every _, blocks in result {
-    every source: List<Int> { times(blocks, source) <= 1 }
+    none_is_empty(blocks) and every source: List<Int> { times(blocks, source) <= 1 }
   }
 
   var by_table = Map<Text, Region>(), missing = Map<Text, Region>()
@@ -127,6 +186,16 @@ pub fn Input.carried(self, blocks: [Block], width: Size) -> Region {
     }
   }
 
+  claim have_width(result, width)
+  claim if @fits_into(width) and have_width(blocks, @positions.size) and none_is_empty(blocks) {
+    every row: List<Int> {
+      if has(result, row) {
+        row.size == width
+          and any inner: List<Int> { has(blocks, inner) and agrees(row, @positions, inner) }
+      }
+    }
+  }
+
   rearranged(blocks, List.filled_by(width, at => @positions.find(at)))
 }
 
@@ -140,13 +209,58 @@ fn rearranged(blocks: [Block], picks: [Size?]) -> Region {
     if has(blocks, row) and agrees(row, picks, picked) { has(result, picked) }
   }
 
-  blocks.map(block => picks.map(pick => if pick is some(at) { block[at] } else { [whole_range] }))
+  claim have_width(result, picks.size)
+  claim every width: Size, picked: List<Int> {
+    if can_pick(picks, width)
+        and have_width(blocks, width)
+        and none_is_empty(blocks)
+        and has(result, picked) {
+      any row: List<Int> { has(blocks, row) and agrees(row, picks, picked) }
+    }
+  }
+
+  moved: Region =
+    blocks.map(block => picks.map(pick => if pick is some(at) { block[at] } else { [whole_range] }))
+  prove every at, block in blocks {
+    every picked: List<Int> {
+      if has_rows(block) and can_pick(picks, block.size) and holds(moved[at], picked) {
+        any row: List<Int> { holds(block, row) and agrees(row, picks, picked) }
+      }
+    }
+  } by {
+    picked_from(block, picks, moved[at], picked)
+  }
+
+  moved
 }
 
 // The claims above are written in these terms.
 
+// Whether each block has rows and the right fields, and no two fields are carried to one place.
+pub spec fn Plan.is_well_formed(self) -> Bool {
+  have_width(@possible, @width) and none_is_empty(@possible) and match @source {
+    :table(_) => true
+    :inputs(inputs) => every input in inputs {
+      input.fits_into(@width) and input.plan.is_well_formed()
+    }
+  }
+}
+
+pub spec fn Input.fits_into(self, width: Int) -> Bool {
+  @positions.size == @plan.width and can_pick(@positions, width)
+}
+
+// Whether the picks name different fields of a row of this width.
+pub spec fn can_pick(picks: [Size?], width: Int) -> Bool {
+  every index, pick in picks {
+    if pick is some(at) {
+      at < width and every earlier in 0..index { picks[earlier] != at }
+    }
+  }
+}
+
 // Whether adding the row `source` to a table could change the `row` of a plan's result.
-spec fn draws_on(plan: Plan, row: [Int], table: Text, source: [Int]) -> Bool {
+pub spec fn draws_on(plan: Plan, row: [Int], table: Text, source: [Int]) -> Bool {
   row.size == plan.width and has(plan.possible, row) and match plan.source {
     :table(name) => name == table and row == source
     :inputs(inputs) => any input in inputs {
@@ -158,13 +272,13 @@ spec fn draws_on(plan: Plan, row: [Int], table: Text, source: [Int]) -> Bool {
 }
 
 // Whether each field of `picked` has the value of the field of `row` that its pick names.
-spec fn agrees(row: [Int], picks: [Size?], picked: [Int]) -> Bool {
+pub spec fn agrees(row: [Int], picks: [Size?], picked: [Int]) -> Bool {
   picked.size == picks.size and every index, pick in picks {
     if pick is some(at) { at < row.size and picked[index] == row[at] }
   }
 }
 
-spec fn lists(tables: Map<Text, Region>, table: Text, source: [Int]) -> Bool {
+pub spec fn lists(tables: Map<Text, Region>, table: Text, source: [Int]) -> Bool {
   tables.get(table) is some(blocks) and has(blocks, source)
 }
 
@@ -198,5 +312,48 @@ spec fn accounts_for(
         and not lists(covered, table, source) {
       any gap in found { gap.links(row, table, source) }
     }
+  }
+}
+
+// Whether each missing row could change a wanted one, and each affected row waits for a missing
+// one.
+spec fn Gap.is_real(self, plan: Plan, wanted: [Block]) -> Bool {
+  have_width(@affected, plan.width)
+    and none_is_empty(@affected)
+    and (every source: List<Int> {
+      if has(@missing, source) {
+        any row: List<Int> { has(wanted, row) and draws_on(plan, row, @table, source) }
+      }
+    })
+    and every row: List<Int> {
+      if has(@affected, row) {
+        any source: List<Int> {
+          has(@missing, source) and draws_on(plan, row, @table, source)
+        }
+      }
+    }
+}
+
+// The same, for these rows of a result and one of its inputs.
+spec fn Gap.is_real_through(self, input: Input, rows: [Block], width: Int) -> Bool {
+  have_width(@affected, width)
+    and none_is_empty(@affected)
+    and (every source: List<Int> {
+      if has(@missing, source) {
+        any row: List<Int> { has(rows, row) and input.leads_to(row, @table, source) }
+      }
+    })
+    and every row: List<Int> {
+      if has(@affected, row) {
+        has(rows, row) and any source: List<Int> {
+          has(@missing, source) and input.leads_to(row, @table, source)
+        }
+      }
+    }
+}
+
+spec fn Input.leads_to(self, row: [Int], table: Text, source: [Int]) -> Bool {
+  any inner: List<Int> {
+    agrees(row, @positions, inner) and draws_on(@plan, inner, table, source)
   }
 }
