@@ -5,8 +5,14 @@ part of completeness
 // Codes count up from 0. The numbers that aren't in use stand for all the values that nobody has
 // named, so "any product but tea" is every number except tea's.
 type Codebook { codes: Map<Text, Int> = Map(), names: List<Text> = [] }
+  claim @names.size == @codes.size
+  claim every code, name in @names { @codes.get(name) == code }
+  claim every name, code in @codes { @names.get(code) == name }
 
 fn Codebook.code(edit self, name: Str) -> Int {
+  claim @names.get(result) == name
+  claim @names == old @names or @names == old @names + [name]
+
   if @codes.get(name) is some(code) { return code }
 
   @codes[name] = @names.size
@@ -16,47 +22,176 @@ fn Codebook.code(edit self, name: Str) -> Int {
 
 // Returns the rows that meet all the conditions, which have been checked against the fields.
 fn Codebook.block(edit self, conditions: [Condition], fields: [Field]) -> Block {
-  block_of(conditions, fields, name => @code(name))
+  proved require can_ask(conditions, fields)
+  claim extends(@names, old @names) and result.size == fields.size
+  claim every words: List<Text> {
+    if extends(words, @names) { selects(result, conditions, fields, words) }
+  }
+
+  block_of(conditions, fields, Codebook {}, edit self)
 }
 
-// The same, for a codebook that's finished. A new name borrows a negative number, which regions
-// treat like any other value that wasn't named.
+// The same, for a codebook that's finished. A new name borrows one of the codes that aren't in use.
 fn Codebook.look_up_block(self, conditions: [Condition], fields: [Field]) -> Block {
+  proved require can_ask(conditions, fields)
+  claim result.size == fields.size
+  claim any start: List<Text> {
+    extends(start, @names) and every words: List<Text> {
+      if extends(words, start) { selects(result, conditions, fields, words) }
+    }
+  }
+
   var new_names = Codebook {}
-  block_of(conditions, fields, name => @codes.get(name) else (-1 - new_names.code(name)))
+  block = block_of(conditions, fields, self, edit new_names)
+  prove (@names + new_names.names).size <= 1 << 48 and extends(@names + new_names.names, @names)
+  block
 }
 
-fn block_of(conditions: [Condition], fields: [Field], code_of: fn(Str) -> Int) -> Block {
-  fields.map(field => {
-    var values: Values? = none
-    for condition in conditions {
-      if condition.field != field.name { continue }
+// A name that isn't `known` goes in `added`, whose codes follow on from the known ones.
+fn block_of(
+  conditions: [Condition],
+  fields: [Field],
+  known: Codebook,
+  edit added: Codebook,
+) -> Block {
+  proved require can_ask(conditions, fields) and are_apart(known, added)
+  claim extends(known.names + added.names, known.names + old added.names)
+    and result.size == fields.size
+  claim every words: List<Text> {
+    if extends(words, known.names + added.names) { selects(result, conditions, fields, words) }
+  }
 
-      allowed = values_of(condition.allowed, code_of)
-      values = if values is some(earlier) { region.shared(earlier, allowed) } else { allowed }
+  var block = Block()
+  block.reserve(fields.size)
+  for at, field in fields {
+    invariant extends(known.names + added.names, known.names + old added.names) and block.size == at
+    invariant every words: List<Text>, index: Size {
+      if index < at and extends(words, known.names + added.names) {
+        is_choice(block[index], conditions, fields[index].name, words)
+      }
     }
 
-    values else [whole_range]
-  })
+    block.push(values_for(field.name, conditions, known, edit added))
+  }
+
+  block
 }
 
-fn values_of(allowed: Allowed, code_of: fn(Str) -> Int) -> Values {
+// Returns the values of one field that meet all the conditions on it.
+fn values_for(
+  field: Str,
+  conditions: [Condition],
+  known: Codebook,
+  edit added: Codebook,
+) -> Values {
+  proved require are_apart(known, added)
+  claim extends(known.names + added.names, known.names + old added.names)
+  claim every words: List<Text> {
+    if extends(words, known.names + added.names) { is_choice(result, conditions, field, words) }
+  }
+
+  var values: Values? = none
+  for at, condition in conditions {
+    invariant extends(known.names + added.names, known.names + old added.names)
+    invariant every words: List<Text> {
+      if extends(words, known.names + added.names) {
+        is_choice(values else [whole_range], conditions[..at], field, words)
+      }
+    }
+
+    if condition.field != field { continue }
+
+    allowed = values_of(condition.allowed, known, edit added)
+    values = if values is some(earlier) { region.shared(earlier, allowed) } else { allowed }
+  }
+
+  values else [whole_range]
+}
+
+fn values_of(allowed: Allowed, known: Codebook, edit added: Codebook) -> Values {
+  proved require are_apart(known, added)
+  claim extends(known.names + added.names, known.names + old added.names)
+  claim every words: List<Text>, value: Int {
+    if extends(words, known.names + added.names) {
+      allows(result, value) == allowed.permits(value, words)
+    }
+  }
+
   match allowed {
-    :one_of(names) => names.map(name => only(code_of(name)))
-    :none_of(names) => region.without([whole_range], names.map(name => only(code_of(name))))
+    :one_of(names) => codes_of(names, known, edit added)
+    :none_of(names) => region.without([whole_range], codes_of(names, known, edit added))
     :within(intervals) => intervals.map(each => Range { low: each.low, high: each.high })
   }
 }
 
-fn only(code: Int) -> Range { Range { low: code, high: code } }
+fn codes_of(names: [Text], known: Codebook, edit added: Codebook) -> Values {
+  proved require are_apart(known, added)
+  claim extends(known.names + added.names, known.names + old added.names)
+    and result.size == names.size
+  claim every words: List<Text>, value: Int {
+    if extends(words, known.names + added.names) {
+      allows(result, value) == (words.get(value) is some(word) and names.has(word))
+    }
+  }
+
+  var values = Values()
+  values.reserve(names.size)
+  for at, name in names {
+    invariant extends(known.names + added.names, known.names + old added.names)
+      and values.size == at
+    invariant every index, range in values {
+      range.low == range.high and (known.names + added.names).get(range.low) == names[index]
+    }
+
+    code = code_of(name, known, edit added)
+    values.push(Range { low: code, high: code })
+  }
+
+  values
+}
+
+fn code_of(name: Str, known: Codebook, edit added: Codebook) -> Int {
+  proved require are_apart(known, added)
+  claim extends(known.names + added.names, known.names + old added.names)
+  claim (known.names + added.names).get(result) == name
+
+  known.codes.get(name) else (known.names.size + added.code(name))
+}
 
 // Returns every row that the fields allow.
 fn Codebook.whole_block(edit self, fields: [Field]) -> Block {
-  fields.map(field => match field.domain {
-    :listed(names) => names.map(name => only(@code(name)))
+  proved require can_declare(fields)
+  claim extends(@names, old @names) and result.size == fields.size and has_rows(result)
+  claim every words: List<Text>, row: Row {
+    if extends(words, @names) { holds(result, row.values(fields)) == row.fits(fields, words) }
+  }
+
+  var block = Block()
+  for at, field in fields {
+    invariant extends(@names, old @names) and block.size == at and has_rows(block)
+    invariant every words: List<Text>, index: Size, value: Int {
+      if index < at and extends(words, @names) {
+        allows(block[index], value) == fields[index].domain.admits(value, words)
+      }
+    }
+
+    block.push(@all_values(field.domain))
+  }
+
+  block
+}
+
+fn Codebook.all_values(edit self, domain: Domain) -> Values {
+  claim extends(@names, old @names) and if domain.has_values() { result.size > 0 }
+  claim every words: List<Text>, value: Int {
+    if extends(words, @names) { allows(result, value) == domain.admits(value, words) }
+  }
+
+  match domain {
+    :listed(names) => codes_of(names.keys(), Codebook {}, edit self)
     :any_text => [whole_range]
     :numbers(bounds) => [Range { low: bounds.low, high: bounds.high }]
-  })
+  }
 }
 
 // Describes each block of a simplified region that lies within the fields' domains. They're sorted,
@@ -105,4 +240,35 @@ fn all_but(names: [Text]) -> Allowed? {
 
 fn Codebook.names_in(self, values: Values) -> List<Text> {
   values.flat_map(range => copy @names[range.low..=range.high]).sorted()
+}
+
+// The claims above are written in these terms.
+
+// The row as a block sees it.
+spec fn Row.values(self, fields: [Field]) -> [Int] {
+  claim result.size == fields.size
+    and every at, field in fields { result[at] == @value(field.name) }
+  claim every value in result { Int.min_value() <= value <= Int.max_value() }
+
+  fields.map(field => @value(field.name))
+}
+
+spec fn are_apart(known: Codebook, added: Codebook) -> Bool {
+  (known.names + added.names).all_distinct(word => word)
+}
+
+// Whether the block holds just the rows that meet the conditions.
+spec fn selects(block: Block, conditions: [Condition], fields: [Field], words: [Text]) -> Bool {
+  every row: Row {
+    holds(block, row.values(fields)) == row.meets(conditions, words)
+  }
+}
+
+// Whether these are just the values that meet the conditions on one field.
+spec fn is_choice(values: [Range], conditions: [Condition], field: Text, words: [Text]) -> Bool {
+  every value: Int {
+    allows(values, value) == every condition in conditions {
+      if condition.field == field { condition.allowed.permits(value, words) }
+    }
+  }
 }

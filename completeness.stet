@@ -3,9 +3,12 @@
 pub module
 
 import ./flow { Input, Outcome, Plan, Source }
-import ./region { Block, Range, Region, Values, whole_range }
+import ./region {
+  Block, Range, Region, Values, allows, has, has_rows, have_width, holds, none_is_empty, times,
+  whole_range,
+}
 
-part codebook, conditions, fields, planner, problem, query, report
+part codebook, conditions, fields, meaning, planner, problem, query, report
 
 // Says that every row of `table` that meets all the conditions has arrived. With no conditions, it
 // covers the whole table.

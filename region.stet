@@ -93,11 +93,30 @@ fn have_common_value(a: Values, b: Values) -> Bool {
 fn Range.meets(self, other: Range) -> Bool { @low <= other.high and other.low <= @high }
 
 // Returns the values of one field that are in both `a` and `b`.
-pub fn shared(a: Values, b: Values) -> Values { without(a, without(a, b)) }
+pub fn shared(a: Values, b: Values) -> Values {
+  claim every value: Int {
+    allows(result, value) == (allows(a, value) and allows(b, value))
+  }
+
+  without(a, without(a, b))
+}
 
 // Returns the values of one field that are in `kept` and not in `removed`.
 pub fn without(kept: Values, removed: Values) -> Values {
-  difference([[kept]], [[removed]]).flat_map(block => block[0])
+  claim every value: Int {
+    allows(result, value) == (allows(kept, value) and not allows(removed, value))
+  }
+
+  blocks = difference([[kept]], [[removed]])
+  prove every value: Int {
+    has(blocks, [value]) == (allows(kept, value) and not allows(removed, value))
+  }
+
+  prove every value: Int {
+    has(blocks, [value]) == any block in blocks { allows(block[0], value) }
+  }
+
+  blocks.flat_map(block => block[0])
 }
 
 // The claims above are written in these terms.
