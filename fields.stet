@@ -8,14 +8,27 @@ type Domain = listed(Set<Text>) | any_text | numbers(Interval)
 
 // A category whose values are all known. Statements about each of them add up to the whole.
 pub fn category(name: Str, values: [Text]) -> Field {
+  claim result.name == name
+    and result.domain is :listed(known)
+    and every value: Text { known.has(value) == values.has(value) }
+
   Field { name, domain: :listed(Set.of(values)) }
 }
 
 // A category that can have any value. Naming values never covers the ones that weren't named.
-pub fn open_category(name: Str) -> Field { Field { name, domain: :any_text } }
+pub fn open_category(name: Str) -> Field {
+  claim result.name == name and result.domain is :any_text
+
+  Field { name, domain: :any_text }
+}
 
 // A whole number from `low` to `high`, including both.
 pub fn number(name: Str, low: Int = Int.min_value(), high: Int = Int.max_value()) -> Field {
+  claim result.name == name
+    and result.domain is :numbers(bounds)
+    and bounds.low == low
+    and bounds.high == high
+
   Field { name, domain: :numbers(Interval { low, high }) }
 }
 
@@ -29,6 +42,9 @@ fn Domain.is_empty(self) -> Bool {
 
 // Lets the field have the other one's values too.
 fn Field.widen(edit self, other: Field) fails Problem {
+  claim @name == old @name and succeeds == (old @domain).is_like(other.domain)
+  claim if succeeds { @domain.is_union_of(old @domain, other.domain) }
+
   if edit @domain is :listed(values) and other.domain is :listed(more) {
     return values.add_all(more)
   }
@@ -45,6 +61,12 @@ fn Field.widen(edit self, other: Field) fails Problem {
 // that one which only one side has isn't taken for a typing mistake. An open category defers to a
 // listed one, or reports would have to spell out the whole list.
 fn Field.joined_to(self, other: Field) -> Field fails Problem {
+  proved require @name == other.name
+  claim succeeds == @domain.is_like(other.domain)
+  claim if succeeds {
+    result.name == @name and result.domain.is_join_of(@domain, other.domain)
+  }
+
   match (@domain, other.domain) {
     (:listed(_), :any_text) => self
     (:any_text, :listed(_)) => other
@@ -61,6 +83,7 @@ fn Field.joined_to(self, other: Field) -> Field fails Problem {
 fn categories_first(fields: [Field]) -> List<Field> {
   claim is_permutation(result, fields)
   claim if are_distinct(fields) { are_distinct(result) }
+  claim every name: Text { has_field(result, name) == has_field(fields, name) }
 
   fields.sorted_by(field => field.domain is :numbers(_))
 }
@@ -92,5 +115,32 @@ spec fn Domain.has_values(self) -> Bool {
     :listed(values) => values.size > 0
     :any_text => true
     :numbers(bounds) => bounds.low <= bounds.high
+  }
+}
+
+spec fn has_field(fields: [Field], name: Text) -> Bool {
+  any field in fields { field.name == name }
+}
+
+// Whether both are categories, or both are numbers.
+spec fn Domain.is_like(self, other: Domain) -> Bool {
+  (self is :numbers(_)) == (other is :numbers(_))
+}
+
+spec fn Domain.is_union_of(self, a: Domain, b: Domain) -> Bool {
+  match (a, b) {
+    (:listed(x), :listed(y)) => self is :listed(both)
+      and every value: Text { both.has(value) == (x.has(value) or y.has(value)) }
+    (:numbers(x), :numbers(y)) =>
+      self is :numbers(both) and both.low == min(x.low, y.low) and both.high == max(x.high, y.high)
+    else => a.is_like(b) and self is :any_text
+  }
+}
+
+spec fn Domain.is_join_of(self, a: Domain, b: Domain) -> Bool {
+  match (a, b) {
+    (:listed(_), :any_text) => identical(self, a)
+    (:any_text, :listed(_)) => identical(self, b)
+    else => @is_union_of(a, b)
   }
 }
