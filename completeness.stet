@@ -2,13 +2,14 @@
 
 pub module
 
-import ./flow { Input, Outcome, Plan, Source }
+import ./flow { Input, Outcome, Plan, Source, agrees, draws_on, lists }
 import ./region {
   Block, Range, Region, Values, allows, has, has_rows, have_width, holds, none_is_empty, times,
   whole_range,
 }
 
 part codebook, conditions, fields, meaning, planner, problem, query, report
+part proofs/planner
 
 // Says that every row of `table` that meets all the conditions has arrived. With no conditions, it
 // covers the whole table.

@@ -352,7 +352,14 @@ spec fn Gap.is_real_through(self, input: Input, rows: [Block], width: Int) -> Bo
     }
 }
 
-spec fn Input.leads_to(self, row: [Int], table: Text, source: [Int]) -> Bool {
+// Whether some possible row of the input agrees with this row of the result.
+pub spec fn Input.reaches(self, row: [Int]) -> Bool {
+  any inner: List<Int> {
+    agrees(row, @positions, inner) and has(@plan.possible, inner)
+  }
+}
+
+pub spec fn Input.leads_to(self, row: [Int], table: Text, source: [Int]) -> Bool {
   any inner: List<Int> {
     agrees(row, @positions, inner) and draws_on(@plan, inner, table, source)
   }

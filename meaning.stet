@@ -9,6 +9,14 @@ spec data Row { cells: SpecMap<Text, Int> }
 
 spec fn Row.value(self, name: Text) -> Int { @cells.get(name) else 0 }
 
+spec fn Row.with_value(self, name: Text, value: Int) -> Row {
+  Row { cells: @cells.with_entry(name, value) }
+}
+
+spec fn Row.agrees_in(self, names: [Text], other: Row) -> Bool {
+  every name in names { @value(name) == other.value(name) }
+}
+
 // Whether `words` begins with `start`, and has no word twice. A claim about every such list covers
 // any values that rows could have, whether or not anyone has named them.
 spec fn extends(words: [Text], start: [Text]) -> Bool {

@@ -5,10 +5,15 @@ part of completeness
 type Planner { ledger: read Ledger, codebook: Codebook = Codebook {}, tables: Set<Text> = Set() }
 
 type Planned { fields: List<Field>, plan: Plan }
-  claim are_distinct(@fields)
+  claim are_distinct(@fields) and @plan.width == @fields.size and @plan.is_well_formed()
 
 fn Planned.new(take fields: List<Field>, take possible: Region, take source: Source) -> Planned {
   proved require are_distinct(fields)
+    and have_width(possible, fields.size)
+    and none_is_empty(possible)
+  proved require if source is :inputs(inputs) {
+    every input in inputs { input.fits_into(fields.size) and input.plan.is_well_formed() }
+  }
 
   Planned { plan: Plan { width: fields.size, possible, source }, fields }
 }
@@ -43,11 +48,14 @@ fn Planner.plan_filter(edit self, take input: Planned, alternatives: [List<Condi
 // Only the keys are carried over. A total can have any value, even if it's named after a field of
 // the input, so a filter on it never excuses a group from being complete.
 fn plan_group(take input: Planned, keys: [Text], totals: [Text]) -> Planned fails Problem {
+  claim if succeeds { result.is_group_of(old input, keys) }
+
   for key in keys { _ = field_named(input.fields, key) }
   key_fields = input.fields.filter(field => keys.has(field.name))
   fields = key_fields + totals.map(total => number(total))
   check_distinct(fields)
 
+  spec planned = input
   rows = input.into_input(key_fields)
   possible = if keys.is_empty() {
     [Block.filled(fields.size, [whole_range])]
@@ -55,24 +63,113 @@ fn plan_group(take input: Planned, keys: [Text], totals: [Text]) -> Planned fail
     region.simplified(rows.carried(rows.plan.possible, fields.size))
   }
 
+  prove every row: Row, member: Row {
+    member.shares(row, planned.fields, key_fields) == member.agrees_in(keys, row)
+  }
+
+  prove every row: Row {
+    rows.reaches(row.values(fields))
+      == any member: Row { member.agrees_in(keys, row) and planned.can_hold(member) }
+  } by {
+    reaches_by_name(rows, planned, key_fields, fields, row)
+  }
+
+  prove every row: Row, table: Text, source: List<Int> {
+    rows.leads_to(row.values(fields), table, source) == any member: Row {
+      member.agrees_in(keys, row) and planned.draws_on(member, table, source)
+    }
+  } by {
+    leads_by_name(rows, planned, key_fields, fields, row, table, source)
+  }
+
+  prove every row: Row {
+    has(possible, row.values(fields)) == (keys.size == 0 or rows.reaches(row.values(fields)))
+  }
+
   Planned(fields, possible, :inputs([rows]))
 }
 
 fn plan_rename(take input: Planned, field: Str, new_name: Str) -> Planned fails Problem {
+  claim if succeeds { result.is_renaming_of(old input, field, new_name) }
+
   at = position_of(input.fields, field) else fail :unknown_field(field)
   input.fields[at].name = new_name
   check_distinct(input.fields)
+  prove every row: Row {
+    row.values(input.fields)
+      == row.with_value(field, row.value(new_name)).values((old input).fields)
+  }
+
   input
 }
 
 fn plan_union(take first: Planned, take others: List<Planned>) -> Planned fails Problem {
-  var fields = first.fields
-  for other in others { widen_all(edit fields, other.fields) }
+  claim if succeeds { result.is_union_of([old first] + old others) }
+
+  spec all = [first] + others
+  fields = united_fields(first.fields, others)
+  prove every each in all { takes_in(fields, each.fields) }
 
   var inputs: List<Input> = [first.into_input(fields)]
-  for other in take others { inputs.push(other.into_input(fields)) }
-  possible = inputs.flat_map(input => input.carried(input.plan.possible, fields.size))
-  Planned(fields, region.simplified(possible), :inputs(inputs))
+  for at, other in take others {
+    invariant inputs.size == at + 1 and every index, input in inputs {
+      carries(input, all[index], fields) and input.fits_into(fields.size)
+    }
+
+    inputs.push(other.into_input(fields))
+  }
+
+  prove every at, input in inputs { stands_for(input, all[at], fields) } by {
+    carried_whole(input, all[at], fields)
+  }
+
+  possible = region.simplified(carried_from_all(inputs, fields.size))
+  prove every row: Row {
+    has(possible, row.values(fields)) == any input in inputs { input.reaches(row.values(fields)) }
+  }
+
+  prove every row: Row {
+    has(possible, row.values(fields)) == any each in all { each.can_hold(row) }
+  }
+
+  prove every row: Row, table: Text, source: List<Int> {
+    (any input in inputs { input.leads_to(row.values(fields), table, source) })
+      == any each in all { each.draws_on(row, table, source) }
+  }
+
+  Planned(fields, possible, :inputs(inputs))
+}
+
+fn carried_from_all(inputs: [Input], width: Size) -> Region {
+  proved require every input in inputs { input.fits_into(width) and input.plan.is_well_formed() }
+  claim have_width(result, width)
+  claim every row: List<Int> {
+    if row.size == width {
+      has(result, row) == any input in inputs { input.reaches(row) }
+    }
+  }
+
+  inputs.flat_map(input => input.carried(input.plan.possible, width))
+}
+
+fn united_fields(first: [Field], others: [Planned]) -> List<Field> fails Problem {
+  proved require are_distinct(first)
+  claim if succeeds {
+    are_distinct(result)
+      and takes_in(result, first)
+      and every other in others { takes_in(result, other.fields) }
+  }
+
+  var fields = copy first
+  for at, other in others {
+    invariant are_distinct(fields)
+      and takes_in(fields, first)
+      and every earlier in others[..at] { takes_in(fields, earlier.fields) }
+
+    widen_all(edit fields, other.fields)
+  }
+
+  fields
 }
 
 // Lets the fields of a union have the values of one more of its inputs.
@@ -91,6 +188,10 @@ fn widen_all(edit fields: List<Field>, others: [Field]) fails Problem {
       and every at, field in fields { field.is_widened((old fields)[at], others) }
   }
 
+  claim if succeeds {
+    are_distinct(fields) and takes_in(fields, old fields) and takes_in(fields, others)
+  }
+
   for other in others { _ = field_named(fields, other.name) }
   for at, edit field in fields {
     invariant every index in 0..at { fields[index].is_widened((old fields)[index], others) }
@@ -100,12 +201,30 @@ fn widen_all(edit fields: List<Field>, others: [Field]) fails Problem {
 }
 
 fn plan_join(take left: Planned, take right: Planned, on: [Text]) -> Planned fails Problem {
+  claim if succeeds { result.is_join_of(old left, old right) }
+
   fields = joined_fields(left.fields, right.fields, on)
   (a, b) = (left.into_input(fields), right.into_input(fields))
+  proof {
+    carried_whole(a, old left, fields)
+    carried_whole(b, old right, fields)
+  }
+
   possible = region.intersection(
     a.carried(a.plan.possible, fields.size),
     b.carried(b.plan.possible, fields.size),
   )
+
+  prove every row: Row {
+    has(possible, row.values(fields))
+      == (a.reaches(row.values(fields)) and b.reaches(row.values(fields)))
+  }
+
+  prove every row: Row, words: List<Text> {
+    if row.fits((old left).fields, words) and row.fits((old right).fields, words) {
+      row.fits(fields, words)
+    }
+  }
 
   Planned(fields, possible, :inputs([a, b]))
 }
@@ -143,6 +262,8 @@ fn joined_fields(left: [Field], right: [Field], on: [Text]) -> List<Field> fails
 
 // Carries each field over to the one of `result_fields` that has its name, if there is one.
 fn Planned.into_input(take self, result_fields: [Field]) -> Input {
+  claim carries(result, old self, result_fields) and result.fits_into(result_fields.size)
+
   Input { positions: @fields.map(field => position_of(result_fields, field.name)), plan: @plan }
 }
 
@@ -181,4 +302,106 @@ spec fn Field.is_joined(self, left: [Field], right: [Field]) -> Bool {
       a.name == @name and b.name == @name and @domain.is_join_of(a.domain, b.domain)
     }
   }
+}
+
+spec fn Planned.can_hold(self, row: Row) -> Bool { has(@plan.possible, row.values(@fields)) }
+
+spec fn Planned.draws_on(self, row: Row, table: Text, source: [Int]) -> Bool {
+  draws_on(@plan, row.values(@fields), table, source)
+}
+
+// Whether every possible row has values that the fields allow.
+spec fn Planned.keeps_to_fields(self, words: [Text]) -> Bool {
+  every row: Row {
+    if @can_hold(row) { row.fits(@fields, words) }
+  }
+}
+
+spec fn Planned.is_group_of(self, input: Planned, keys: [Text]) -> Bool {
+  (every row: Row {
+    @can_hold(row)
+      == (keys.size == 0
+        or any member: Row { member.agrees_in(keys, row) and input.can_hold(member) })
+  })
+    and (every row: Row, table: Text, source: List<Int> {
+      @draws_on(row, table, source) == any member: Row {
+        member.agrees_in(keys, row) and input.draws_on(member, table, source)
+      }
+    })
+    and every words: List<Text> {
+      if input.keeps_to_fields(words) { @keeps_to_fields(words) }
+    }
+}
+
+spec fn Planned.is_renaming_of(self, input: Planned, field: Text, new_name: Text) -> Bool {
+  (every row: Row {
+    @can_hold(row) == input.can_hold(row.with_value(field, row.value(new_name)))
+  })
+    and (every row: Row, table: Text, source: List<Int> {
+      @draws_on(row, table, source)
+        == input.draws_on(row.with_value(field, row.value(new_name)), table, source)
+    })
+    and every words: List<Text> {
+      if input.keeps_to_fields(words) { @keeps_to_fields(words) }
+    }
+}
+
+spec fn Planned.is_union_of(self, inputs: [Planned]) -> Bool {
+  (every row: Row {
+    @can_hold(row) == any input in inputs { input.can_hold(row) }
+  })
+    and (every row: Row, table: Text, source: List<Int> {
+      @draws_on(row, table, source) == any input in inputs { input.draws_on(row, table, source) }
+    })
+    and every words: List<Text> {
+      if every input in inputs { input.keeps_to_fields(words) } { @keeps_to_fields(words) }
+    }
+}
+
+spec fn Planned.is_join_of(self, left: Planned, right: Planned) -> Bool {
+  (every row: Row {
+    @can_hold(row) == (left.can_hold(row) and right.can_hold(row))
+  })
+    and (every row: Row, table: Text, source: List<Int> {
+      @draws_on(row, table, source)
+        == (@can_hold(row)
+          and (left.draws_on(row, table, source) or right.draws_on(row, table, source)))
+    })
+    and every words: List<Text> {
+      if left.keeps_to_fields(words) and right.keeps_to_fields(words) { @keeps_to_fields(words) }
+    }
+}
+
+// Whether this input has that plan, and carries each of its fields to the `kept` one of that name.
+spec fn carries(input: Input, planned: Planned, kept: [Field]) -> Bool {
+  identical(input.plan, planned.plan)
+    and input.positions.size == planned.fields.size
+    and every at, field in planned.fields {
+      if input.positions[at] is some(to) {
+        to < kept.size and kept[to].name == field.name
+      } else {
+        not has_field(kept, field.name)
+      }
+    }
+}
+
+spec fn stands_for(input: Input, planned: Planned, fields: [Field]) -> Bool {
+  (every row: Row { input.reaches(row.values(fields)) == planned.can_hold(row) })
+    and every row: Row, table: Text, source: List<Int> {
+      input.leads_to(row.values(fields), table, source) == planned.draws_on(row, table, source)
+    }
+}
+
+spec fn Row.shares(self, other: Row, fields: [Field], kept: [Field]) -> Bool {
+  every field in fields {
+    if has_field(kept, field.name) { @value(field.name) == other.value(field.name) }
+  }
+}
+
+// Whether `fields` have the same names as the `others`, and allow all the rows that those do.
+spec fn takes_in(fields: [Field], others: [Field]) -> Bool {
+  (every name: Text { has_field(fields, name) == has_field(others, name) })
+    and every row: Row, words: List<Text> {
+      if row.fits(others, words) { row.fits(fields, words) }
+    }
 }

@@ -1,0 +1,102 @@
+// Lemmas for the claims in planner.stet.
+
+part of completeness
+
+// A row that has these values in these fields.
+spec fn row_of(values: [Int], fields: [Field]) -> Row {
+  require values.size == fields.size,
+    every value in values { Int.min_value() <= value <= Int.max_value() }
+  claim if are_distinct(fields) {
+    every at, field in fields { result.value(field.name) == values[at] }
+  }
+
+  if fields.size == 0 { return Row { cells: SpecMap<Text, Int>() } }
+
+  last = fields.size - 1
+  row_of(values[..last], fields[..last]).with_value(fields[last].name, values[last])
+}
+
+// Whatever a block holds stands for some row.
+proof fn names_for(values: List<Int>, fields: [Field]) {
+  require are_distinct(fields) and values.size == fields.size
+  claim any row: Row { row.values(fields) == values }
+
+  prove row_of(values, fields).values(fields) == values
+}
+
+// Agreeing by position is the same as agreeing by name.
+proof fn agrees_by_name(
+  input: Input,
+  planned: Planned,
+  kept: [Field],
+  fields: [Field],
+  row: Row,
+  member: Row,
+) {
+  require carries(input, planned, kept) and kept.is_prefix_of(fields)
+  claim agrees(row.values(fields), input.positions, member.values(planned.fields))
+    == member.shares(row, planned.fields, kept)
+}
+
+proof fn reaches_by_name(input: Input, planned: Planned, kept: [Field], fields: [Field], row: Row) {
+  require carries(input, planned, kept) and kept.is_prefix_of(fields)
+  claim input.reaches(row.values(fields)) == any member: Row {
+    member.shares(row, planned.fields, kept) and planned.can_hold(member)
+  }
+
+  prove every member: Row {
+    agrees(row.values(fields), input.positions, member.values(planned.fields))
+      == member.shares(row, planned.fields, kept)
+  } by {
+    agrees_by_name(input, planned, kept, fields, row, member)
+  }
+
+  prove every inner: List<Int> {
+    if inner.size == planned.fields.size {
+      any member: Row { member.values(planned.fields) == inner }
+    }
+  } by {
+    names_for(inner, planned.fields)
+  }
+}
+
+proof fn leads_by_name(
+  input: Input,
+  planned: Planned,
+  kept: [Field],
+  fields: [Field],
+  row: Row,
+  table: Text,
+  source: List<Int>,
+) {
+  require carries(input, planned, kept) and kept.is_prefix_of(fields)
+  claim input.leads_to(row.values(fields), table, source) == any member: Row {
+    member.shares(row, planned.fields, kept) and planned.draws_on(member, table, source)
+  }
+
+  prove every member: Row {
+    agrees(row.values(fields), input.positions, member.values(planned.fields))
+      == member.shares(row, planned.fields, kept)
+  } by {
+    agrees_by_name(input, planned, kept, fields, row, member)
+  }
+
+  prove every inner: List<Int> {
+    if inner.size == planned.fields.size {
+      any member: Row { member.values(planned.fields) == inner }
+    }
+  } by {
+    names_for(inner, planned.fields)
+  }
+}
+
+// If every field is carried over, the input's row is the result's.
+proof fn carried_whole(input: Input, planned: Planned, fields: [Field]) {
+  require carries(input, planned, fields)
+    and every field in planned.fields { has_field(fields, field.name) }
+  claim stands_for(input, planned, fields)
+
+  prove every row: Row, inner: List<Int> {
+    agrees(row.values(fields), input.positions, inner) == (inner == row.values(planned.fields))
+  }
+}
