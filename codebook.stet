@@ -31,7 +31,33 @@ fn Codebook.block(edit self, conditions: [Condition], fields: [Field]) -> Block 
   block_of(conditions, fields, Codebook {}, edit self)
 }
 
-// The same, for a codebook that's finished. A new name borrows one of the codes that aren't in use.
+// Returns the rows that meet all the conditions of at least one alternative.
+fn Codebook.blocks(edit self, alternatives: [List<Condition>], fields: [Field]) -> Region {
+  proved require every conditions in alternatives { can_ask(conditions, fields) }
+  claim extends(@names, old @names)
+  claim every words: List<Text>, row: Row {
+    if extends(words, @names) {
+      has(result, row.values(fields)) == row.meets_any(alternatives, words)
+    }
+  }
+
+  var blocks = Region()
+  for at, conditions in alternatives {
+    invariant extends(@names, old @names) and blocks.size == at
+    invariant every words: List<Text>, index: Size {
+      if index < at and extends(words, @names) {
+        selects(blocks[index], alternatives[index], fields, words)
+      }
+    }
+
+    blocks.push(@block(conditions, fields))
+  }
+
+  blocks
+}
+
+// The same as `block`, for a codebook that's finished. A new name borrows one of the codes that
+// aren't in use.
 fn Codebook.look_up_block(self, conditions: [Condition], fields: [Field]) -> Block {
   proved require can_ask(conditions, fields)
   claim result.size == fields.size

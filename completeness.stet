@@ -15,9 +15,11 @@ part proofs/planner
 // covers the whole table.
 pub data Statement { id: Text, table: Text, conditions: List<Condition> }
 
+type Tables = Map<Text, List<Field>>
+
 // The tables, and the statements that stand. It keeps no conclusions, so none can outlive a
 // withdrawal.
-pub type Ledger { tables: Map<Text, List<Field>>, standing: Map<Text, Statement> }
+pub type Ledger { tables: Tables, standing: Map<Text, Statement> }
   claim every _, fields in @tables { can_declare(fields) }
   claim every id, statement in @standing {
     statement.id == id and can_state(@tables, statement.table, statement.conditions)
@@ -112,6 +114,6 @@ spec fn can_declare(fields: [Field]) -> Bool {
   are_distinct(fields) and every field in fields { field.domain.has_values() }
 }
 
-spec fn can_state(tables: Map<Text, List<Field>>, table: Text, conditions: [Condition]) -> Bool {
+spec fn can_state(tables: Tables, table: Text, conditions: [Condition]) -> Bool {
   tables.get(table) is some(fields) and can_ask(conditions, fields)
 }

@@ -5,12 +5,29 @@ part of completeness
 
 // A row has a number under each name. For a category, that's the position of its value in a list of
 // `words`, and any other number stands for a value that isn't in the list.
-spec data Row { cells: SpecMap<Text, Int> }
+data Row { names: List<Text>, numbers: List<Int> }
 
-spec fn Row.value(self, name: Text) -> Int { @cells.get(name) else 0 }
+spec fn Row.value(self, name: Text) -> Int {
+  opaque
 
-spec fn Row.with_value(self, name: Text, value: Int) -> Row {
-  Row { cells: @cells.with_entry(name, value) }
+  claim Int.min_value() <= result <= Int.max_value()
+
+  @numbers.get(@names.find(name) else -1) else 0
+}
+
+// The same row, with two names exchanged.
+spec fn Row.swapped(self, a: Text, b: Text) -> Row {
+  opaque
+
+  require every name in [a, b] { name.size <= Size.max_items() and is_utf8(name) }
+  claim every name: Text {
+    result.value(name) == @value(if name == a { b } else if name == b { a } else { name })
+  }
+
+  Row {
+    names: @names.map(name => if name == a { b } else if name == b { a } else { name }),
+    numbers: @numbers,
+  }
 }
 
 spec fn Row.agrees_in(self, names: [Text], other: Row) -> Bool {
@@ -25,6 +42,10 @@ spec fn extends(words: [Text], start: [Text]) -> Bool {
 
 spec fn Row.meets(self, conditions: [Condition], words: [Text]) -> Bool {
   every condition in conditions { condition.allowed.permits(@value(condition.field), words) }
+}
+
+spec fn Row.meets_any(self, alternatives: [List<Condition>], words: [Text]) -> Bool {
+  any conditions in alternatives { @meets(conditions, words) }
 }
 
 spec fn Allowed.permits(self, value: Int, words: [Text]) -> Bool {
@@ -45,5 +66,72 @@ spec fn Domain.admits(self, value: Int, words: [Text]) -> Bool {
     :listed(names) => words.get(value) is some(word) and names.has(word)
     :any_text => true
     :numbers(bounds) => bounds.low <= value <= bounds.high
+  }
+}
+
+// Whether some contents of the tables would give the result this row. Only the names of the
+// result's own fields count, and a total could have any value.
+spec fn Step.can_give(self, row: Row, tables: Tables, words: [Text]) -> Bool {
+  match self {
+    :table(name) => tables.get(name) is some(fields) and row.fits(fields, words)
+    :filter(input, alternatives) =>
+      input.can_give(row, tables, words) and row.meets_any(alternatives, words)
+    :group(input, keys, _) => keys.size == 0 or any member: Row {
+      member.agrees_in(keys, row) and input.can_give(member, tables, words)
+    }
+    :rename(input, field, new_name) => input.can_give(row.swapped(field, new_name), tables, words)
+    :union(first, others) => first.can_give(row, tables, words)
+      or any other in others { other.can_give(row, tables, words) }
+    :join(left, right, _) =>
+      left.can_give(row, tables, words) and right.can_give(row, tables, words)
+  }
+}
+
+// Whether the row `source` of a table could go into this row of the result, and so change it.
+spec fn Step.depends_on(
+  self,
+  row: Row,
+  table: Text,
+  source: Row,
+  tables: Tables,
+  words: [Text],
+) -> Bool {
+  claim if result {
+    @reads(table) and tables.get(table) is some(fields) and source.fits(fields, words)
+  }
+
+  match self {
+    :table(name) => name == table
+      and tables.get(name) is some(fields)
+      and row.fits(fields, words)
+      and every field in fields { source.value(field.name) == row.value(field.name) }
+    :filter(input, alternatives) =>
+      input.depends_on(row, table, source, tables, words) and row.meets_any(alternatives, words)
+    :group(input, keys, _) => any member: Row {
+      member.agrees_in(keys, row) and input.depends_on(member, table, source, tables, words)
+    }
+    :rename(input, field, new_name) =>
+      input.depends_on(row.swapped(field, new_name), table, source, tables, words)
+    :union(first, others) => first.depends_on(row, table, source, tables, words)
+      or any other in others { other.depends_on(row, table, source, tables, words) }
+    :join(left, right, _) => @can_give(row, tables, words)
+      and (left.depends_on(row, table, source, tables, words)
+        or right.depends_on(row, table, source, tables, words))
+  }
+}
+
+spec fn Step.reads(self, table: Text) -> Bool {
+  match self {
+    :table(name) => name == table
+    :filter(input, _) | :group(input, _, _) | :rename(input, _, _) => input.reads(table)
+    :union(first, others) => first.reads(table) or any other in others { other.reads(table) }
+    :join(left, right, _) => left.reads(table) or right.reads(table)
+  }
+}
+
+// Whether a statement that stands says that this row of the table has arrived, if it exists.
+spec fn Ledger.covers(self, table: Text, source: Row, words: [Text]) -> Bool {
+  any _, statement in @standing {
+    statement.table == table and source.meets(statement.conditions, words)
   }
 }

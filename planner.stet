@@ -19,17 +19,40 @@ fn Planned.new(take fields: List<Field>, take possible: Region, take source: Sou
 }
 
 fn Planner.plan(edit self, step: Step) -> Planned fails Problem {
+  claim @follows(old self)
+  claim if succeeds { @has_planned(result, step) }
+
   match step {
     :table(table) => @plan_table(table)
     :filter(input, alternatives) => @plan_filter(@plan(input), alternatives)
     :group(input, keys, totals) => plan_group(@plan(input), keys, totals)
     :rename(input, field, new_name) => plan_rename(@plan(input), field, new_name)
-    :union(first, others) => plan_union(@plan(first), others.map(other => @plan(other)))
+    :union(first, others) => plan_union(@plan(first), @plan_each(others))
     :join(left, right, on) => plan_join(@plan(left), @plan(right), on)
   }
 }
 
+fn Planner.plan_each(edit self, steps: [Step]) -> List<Planned> fails Problem {
+  claim @follows(old self)
+  claim if succeeds {
+    result.size == steps.size and every at, step in steps { @has_planned(result[at], step) }
+  }
+
+  var plans = List<Planned>()
+  for at, step in steps {
+    invariant @follows(old self) and plans.size == at
+    invariant every index, planned in plans { @has_planned(planned, steps[index]) }
+
+    plans.push(@plan(step))
+  }
+
+  plans
+}
+
 fn Planner.plan_table(edit self, table: Str) -> Planned fails Problem {
+  claim @follows(old self) and succeeds == @ledger.tables.has(table)
+  claim if succeeds { @has_planned(result, :table(table)) }
+
   fields = @ledger.fields_of(table)
   @tables.add(table)
   Planned(fields, [@codebook.whole_block(fields)], :table(table))
@@ -38,9 +61,17 @@ fn Planner.plan_table(edit self, table: Str) -> Planned fails Problem {
 // A filter only narrows what's possible, so it needs no plan of its own.
 fn Planner.plan_filter(edit self, take input: Planned, alternatives: [List<Condition>]) -> Planned
     fails Problem {
+  claim @follows(old self)
+    and succeeds == every conditions in alternatives { can_ask(conditions, (old input).fields) }
+  claim if succeeds {
+    every words: List<Text> {
+      if extends(words, @codebook.names) { result.is_filter_of(old input, alternatives, words) }
+    }
+  }
+
   for conditions in alternatives { check_conditions(conditions, input.fields) }
 
-  passing = alternatives.map(conditions => @codebook.block(conditions, input.fields))
+  passing = @codebook.blocks(alternatives, input.fields)
   input.plan.possible = region.intersection(input.plan.possible, passing)
   input
 }
@@ -96,8 +127,7 @@ fn plan_rename(take input: Planned, field: Str, new_name: Str) -> Planned fails 
   input.fields[at].name = new_name
   check_distinct(input.fields)
   prove every row: Row {
-    row.values(input.fields)
-      == row.with_value(field, row.value(new_name)).values((old input).fields)
+    row.values(input.fields) == row.swapped(field, new_name).values((old input).fields)
   }
 
   input
@@ -269,9 +299,31 @@ fn Planned.into_input(take self, result_fields: [Field]) -> Input {
 
 // Returns the rows that statements cover, for each table that has been planned.
 fn Planner.covered(edit self) -> Map<Text, Region> {
+  claim @follows(old self)
+  claim every words: List<Text>, table: Text, source: Row {
+    if extends(words, @codebook.names)
+        and (old @tables).has(table)
+        and @ledger.tables.get(table) is some(fields) {
+      lists(result, table, source.values(fields)) == @ledger.covers(table, source, words)
+    }
+  }
+
   var covered = Map<Text, Region>()
   for table in @tables { covered[table] = [] }
   for _, statement in @ledger.standing {
+    invariant @follows(old self)
+      and identical(@tables, old @tables)
+      and every table: Text { covered.has(table) == @tables.has(table) }
+    invariant every words: List<Text>, table: Text, source: Row {
+      if extends(words, @codebook.names)
+          and @tables.has(table)
+          and @ledger.tables.get(table) is some(fields) {
+        lists(covered, table, source.values(fields)) == any id, earlier in @ledger.standing {
+          not _rest.has(id) and earlier.table == table and source.meets(earlier.conditions, words)
+        }
+      }
+    }
+
     edit blocks = covered.get(statement.table) else continue
     blocks.push(@codebook.block(statement.conditions, @ledger.tables[statement.table]))
   }
@@ -304,6 +356,42 @@ spec fn Field.is_joined(self, left: [Field], right: [Field]) -> Bool {
   }
 }
 
+// Whether this planner has kept the codes and the tables of an earlier one.
+spec fn Planner.follows(self, earlier: Planner) -> Bool {
+  identical(@ledger, earlier.ledger)
+    and extends(@codebook.names, earlier.codebook.names)
+    and every table in earlier.tables { @tables.has(table) }
+}
+
+spec fn Planner.has_planned(self, planned: Planned, step: Step) -> Bool {
+  (every table: Text {
+    if step.reads(table) { @tables.has(table) }
+  })
+    and every words: List<Text> {
+      if extends(words, @codebook.names) { planned.means(step, @ledger.tables, words) }
+    }
+}
+
+// Whether the plan has just the rows that the query could give, each with just the table rows that
+// could change it.
+spec fn Planned.means(self, step: Step, tables: Tables, words: [Text]) -> Bool {
+  opaque
+
+  @keeps_to_fields(words)
+    and (every row: Row { @can_hold(row) == step.can_give(row, tables, words) })
+    and (every row: Row, table: Text, source: Row {
+      if tables.get(table) is some(fields) {
+        @draws_on(row, table, source.values(fields))
+          == step.depends_on(row, table, source, tables, words)
+      }
+    })
+    and every row: Row, table: Text, source: List<Int> {
+      if @draws_on(row, table, source) {
+        tables.get(table) is some(fields) and source.size == fields.size
+      }
+    }
+}
+
 spec fn Planned.can_hold(self, row: Row) -> Bool { has(@plan.possible, row.values(@fields)) }
 
 spec fn Planned.draws_on(self, row: Row, table: Text, source: [Int]) -> Bool {
@@ -315,6 +403,22 @@ spec fn Planned.keeps_to_fields(self, words: [Text]) -> Bool {
   every row: Row {
     if @can_hold(row) { row.fits(@fields, words) }
   }
+}
+
+spec fn Planned.is_filter_of(
+  self,
+  input: Planned,
+  alternatives: [List<Condition>],
+  words: [Text],
+) -> Bool {
+  identical(@fields, input.fields)
+    and (every row: Row {
+      @can_hold(row) == (input.can_hold(row) and row.meets_any(alternatives, words))
+    })
+    and every row: Row, table: Text, source: List<Int> {
+      @draws_on(row, table, source)
+        == (input.draws_on(row, table, source) and row.meets_any(alternatives, words))
+    }
 }
 
 spec fn Planned.is_group_of(self, input: Planned, keys: [Text]) -> Bool {
@@ -335,11 +439,10 @@ spec fn Planned.is_group_of(self, input: Planned, keys: [Text]) -> Bool {
 
 spec fn Planned.is_renaming_of(self, input: Planned, field: Text, new_name: Text) -> Bool {
   (every row: Row {
-    @can_hold(row) == input.can_hold(row.with_value(field, row.value(new_name)))
+    @can_hold(row) == input.can_hold(row.swapped(field, new_name))
   })
     and (every row: Row, table: Text, source: List<Int> {
-      @draws_on(row, table, source)
-        == input.draws_on(row.with_value(field, row.value(new_name)), table, source)
+      @draws_on(row, table, source) == input.draws_on(row.swapped(field, new_name), table, source)
     })
     and every words: List<Text> {
       if input.keeps_to_fields(words) { @keeps_to_fields(words) }

@@ -2,26 +2,17 @@
 
 part of completeness
 
-// A row that has these values in these fields.
-spec fn row_of(values: [Int], fields: [Field]) -> Row {
-  require values.size == fields.size,
-    every value in values { Int.min_value() <= value <= Int.max_value() }
-  claim if are_distinct(fields) {
-    every at, field in fields { result.value(field.name) == values[at] }
-  }
-
-  if fields.size == 0 { return Row { cells: SpecMap<Text, Int>() } }
-
-  last = fields.size - 1
-  row_of(values[..last], fields[..last]).with_value(fields[last].name, values[last])
-}
-
 // Whatever a block holds stands for some row.
 proof fn names_for(values: List<Int>, fields: [Field]) {
   require are_distinct(fields) and values.size == fields.size
   claim any row: Row { row.values(fields) == values }
 
-  prove row_of(values, fields).values(fields) == values
+  spec row = Row { names: fields.map(field => field.name), numbers: values }
+  prove every at, field in fields {
+    row.names.find(field.name) == at and row.value(field.name) == values[at]
+  }
+
+  prove row.values(fields) == values
 }
 
 // Agreeing by position is the same as agreeing by name.
