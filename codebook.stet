@@ -223,23 +223,52 @@ fn Codebook.all_values(edit self, domain: Domain) -> Values {
 // Describes each block of a simplified region that lies within the fields' domains. They're sorted,
 // so that the order in which values got their codes doesn't show.
 fn Codebook.describe(self, blocks: [Block], fields: [Field]) -> List<List<Condition>> {
-  var described = blocks.map(block => {
-    var conditions = List<Condition>()
-    for at, field in fields {
-      if @narrowing(block[at], field.domain) is some(allowed) {
-        conditions.push(Condition { field: field.name, allowed })
-      }
+  proved require have_width(blocks, fields.size)
+  claim result.size == blocks.size
+  claim every words: List<Text>, row: Row {
+    if extends(words, @names) and row.fits(fields, words) {
+      result.count(conditions => row.meets(conditions, words)) == times(blocks, row.values(fields))
     }
+  }
 
-    conditions
-  })
-
+  var described = blocks.map(block => @conditions_for(block, fields))
   described.sort_by(conditions => conditions.map(condition => condition.sort_key()))
   described
 }
 
+fn Codebook.conditions_for(self, block: Block, fields: [Field]) -> List<Condition> {
+  proved require block.size == fields.size
+  claim every words: List<Text>, row: Row {
+    if extends(words, @names) and row.fits(fields, words) {
+      row.meets(result, words) == holds(block, row.values(fields))
+    }
+  }
+
+  var conditions = List<Condition>()
+  for at, field in fields {
+    invariant every words: List<Text>, row: Row {
+      if extends(words, @names) and row.fits(fields, words) {
+        row.meets(conditions, words)
+          == every index in 0..at { allows(block[index], row.value(fields[index].name)) }
+      }
+    }
+
+    if @narrowing(block[at], field.domain) is some(allowed) {
+      conditions.push(Condition { field: field.name, allowed })
+    }
+  }
+
+  conditions
+}
+
 // Returns the shortest way to pick these values out of the domain, or none if they're all of it.
 fn Codebook.narrowing(self, values: Values, domain: Domain) -> Allowed? {
+  claim every words: List<Text>, value: Int {
+    if extends(words, @names) and domain.admits(value, words) {
+      allows(values, value) == if result is some(allowed) { allowed.permits(value, words) }
+    }
+  }
+
   match domain {
     :numbers(bounds) => {
       intervals = values.map(range => Interval { low: range.low, high: range.high })
@@ -265,6 +294,12 @@ fn all_but(names: [Text]) -> Allowed? {
 }
 
 fn Codebook.names_in(self, values: Values) -> List<Text> {
+  claim every words: List<Text>, value: Int {
+    if extends(words, @names) {
+      allows(values, value) == (words.get(value) is some(word) and result.has(word))
+    }
+  }
+
   values.flat_map(range => copy @names[range.low..=range.high]).sorted()
 }
 

@@ -4,12 +4,12 @@ pub module
 
 import ./flow { Input, Outcome, Plan, Source, agrees, draws_on, lists }
 import ./region {
-  Block, Range, Region, Values, allows, has, has_rows, have_width, holds, none_is_empty, times,
-  whole_range,
+  Block, Range, Region, Values, allows, corner, has, has_rows, have_width, holds, none_is_empty,
+  times, whole_range,
 }
 
 part codebook, conditions, fields, meaning, planner, problem, query, report
-part proofs/planner
+part proofs/planner, proofs/report
 
 // Says that every row of `table` that meets all the conditions has arrived. With no conditions, it
 // covers the whole table.

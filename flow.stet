@@ -63,6 +63,8 @@ pub fn outcome(plan: Plan, covered: Map<Text, Region>) -> Outcome {
     }
   }
 
+  claim if plan.is_well_formed() { result.is_exact(plan, covered) }
+
   found = gaps(plan, plan.possible, covered)
   incomplete = region.simplified(found.flat_map(gap => gap.affected))
   prove every row: List<Int> {
@@ -363,4 +365,21 @@ pub spec fn Input.leads_to(self, row: [Int], table: Text, source: [Int]) -> Bool
   any inner: List<Int> {
     agrees(row, @positions, inner) and draws_on(@plan, inner, table, source)
   }
+}
+
+// Sums up the claims on `outcome`, for the lemmas of its callers.
+pub spec fn Outcome.is_exact(self, plan: Plan, covered: Map<Text, Region>) -> Bool {
+  have_width(@complete, plan.width)
+    and have_width(@incomplete, plan.width)
+    and (every row: List<Int> {
+      has(@incomplete, row) == any table: Text, source: List<Int> {
+        draws_on(plan, row, table, source) and not lists(covered, table, source)
+      }
+    })
+    and (every table: Text, source: List<Int> {
+      lists(@missing, table, source)
+        == (not lists(covered, table, source)
+          and any row: List<Int> { draws_on(plan, row, table, source) })
+    })
+    and every _, blocks in @missing { none_is_empty(blocks) }
 }

@@ -135,3 +135,16 @@ spec fn Ledger.covers(self, table: Text, source: Row, words: [Text]) -> Bool {
     statement.table == table and source.meets(statement.conditions, words)
   }
 }
+
+// Whether a table row that no statement covers could still change this row of the result.
+spec fn Ledger.waits(self, step: Step, row: Row, words: [Text]) -> Bool {
+  any table: Text, source: Row {
+    step.depends_on(row, table, source, @tables, words) and not @covers(table, source, words)
+  }
+}
+
+// Whether no statement covers this row of a table, though it could change the result.
+spec fn Ledger.lacks(self, step: Step, table: Text, source: Row, words: [Text]) -> Bool {
+  not @covers(table, source, words)
+    and any row: Row { step.depends_on(row, table, source, @tables, words) }
+}

@@ -39,14 +39,58 @@ pub fn Report.status_of(self, conditions: [Condition]) -> Status fails Problem {
 
 // Works out which parts of a query's result are complete, and which deliveries the others need.
 pub fn Ledger.assess(self, query: Query) -> Report fails Problem {
-  var planner = Planner { ledger: self }
-  Planned { fields, plan } = planner.plan(query.step)
-  Outcome { complete, incomplete, missing } = flow.outcome(plan, planner.covered())
+  // A row that the query could give is in one part, which is incomplete just if the row waits for
+  // one that no statement covers. No other row is in any part.
+  claim every words: List<Text>, row: Row {
+    if succeeds and extends(words, result.codebook.names) and row.fits(result.fields, words) {
+      times_in(result.incomplete, row, words) == Int(@waits(query.step, row, words))
+        and times_in(result.complete, row, words) + times_in(result.incomplete, row, words)
+          == Int(query.step.can_give(row, @tables, words))
+    }
+  }
 
+  claim every words: List<Text>, row: Row {
+    if succeeds
+        and extends(words, result.codebook.names)
+        and query.step.can_give(row, @tables, words) {
+      row.fits(result.fields, words)
+    }
+  }
+
+  // A table's row is in one delivery if it's uncovered and could change the result, or else in
+  // none.
+  claim every words: List<Text>, table: Text, source: Row {
+    if succeeds
+        and extends(words, result.codebook.names)
+        and @tables.get(table) is some(fields)
+        and source.fits(fields, words) {
+      times_needed(result.needed, table, source, words)
+        == Int(@lacks(query.step, table, source, words))
+    }
+  }
+
+  // The whole result is complete just if none of its rows waits.
+  claim every words: List<Text> {
+    if succeeds and extends(words, result.codebook.names) {
+      result.is_complete() == every row: Row { not @waits(query.step, row, words) }
+    }
+  }
+
+  var planner = Planner { ledger: self }
+  planned = planner.plan(query.step)
+  covered = planner.covered()
+  outcome = flow.outcome(planned.plan, covered)
   codebook = take planner.codebook
+  proof in_query_terms(
+    Facts { ledger: self, step: query.step, planned, covered, outcome },
+    codebook.names,
+  )
+
+  fields = take planned.fields
+  Outcome { complete, incomplete, missing } = take outcome
   Report {
-    complete: codebook.describe(complete, fields).map(conditions => Part { conditions }),
-    incomplete: codebook.describe(incomplete, fields).map(conditions => Part { conditions }),
+    complete: codebook.parts(complete, fields),
+    incomplete: codebook.parts(incomplete, fields),
     needed: @deliveries(missing, codebook),
     fields,
     codebook,
@@ -55,11 +99,61 @@ pub fn Ledger.assess(self, query: Query) -> Report fails Problem {
   }
 }
 
+fn Codebook.parts(self, blocks: [Block], fields: [Field]) -> List<Part> {
+  proved require have_width(blocks, fields.size)
+  claim every words: List<Text>, row: Row {
+    if extends(words, @names) and row.fits(fields, words) {
+      times_in(result, row, words) == times(blocks, row.values(fields))
+    }
+  }
+
+  @describe(blocks, fields).map(conditions => Part { conditions })
+}
+
 fn Ledger.deliveries(self, missing: Map<Text, Region>, codebook: Codebook) -> List<Delivery> {
-  missing.keys().sorted().flat_map(table => {
-    slices = codebook.describe(missing[table], @tables[table])
-    slices.map(conditions => Delivery { table, conditions })
-  })
+  proved require every table, blocks in missing {
+    if @tables.get(table) is some(fields) { have_width(blocks, fields.size) }
+  }
+
+  claim result.is_empty() == every _, blocks in missing { blocks.is_empty() }
+  claim every words: List<Text>, table: Text, source: Row {
+    if extends(words, codebook.names)
+        and @tables.get(table) is some(fields)
+        and source.fits(fields, words) {
+      times_needed(result, table, source, words)
+        == times(missing.get(table) else [], source.values(fields))
+    }
+  }
+
+  var needed = List<Delivery>()
+  tables = missing.keys().sorted()
+  for at, name in tables {
+    invariant needed.is_empty() == every earlier in tables[..at] { missing[earlier].is_empty() }
+    invariant every words: List<Text>, table: Text, source: Row {
+      if extends(words, codebook.names)
+          and @tables.get(table) is some(fields)
+          and source.fits(fields, words) {
+        times_needed(needed, table, source, words)
+          == if tables[..at].has(table) { times(missing[table], source.values(fields)) } else { 0 }
+      }
+    }
+
+    needed.append(codebook.deliveries(name, missing[name], @tables[name]))
+  }
+
+  needed
+}
+
+fn Codebook.deliveries(self, table: Text, blocks: [Block], fields: [Field]) -> List<Delivery> {
+  proved require have_width(blocks, fields.size)
+  claim result.size == blocks.size and every delivery in result { delivery.table == table }
+  claim every words: List<Text>, source: Row {
+    if extends(words, @names) and source.fits(fields, words) {
+      times_needed(result, table, source, words) == times(blocks, source.values(fields))
+    }
+  }
+
+  @describe(blocks, fields).map(conditions => Delivery { table, conditions })
 }
 
 Part is Shown {
@@ -68,4 +162,14 @@ Part is Shown {
 
 Delivery is Shown {
   fn text(self) -> Text { "{@table}: {conditions_text(@conditions)}" }
+}
+
+// The claims above are written in these terms, and those of meaning.stet.
+
+spec fn times_in(parts: [Part], row: Row, words: [Text]) -> Int {
+  parts.count(each => row.meets(each.conditions, words))
+}
+
+spec fn times_needed(needed: [Delivery], table: Text, source: Row, words: [Text]) -> Int {
+  needed.count(delivery => delivery.table == table and source.meets(delivery.conditions, words))
 }
