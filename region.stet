@@ -4,7 +4,7 @@
 // Everything here is built on `difference`. Its blocks never overlap, and they depend only on which
 // rows it holds, and not on how its arguments were cut up or ordered.
 
-part subtraction
+part subtraction, proofs/region
 
 // Both ends are included.
 pub data Range { low: Int, high: Int } where low <= high
@@ -63,17 +63,28 @@ pub fn intersection(a: [Block], b: [Block]) -> Region {
 }
 
 // Whether some row is in both blocks.
-pub fn overlaps(a: Block, b: Block) -> Bool {
+fn overlaps(a: Block, b: Block) -> Bool {
   require a.size == b.size
   claim result == every at in 0..a.size {
     any value: Int { allows(a[at], value) and allows(b[at], value) }
   }
 
+  claim result == any row: List<Int> { holds(a, row) and holds(b, row) }
+
+  proof overlapping_blocks_share_a_row(a, b)
   for at, values in a {
     if not have_common_value(values, b[at]) { return false }
   }
 
   true
+}
+
+// Whether some row of `block` is in the region.
+pub fn any_overlaps(blocks: [Block], block: Block) -> Bool {
+  proved require have_width(blocks, block.size)
+  claim result == share_a_row(blocks, block)
+
+  blocks.any(each => overlaps(each, block))
 }
 
 fn have_common_value(a: Values, b: Values) -> Bool {
@@ -142,6 +153,10 @@ pub spec fn times(blocks: [Block], row: [Int]) -> Int {
   claim result >= 0 and (result > 0) == has(blocks, row)
 
   blocks.count(block => holds(block, row))
+}
+
+pub spec fn share_a_row(blocks: [Block], block: Block) -> Bool {
+  any row: List<Int> { has(blocks, row) and holds(block, row) }
 }
 
 pub spec fn have_width(blocks: [Block], width: Int) -> Bool {

@@ -19,6 +19,10 @@ pub type Report {
   complete_rows: Region,
   incomplete_rows: Region,
 }
+  // `status_of` reads the same rows that the parts describe.
+  claim are_distinct(@fields)
+  claim describes(@complete, @complete_rows, @fields, @codebook.names)
+  claim describes(@incomplete, @incomplete_rows, @fields, @codebook.names)
 
 // `outside` means that the result can never hold such rows, as when its filter leaves them out. So
 // their absence says nothing about what happened.
@@ -30,11 +34,23 @@ pub fn Report.is_complete(self) -> Bool { @needed.is_empty() }
 // Says whether the result's rows that meet all the conditions can be trusted. If they're complete
 // and there are none, then nothing happened there.
 pub fn Report.status_of(self, conditions: [Condition]) -> Status fails Problem {
+  claim succeeds == can_ask(conditions, @fields)
+
+  // It's incomplete if any such row is in an incomplete part, and outside if none is in any part.
+  claim if succeeds {
+    any start: List<Text> {
+      extends(start, @codebook.names) and every words: List<Text> {
+        if extends(words, start) { @has_status(result, conditions, words) }
+      }
+    }
+  }
+
   check_conditions(conditions, @fields)
 
   asked = @codebook.look_up_block(conditions, @fields)
-  if @incomplete_rows.any(block => region.overlaps(block, asked)) { return :incomplete }
-  if @complete_rows.any(block => region.overlaps(block, asked)) { :complete } else { :outside }
+  proof overlaps_by_name(self, asked, conditions)
+  if region.any_overlaps(@incomplete_rows, asked) { return :incomplete }
+  if region.any_overlaps(@complete_rows, asked) { :complete } else { :outside }
 }
 
 // Works out which parts of a query's result are complete, and which deliveries the others need.
@@ -172,4 +188,35 @@ spec fn times_in(parts: [Part], row: Row, words: [Text]) -> Int {
 
 spec fn times_needed(needed: [Delivery], table: Text, source: Row, words: [Text]) -> Int {
   needed.count(delivery => delivery.table == table and source.meets(delivery.conditions, words))
+}
+
+spec fn Report.has_status(self, status: Status, conditions: [Condition], words: [Text]) -> Bool {
+  if has_such_row(@incomplete, conditions, @fields, words) { return status is :incomplete }
+  if has_such_row(@complete, conditions, @fields, words) {
+    status is :complete
+  } else {
+    status is :outside
+  }
+}
+
+// Whether some row in these parts meets the conditions.
+spec fn has_such_row(
+  parts: [Part],
+  conditions: [Condition],
+  fields: [Field],
+  words: [Text],
+) -> Bool {
+  any row: Row {
+    row.fits(fields, words) and row.meets(conditions, words) and times_in(parts, row, words) > 0
+  }
+}
+
+// Whether the parts and the blocks have the same rows.
+spec fn describes(parts: [Part], blocks: [Block], fields: [Field], names: [Text]) -> Bool {
+  have_width(blocks, fields.size) and every words: List<Text>, row: Row {
+    if extends(words, names) {
+      has(blocks, row.values(fields))
+        == (row.fits(fields, words) and times_in(parts, row, words) > 0)
+    }
+  }
 }

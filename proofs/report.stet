@@ -174,3 +174,45 @@ proof fn something_waits(facts: Facts, words: List<Text>) {
     missing_blocks_are_lacked(facts, table, blocks[0], words)
   }
 }
+
+proof fn overlaps_by_name(report: Report, asked: Block, conditions: [Condition]) {
+  spec fields = report.fields
+  spec names = report.codebook.names
+  claim every words: List<Text> {
+    if extends(words, names) and selects(asked, conditions, fields, words) {
+      region.share_a_row(report.incomplete_rows, asked)
+          == has_such_row(report.incomplete, conditions, fields, words)
+        and region.share_a_row(report.complete_rows, asked)
+          == has_such_row(report.complete, conditions, fields, words)
+    }
+  } by {
+    shared_row_by_name(
+      report.incomplete, report.incomplete_rows, asked, conditions, fields, names, words,
+    )
+    shared_row_by_name(
+      report.complete, report.complete_rows, asked, conditions, fields, names, words,
+    )
+  }
+}
+
+proof fn shared_row_by_name(
+  parts: [Part],
+  blocks: [Block],
+  asked: Block,
+  conditions: [Condition],
+  fields: [Field],
+  names: [Text],
+  words: List<Text>,
+) {
+  require are_distinct(fields) and describes(parts, blocks, fields, names)
+  require extends(words, names) and selects(asked, conditions, fields, words)
+  claim region.share_a_row(blocks, asked) == has_such_row(parts, conditions, fields, words)
+
+  prove every values: List<Int> {
+    if has(blocks, values) and holds(asked, values) {
+      has_such_row(parts, conditions, fields, words)
+    }
+  } by {
+    names_for(values, fields)
+  }
+}
