@@ -10,28 +10,51 @@ pub type Allowed = one_of(List<Text>) | none_of(List<Text>) | within(List<Interv
 pub data Interval { low: Int, high: Int }
 
 // A category has this value.
-pub fn equals(field: Str, value: Str) -> Condition { one_of(field, [value]) }
+pub fn equals(field: Str, value: Str) -> Condition {
+  claim result.field == field and result.allowed is :one_of([only]) and only == value
+
+  one_of(field, [value])
+}
 
 // A category has one of these values.
 pub fn one_of(field: Str, values: [Text]) -> Condition {
+  claim result.field == field and result.allowed is :one_of(names) and names == values
+
   Condition { field, allowed: :one_of(values) }
 }
 
 // A category has any value but these.
 pub fn none_of(field: Str, values: [Text]) -> Condition {
+  claim result.field == field and result.allowed is :none_of(names) and names == values
+
   Condition { field, allowed: :none_of(values) }
 }
 
 // A number is from `low` to `high`, including both.
 pub fn between(field: Str, low: Int, high: Int) -> Condition {
+  claim result.field == field
+    and every n: Int { result.allowed.permits(n, []) == (low <= n <= high) }
+
   Condition { field, allowed: :within([Interval { low, high }]) }
 }
 
-pub fn exactly(field: Str, value: Int) -> Condition { between(field, value, value) }
+pub fn exactly(field: Str, value: Int) -> Condition {
+  claim result.field == field and every n: Int { result.allowed.permits(n, []) == (n == value) }
 
-pub fn at_least(field: Str, low: Int) -> Condition { between(field, low, Int.max_value()) }
+  between(field, value, value)
+}
 
-pub fn at_most(field: Str, high: Int) -> Condition { between(field, Int.min_value(), high) }
+pub fn at_least(field: Str, low: Int) -> Condition {
+  claim result.field == field and every n: Int { result.allowed.permits(n, []) == (n >= low) }
+
+  between(field, low, Int.max_value())
+}
+
+pub fn at_most(field: Str, high: Int) -> Condition {
+  claim result.field == field and every n: Int { result.allowed.permits(n, []) == (n <= high) }
+
+  between(field, Int.min_value(), high)
+}
 
 fn check_conditions(conditions: [Condition], fields: [Field]) fails Problem {
   claim if are_distinct(fields) { succeeds == can_ask(conditions, fields) }

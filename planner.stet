@@ -79,6 +79,9 @@ fn Planner.plan_filter(edit self, take input: Planned, alternatives: [List<Condi
 // Only the keys are carried over. A total can have any value, even if it's named after a field of
 // the input, so a filter on it never excuses a group from being complete.
 fn plan_group(take input: Planned, keys: [Text], totals: [Text]) -> Planned fails Problem {
+  claim succeeds
+    == ((every key in keys { has_field((old input).fields, key) and not totals.has(key) })
+      and totals.all_distinct(total => total))
   claim if succeeds { result.is_group_of(old input, keys) }
 
   for key in keys { _ = field_named(input.fields, key) }
@@ -121,6 +124,9 @@ fn plan_group(take input: Planned, keys: [Text], totals: [Text]) -> Planned fail
 }
 
 fn plan_rename(take input: Planned, field: Str, new_name: Str) -> Planned fails Problem {
+  claim succeeds
+    == (has_field((old input).fields, field)
+      and (new_name == field or not has_field((old input).fields, new_name)))
   claim if succeeds { result.is_renaming_of(old input, field, new_name) }
 
   at = position_of(input.fields, field) else fail :unknown_field(field)

@@ -13,13 +13,25 @@ type Step =
   | join(Step, Step, List<Text>)
 
 // All the rows of a table.
-pub fn rows_of(table: Str) -> Query { Query { step: :table(table) } }
+pub fn rows_of(table: Str) -> Query {
+  claim result.step is :table(name) and name == table
+
+  Query { step: :table(table) }
+}
 
 // Keeps the rows that meet all the conditions.
-pub fn Query.filter(take self, conditions: [Condition]) -> Query { @filter_any([conditions]) }
+pub fn Query.filter(take self, conditions: [Condition]) -> Query {
+  claim result.step is :filter(input, [all]) and identical(input, old @step) and all == conditions
+
+  @filter_any([conditions])
+}
 
 // Keeps the rows that meet all the conditions of at least one alternative.
 pub fn Query.filter_any(take self, alternatives: [List<Condition>]) -> Query {
+  claim result.step is :filter(input, given)
+    and identical(input, old @step)
+    and given == alternatives
+
   Query { step: :filter(@step, alternatives) }
 }
 
@@ -27,19 +39,46 @@ pub fn Query.filter_any(take self, alternatives: [List<Condition>]) -> Query {
 // row. `totals` names any numbers that are worked out from a group's rows, such as a sum or a
 // count.
 pub fn Query.group(take self, keys: [Text], totals: [Text] = []) -> Query {
+  claim result.step is :group(input, kept, added)
+    and identical(input, old @step)
+    and kept == keys
+    and added == totals
+
   Query { step: :group(@step, keys, totals) }
 }
 
 // Keeps only these fields. It makes no difference here whether duplicate rows are kept.
-pub fn Query.select(take self, fields: [Text]) -> Query { @group(fields) }
+pub fn Query.select(take self, fields: [Text]) -> Query {
+  claim result.step is :group(input, kept, []) and identical(input, old @step) and kept == fields
+
+  @group(fields)
+}
 
 // Gives a field another name, as to line it up for a union or a join.
 pub fn Query.rename(take self, field: Str, new_name: Str) -> Query {
+  claim result.step is :rename(input, was, now)
+    and identical(input, old @step)
+    and was == field
+    and now == new_name
+
   Query { step: :rename(@step, field, new_name) }
 }
 
 // The rows of both queries, which must have the same fields, in any order.
 pub fn Query.union(take self, take other: Query) -> Query {
+  spec left = old @step
+  spec right = old other.step
+  claim every row: Row, tables: Tables, words: List<Text> {
+    result.step.can_give(row, tables, words)
+      == (left.can_give(row, tables, words) or right.can_give(row, tables, words))
+  }
+
+  claim every row: Row, table: Text, source: Row, tables: Tables, words: List<Text> {
+    result.step.depends_on(row, table, source, tables, words)
+      == (left.depends_on(row, table, source, tables, words)
+        or right.depends_on(row, table, source, tables, words))
+  }
+
   // A chain of unions is one step, so that a gap isn't carried through each link in turn.
   if edit @step is :union(_, others) {
     others.push(other.step)
@@ -52,5 +91,10 @@ pub fn Query.union(take self, take other: Query) -> Query {
 // An inner join, which pairs the rows that are equal in the fields `on`. The result has those once,
 // and the other fields of both sides, whose names must differ. With no `on`, all rows pair.
 pub fn Query.join(take self, take other: Query, on: [Text]) -> Query {
+  claim result.step is :join(left, right, keys)
+    and identical(left, old @step)
+    and identical(right, old other.step)
+    and keys == on
+
   Query { step: :join(@step, other.step, on) }
 }
