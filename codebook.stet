@@ -225,6 +225,10 @@ fn Codebook.all_values(edit self, domain: Domain) -> Values {
 fn Codebook.describe(self, blocks: [Block], fields: [Field]) -> List<List<Condition>> {
   proved require have_width(blocks, fields.size)
   claim result.size == blocks.size
+  claim if every block in blocks { is_within(block, fields, @names) } {
+    every conditions in result { can_ask(conditions, fields) }
+  }
+
   claim every words: List<Text>, row: Row {
     if extends(words, @names) and row.fits(fields, words) {
       result.count(conditions => row.meets(conditions, words)) == times(blocks, row.values(fields))
@@ -238,6 +242,7 @@ fn Codebook.describe(self, blocks: [Block], fields: [Field]) -> List<List<Condit
 
 fn Codebook.conditions_for(self, block: Block, fields: [Field]) -> List<Condition> {
   proved require block.size == fields.size
+  claim if is_within(block, fields, @names) { can_ask(result, fields) }
   claim every words: List<Text>, row: Row {
     if extends(words, @names) and row.fits(fields, words) {
       row.meets(result, words) == holds(block, row.values(fields))
@@ -246,6 +251,7 @@ fn Codebook.conditions_for(self, block: Block, fields: [Field]) -> List<Conditio
 
   var conditions = List<Condition>()
   for at, field in fields {
+    invariant if is_within(block, fields, @names) { can_ask(conditions, fields) }
     invariant every words: List<Text>, row: Row {
       if extends(words, @names) and row.fits(fields, words) {
         row.meets(conditions, words)
@@ -263,6 +269,7 @@ fn Codebook.conditions_for(self, block: Block, fields: [Field]) -> List<Conditio
 
 // Returns the shortest way to pick these values out of the domain, or none if they're all of it.
 fn Codebook.narrowing(self, values: Values, domain: Domain) -> Allowed? {
+  claim if are_within(values, domain, @names) and result is some(allowed) { allowed.suits(domain) }
   claim every words: List<Text>, value: Int {
     if extends(words, @names) and domain.admits(value, words) {
       allows(values, value) == if result is some(allowed) { allowed.permits(value, words) }
@@ -272,6 +279,7 @@ fn Codebook.narrowing(self, values: Values, domain: Domain) -> Allowed? {
   match domain {
     :numbers(bounds) => {
       intervals = values.map(range => Interval { low: range.low, high: range.high })
+      prove every range in values { allows(values, range.low) }
       if intervals == [bounds] { none } else { :within(intervals) }
     }
     :any_text => {
@@ -331,5 +339,17 @@ spec fn is_choice(values: [Range], conditions: [Condition], field: Text, words: 
     allows(values, value) == every condition in conditions {
       if condition.field == field { condition.allowed.permits(value, words) }
     }
+  }
+}
+
+// Whether the block allows only values that its fields can have.
+spec fn is_within(block: Block, fields: [Field], words: [Text]) -> Bool {
+  block.size == fields.size
+    and every at, field in fields { are_within(block[at], field.domain, words) }
+}
+
+spec fn are_within(values: [Range], domain: Domain, words: [Text]) -> Bool {
+  every value: Int {
+    if allows(values, value) { domain.admits(value, words) }
   }
 }

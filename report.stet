@@ -55,6 +55,18 @@ pub fn Report.status_of(self, conditions: [Condition]) -> Status fails Problem {
 
 // Works out which parts of a query's result are complete, and which deliveries the others need.
 pub fn Ledger.assess(self, query: Query) -> Report fails Problem {
+  // Nobody is told to trust a row that a late one could change, or left unaware of the late one.
+  claim every words: List<Text>, row: Row, table: Text, late: Row {
+    if succeeds
+        and extends(words, result.codebook.names)
+        and query.step.depends_on(row, table, late, @tables, words)
+        and not @covers(table, late, words) {
+      not result.is_complete()
+        and times_in(result.complete, row, words) == 0
+        and times_needed(result.needed, table, late, words) > 0
+    }
+  }
+
   // A row that the query could give is in one part, which is incomplete just if the row waits for
   // one that no statement covers. No other row is in any part.
   claim every words: List<Text>, row: Row {
@@ -83,6 +95,11 @@ pub fn Ledger.assess(self, query: Query) -> Report fails Problem {
       times_needed(result.needed, table, source, words)
         == Int(@lacks(query.step, table, source, words))
     }
+  }
+
+  // Each delivery can be recorded as it is.
+  claim if succeeds {
+    every delivery in result.needed { can_state(@tables, delivery.table, delivery.conditions) }
   }
 
   // The whole result is complete just if none of its rows waits.
@@ -128,9 +145,12 @@ fn Codebook.parts(self, blocks: [Block], fields: [Field]) -> List<Part> {
 
 fn Ledger.deliveries(self, missing: Map<Text, Region>, codebook: Codebook) -> List<Delivery> {
   proved require every table, blocks in missing {
-    if @tables.get(table) is some(fields) { have_width(blocks, fields.size) }
+    every block in blocks {
+      @tables.get(table) is some(fields) and is_within(block, fields, codebook.names)
+    }
   }
 
+  claim every delivery in result { can_state(@tables, delivery.table, delivery.conditions) }
   claim result.is_empty() == every _, blocks in missing { blocks.is_empty() }
   claim every words: List<Text>, table: Text, source: Row {
     if extends(words, codebook.names)
@@ -144,6 +164,7 @@ fn Ledger.deliveries(self, missing: Map<Text, Region>, codebook: Codebook) -> Li
   var needed = List<Delivery>()
   tables = missing.keys().sorted()
   for at, name in tables {
+    invariant every delivery in needed { can_state(@tables, delivery.table, delivery.conditions) }
     invariant needed.is_empty() == every earlier in tables[..at] { missing[earlier].is_empty() }
     invariant every words: List<Text>, table: Text, source: Row {
       if extends(words, codebook.names)
@@ -161,8 +182,12 @@ fn Ledger.deliveries(self, missing: Map<Text, Region>, codebook: Codebook) -> Li
 }
 
 fn Codebook.deliveries(self, table: Text, blocks: [Block], fields: [Field]) -> List<Delivery> {
-  proved require have_width(blocks, fields.size)
-  claim result.size == blocks.size and every delivery in result { delivery.table == table }
+  proved require every block in blocks { is_within(block, fields, @names) }
+  claim result.size == blocks.size
+  claim every delivery in result {
+    delivery.table == table and can_ask(delivery.conditions, fields)
+  }
+
   claim every words: List<Text>, source: Row {
     if extends(words, @names) and source.fits(fields, words) {
       times_needed(result, table, source, words) == times(blocks, source.values(fields))

@@ -52,7 +52,7 @@ proof fn in_query_terms(facts: Facts, names: List<Text>) {
 
   claim every table: Text, block: Block {
     if missing.get(table) is some(blocks) and blocks.has(block) {
-      ledger.tables.get(table) is some(fields) and block.size == fields.size
+      ledger.tables.get(table) is some(fields) and is_within(block, fields, names)
     }
   } by {
     missing_blocks_are_lacked(facts, table, block, names)
@@ -156,10 +156,18 @@ proof fn missing_blocks_are_lacked(facts: Facts, table: Text, block: Block, word
   require facts.hold_for(words)
     and facts.outcome.missing.get(table) is some(blocks)
     and blocks.has(block)
-  claim facts.ledger.tables.get(table) is some(fields) and block.size == fields.size
+  claim facts.ledger.tables.get(table) is some(fields) and is_within(block, fields, words)
   claim any row: Row { facts.ledger.waits(facts.step, row, words) }
 
   missing_rows_have_names(facts, table, corner(block), words)
+  if facts.ledger.tables.get(table) is some(fields) {
+    prove every at: Size, value: Int {
+      if at < fields.size and allows(block[at], value) { fields[at].domain.admits(value, words) }
+    } by {
+      prove holds(block, corner(block).with_item_at(at, value))
+      missing_rows_have_names(facts, table, corner(block).with_item_at(at, value), words)
+    }
+  }
 }
 
 proof fn something_waits(facts: Facts, words: List<Text>) {
