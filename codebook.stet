@@ -69,7 +69,6 @@ fn Codebook.look_up_block(self, conditions: [Condition], fields: [Field]) -> Blo
 
   var new_names = Codebook {}
   block = block_of(conditions, fields, self, edit new_names)
-  prove (@names + new_names.names).size <= 1 << 48 and extends(@names + new_names.names, @names)
   block
 }
 
@@ -118,7 +117,6 @@ fn values_for(
 
   var values: Values? = none
   for at, condition in conditions {
-    invariant extends(known.names + added.names, known.names + old added.names)
     invariant every words: List<Text> {
       if extends(words, known.names + added.names) {
         is_choice(values else [whole_range], conditions[..at], field, words)
@@ -251,7 +249,6 @@ fn Codebook.conditions_for(self, block: Block, fields: [Field]) -> List<Conditio
 
   var conditions = List<Condition>()
   for at, field in fields {
-    invariant if is_within(block, fields, @names) { can_ask(conditions, fields) }
     invariant every words: List<Text>, row: Row {
       if extends(words, @names) and row.fits(fields, words) {
         row.meets(conditions, words)

@@ -120,10 +120,6 @@ fn gaps(plan: Plan, wanted: [Block], covered: Map<Text, Region>) -> List<Gap> {
           accounts_for(found, earlier, rows, plan.width, covered)
         }
 
-        invariant if plan.is_well_formed() and have_width(wanted, plan.width) {
-          every gap in found { gap.is_real(plan, wanted) }
-        }
-
         more = input.gaps(rows, plan.width, covered)
         prove every gap in more {
           if plan.is_well_formed() and have_width(wanted, plan.width) { gap.is_real(plan, wanted) }

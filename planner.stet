@@ -132,9 +132,6 @@ fn plan_rename(take input: Planned, field: Str, new_name: Str) -> Planned fails 
   at = position_of(input.fields, field) else fail :unknown_field(field)
   input.fields[at].name = new_name
   check_distinct(input.fields)
-  prove every row: Row {
-    row.values(input.fields) == row.swapped(field, new_name).values((old input).fields)
-  }
 
   input
 }
@@ -197,13 +194,7 @@ fn united_fields(first: [Field], others: [Planned]) -> List<Field> fails Problem
   }
 
   var fields = copy first
-  for at, other in others {
-    invariant are_distinct(fields)
-      and takes_in(fields, first)
-      and every earlier in others[..at] { takes_in(fields, earlier.fields) }
-
-    widen_all(edit fields, other.fields)
-  }
+  for other in others { widen_all(edit fields, other.fields) }
 
   fields
 }
@@ -229,11 +220,7 @@ fn widen_all(edit fields: List<Field>, others: [Field]) fails Problem {
   }
 
   for other in others { _ = field_named(fields, other.name) }
-  for at, edit field in fields {
-    invariant every index in 0..at { fields[index].is_widened((old fields)[index], others) }
-
-    field.widen(field_named(others, field.name))
-  }
+  for edit field in fields { field.widen(field_named(others, field.name)) }
 }
 
 fn plan_join(take left: Planned, take right: Planned, on: [Text]) -> Planned fails Problem {
@@ -250,17 +237,6 @@ fn plan_join(take left: Planned, take right: Planned, on: [Text]) -> Planned fai
     a.carried(a.plan.possible, fields.size),
     b.carried(b.plan.possible, fields.size),
   )
-
-  prove every row: Row {
-    has(possible, row.values(fields))
-      == (a.reaches(row.values(fields)) and b.reaches(row.values(fields)))
-  }
-
-  prove every row: Row, words: List<Text> {
-    if row.fits((old left).fields, words) and row.fits((old right).fields, words) {
-      row.fits(fields, words)
-    }
-  }
 
   Planned(fields, possible, :inputs([a, b]))
 }

@@ -173,7 +173,6 @@ fn gathered(take pieces: List<Piece>) -> Region {
   var blocks = Region()
   spec sorted = pieces
   for at, piece in take pieces {
-    invariant if every each in sorted { has_rows(each.rest) } { none_is_empty(blocks) }
     invariant every row: List<Int> {
       if row.size > 0 and times_in_pieces(sorted[..at], row[0], row[1..]) <= 1 {
         times(blocks, row) == times_in_pieces(sorted[..at], row[0], row[1..])

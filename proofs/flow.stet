@@ -27,12 +27,4 @@ proof fn real_through_input(gap: Gap, plan: Plan, wanted: [Block], at: Int, rows
   }
 
   claim gap.is_real(plan, wanted)
-
-  if plan.source is :inputs(inputs) {
-    prove every row: List<Int>, source: List<Int> {
-      if has(rows, row) and inputs[at].leads_to(row, gap.table, source) {
-        draws_on(plan, row, gap.table, source)
-      }
-    }
-  }
 }

@@ -15,31 +15,10 @@ proof fn names_for(values: List<Int>, fields: [Field]) {
   prove row.values(fields) == values
 }
 
-// Agreeing by position is the same as agreeing by name.
-proof fn agrees_by_name(
-  input: Input,
-  planned: Planned,
-  kept: [Field],
-  fields: [Field],
-  row: Row,
-  member: Row,
-) {
-  require carries(input, planned, kept) and kept.is_prefix_of(fields)
-  claim agrees(row.values(fields), input.positions, member.values(planned.fields))
-    == member.shares(row, planned.fields, kept)
-}
-
 proof fn reaches_by_name(input: Input, planned: Planned, kept: [Field], fields: [Field], row: Row) {
   require carries(input, planned, kept) and kept.is_prefix_of(fields)
   claim input.reaches(row.values(fields)) == any member: Row {
     member.shares(row, planned.fields, kept) and planned.can_hold(member)
-  }
-
-  prove every member: Row {
-    agrees(row.values(fields), input.positions, member.values(planned.fields))
-      == member.shares(row, planned.fields, kept)
-  } by {
-    agrees_by_name(input, planned, kept, fields, row, member)
   }
 
   prove every inner: List<Int> {
@@ -65,13 +44,6 @@ proof fn leads_by_name(
     member.shares(row, planned.fields, kept) and planned.draws_on(member, table, source)
   }
 
-  prove every member: Row {
-    agrees(row.values(fields), input.positions, member.values(planned.fields))
-      == member.shares(row, planned.fields, kept)
-  } by {
-    agrees_by_name(input, planned, kept, fields, row, member)
-  }
-
   prove every inner: List<Int> {
     if inner.size == planned.fields.size {
       any member: Row { member.values(planned.fields) == inner }
@@ -86,8 +58,4 @@ proof fn carried_whole(input: Input, planned: Planned, fields: [Field]) {
   require carries(input, planned, fields)
     and every field in planned.fields { has_field(fields, field.name) }
   claim stands_for(input, planned, fields)
-
-  prove every row: Row, inner: List<Int> {
-    agrees(row.values(fields), input.positions, inner) == (inner == row.values(planned.fields))
-  }
 }

@@ -39,7 +39,6 @@ proof fn in_query_terms(facts: Facts, names: List<Text>) {
     }
   } by {
     incomplete_rows_wait(facts, row, words)
-    unfold planned.means(facts.step, ledger.tables, words)
   }
 
   claim every words: List<Text>, table: Text, source: Row {
@@ -74,7 +73,6 @@ proof fn source_by_name(facts: Facts, row: Row, table: Text, values: List<Int>, 
       and facts.step.depends_on(row, table, source, facts.ledger.tables, words)
   }
 
-  unfold facts.planned.means(facts.step, facts.ledger.tables, words)
   if facts.ledger.tables.get(table) is some(fields) { names_for(values, fields) }
 }
 
@@ -90,7 +88,6 @@ proof fn incomplete_rows_wait(facts: Facts, row: Row, words: List<Text>) {
   claim has(facts.outcome.incomplete, row.values(facts.planned.fields))
     == facts.ledger.waits(facts.step, row, words)
 
-  unfold facts.planned.means(facts.step, facts.ledger.tables, words)
   prove every table: Text, values: List<Int> {
     if facts.planned.draws_on(row, table, values) and not lists(facts.covered, table, values) {
       facts.ledger.waits(facts.step, row, words)
@@ -164,7 +161,6 @@ proof fn missing_blocks_are_lacked(facts: Facts, table: Text, block: Block, word
     prove every at: Size, value: Int {
       if at < fields.size and allows(block[at], value) { fields[at].domain.admits(value, words) }
     } by {
-      prove holds(block, corner(block).with_item_at(at, value))
       missing_rows_have_names(facts, table, corner(block).with_item_at(at, value), words)
     }
   }
