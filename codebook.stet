@@ -68,8 +68,7 @@ fn Codebook.look_up_block(self, conditions: [Condition], fields: [Field]) -> Blo
   }
 
   var new_names = Codebook {}
-  block = block_of(conditions, fields, self, edit new_names)
-  block
+  block_of(conditions, fields, self, edit new_names)
 }
 
 // A name that isn't `known` goes in `added`, whose codes follow on from the known ones.

@@ -1,5 +1,5 @@
 // What conditions and queries mean, in the terms that a caller uses. The claims are written in
-// these, and nothing here is compiled or knows about plans and blocks.
+// these, and nothing here runs or knows about plans and blocks.
 
 part of completeness
 
@@ -35,7 +35,8 @@ spec fn Row.agrees_in(self, names: [Text], other: Row) -> Bool {
 }
 
 // Whether `words` begins with `start`, and has no word twice. A claim about every such list covers
-// any values that rows could have, whether or not anyone has named them.
+// any values that rows could have, whether or not anyone has named them. A codebook's claims
+// rule out repeats in its names, so there always are such lists.
 spec fn extends(words: [Text], start: [Text]) -> Bool {
   start.is_prefix_of(words) and words.all_distinct(word => word)
 }
@@ -70,7 +71,8 @@ spec fn Domain.admits(self, value: Int, words: [Text]) -> Bool {
 }
 
 // Whether some contents of the tables would give the result this row. Only the names of the
-// result's own fields count, and a total could have any value.
+// result's own fields count, and a total could have any value. The two sides of a join share
+// just its keys, so a joined row is one that both could give.
 spec fn Step.can_give(self, row: Row, tables: Tables, words: [Text]) -> Bool {
   match self {
     :table(name) => tables.get(name) is some(fields) and row.fits(fields, words)

@@ -97,25 +97,7 @@ fn plan_group(take input: Planned, keys: [Text], totals: [Text]) -> Planned fail
     region.simplified(rows.carried(rows.plan.possible, fields.size))
   }
 
-  prove every row: Row, member: Row {
-    member.shares(row, planned.fields, key_fields) == member.agrees_in(keys, row)
-  }
-
-  prove every row: Row {
-    rows.reaches(row.values(fields))
-      == any member: Row { member.agrees_in(keys, row) and planned.can_hold(member) }
-  } by {
-    reaches_by_name(rows, planned, key_fields, fields, row)
-  }
-
-  prove every row: Row, table: Text, source: List<Int> {
-    rows.leads_to(row.values(fields), table, source) == any member: Row {
-      member.agrees_in(keys, row) and planned.draws_on(member, table, source)
-    }
-  } by {
-    leads_by_name(rows, planned, key_fields, fields, row, table, source)
-  }
-
+  proof grouped_by_name(rows, planned, key_fields, fields, keys)
   prove every row: Row {
     has(possible, row.values(fields)) == (keys.size == 0 or rows.reaches(row.values(fields)))
   }
@@ -132,7 +114,6 @@ fn plan_rename(take input: Planned, field: Str, new_name: Str) -> Planned fails 
   at = position_of(input.fields, field) else fail :unknown_field(field)
   input.fields[at].name = new_name
   check_distinct(input.fields)
-
   input
 }
 
@@ -152,22 +133,10 @@ fn plan_union(take first: Planned, take others: List<Planned>) -> Planned fails 
     inputs.push(other.into_input(fields))
   }
 
-  prove every at, input in inputs { stands_for(input, all[at], fields) } by {
-    carried_whole(input, all[at], fields)
-  }
-
   possible = region.simplified(carried_from_all(inputs, fields.size))
+  proof united_by_name(inputs, all, fields)
   prove every row: Row {
     has(possible, row.values(fields)) == any input in inputs { input.reaches(row.values(fields)) }
-  }
-
-  prove every row: Row {
-    has(possible, row.values(fields)) == any each in all { each.can_hold(row) }
-  }
-
-  prove every row: Row, table: Text, source: List<Int> {
-    (any input in inputs { input.leads_to(row.values(fields), table, source) })
-      == any each in all { each.draws_on(row, table, source) }
   }
 
   Planned(fields, possible, :inputs(inputs))
@@ -195,7 +164,6 @@ fn united_fields(first: [Field], others: [Planned]) -> List<Field> fails Problem
 
   var fields = copy first
   for other in others { widen_all(edit fields, other.fields) }
-
   fields
 }
 
@@ -313,7 +281,7 @@ fn Planner.covered(edit self) -> Map<Text, Region> {
   covered
 }
 
-// The claims above are written in these terms.
+// The claims above are written in these terms, and those of proofs/planner.stet.
 
 spec fn Field.is_widened(self, before: Field, others: [Field]) -> Bool {
   @name == before.name and any other in others {
@@ -336,157 +304,4 @@ spec fn Field.is_joined(self, left: [Field], right: [Field]) -> Bool {
       a.name == @name and b.name == @name and @domain.is_join_of(a.domain, b.domain)
     }
   }
-}
-
-// Whether this planner has kept the codes and the tables of an earlier one.
-spec fn Planner.follows(self, earlier: Planner) -> Bool {
-  identical(@ledger, earlier.ledger)
-    and extends(@codebook.names, earlier.codebook.names)
-    and every table in earlier.tables { @tables.has(table) }
-}
-
-spec fn Planner.has_planned(self, planned: Planned, step: Step) -> Bool {
-  (every table: Text {
-    if step.reads(table) { @tables.has(table) }
-  })
-    and every words: List<Text> {
-      if extends(words, @codebook.names) { planned.means(step, @ledger.tables, words) }
-    }
-}
-
-// Whether the plan has just the rows that the query could give, each with just the table rows that
-// could change it.
-spec fn Planned.means(self, step: Step, tables: Tables, words: [Text]) -> Bool {
-  opaque
-
-  @keeps_to_fields(words)
-    and (every row: Row { @can_hold(row) == step.can_give(row, tables, words) })
-    and (every row: Row, table: Text, source: Row {
-      if tables.get(table) is some(fields) {
-        @draws_on(row, table, source.values(fields))
-          == step.depends_on(row, table, source, tables, words)
-      }
-    })
-    and every row: Row, table: Text, source: List<Int> {
-      if @draws_on(row, table, source) {
-        tables.get(table) is some(fields) and source.size == fields.size
-      }
-    }
-}
-
-spec fn Planned.can_hold(self, row: Row) -> Bool { has(@plan.possible, row.values(@fields)) }
-
-spec fn Planned.draws_on(self, row: Row, table: Text, source: [Int]) -> Bool {
-  draws_on(@plan, row.values(@fields), table, source)
-}
-
-// Whether every possible row has values that the fields allow.
-spec fn Planned.keeps_to_fields(self, words: [Text]) -> Bool {
-  every row: Row {
-    if @can_hold(row) { row.fits(@fields, words) }
-  }
-}
-
-spec fn Planned.is_filter_of(
-  self,
-  input: Planned,
-  alternatives: [List<Condition>],
-  words: [Text],
-) -> Bool {
-  identical(@fields, input.fields)
-    and (every row: Row {
-      @can_hold(row) == (input.can_hold(row) and row.meets_any(alternatives, words))
-    })
-    and every row: Row, table: Text, source: List<Int> {
-      @draws_on(row, table, source)
-        == (input.draws_on(row, table, source) and row.meets_any(alternatives, words))
-    }
-}
-
-spec fn Planned.is_group_of(self, input: Planned, keys: [Text]) -> Bool {
-  (every row: Row {
-    @can_hold(row)
-      == (keys.size == 0
-        or any member: Row { member.agrees_in(keys, row) and input.can_hold(member) })
-  })
-    and (every row: Row, table: Text, source: List<Int> {
-      @draws_on(row, table, source) == any member: Row {
-        member.agrees_in(keys, row) and input.draws_on(member, table, source)
-      }
-    })
-    and every words: List<Text> {
-      if input.keeps_to_fields(words) { @keeps_to_fields(words) }
-    }
-}
-
-spec fn Planned.is_renaming_of(self, input: Planned, field: Text, new_name: Text) -> Bool {
-  (every row: Row {
-    @can_hold(row) == input.can_hold(row.swapped(field, new_name))
-  })
-    and (every row: Row, table: Text, source: List<Int> {
-      @draws_on(row, table, source) == input.draws_on(row.swapped(field, new_name), table, source)
-    })
-    and every words: List<Text> {
-      if input.keeps_to_fields(words) { @keeps_to_fields(words) }
-    }
-}
-
-spec fn Planned.is_union_of(self, inputs: [Planned]) -> Bool {
-  (every row: Row {
-    @can_hold(row) == any input in inputs { input.can_hold(row) }
-  })
-    and (every row: Row, table: Text, source: List<Int> {
-      @draws_on(row, table, source) == any input in inputs { input.draws_on(row, table, source) }
-    })
-    and every words: List<Text> {
-      if every input in inputs { input.keeps_to_fields(words) } { @keeps_to_fields(words) }
-    }
-}
-
-spec fn Planned.is_join_of(self, left: Planned, right: Planned) -> Bool {
-  (every row: Row {
-    @can_hold(row) == (left.can_hold(row) and right.can_hold(row))
-  })
-    and (every row: Row, table: Text, source: List<Int> {
-      @draws_on(row, table, source)
-        == (@can_hold(row)
-          and (left.draws_on(row, table, source) or right.draws_on(row, table, source)))
-    })
-    and every words: List<Text> {
-      if left.keeps_to_fields(words) and right.keeps_to_fields(words) { @keeps_to_fields(words) }
-    }
-}
-
-// Whether this input has that plan, and carries each of its fields to the `kept` one of that name.
-spec fn carries(input: Input, planned: Planned, kept: [Field]) -> Bool {
-  identical(input.plan, planned.plan)
-    and input.positions.size == planned.fields.size
-    and every at, field in planned.fields {
-      if input.positions[at] is some(to) {
-        to < kept.size and kept[to].name == field.name
-      } else {
-        not has_field(kept, field.name)
-      }
-    }
-}
-
-spec fn stands_for(input: Input, planned: Planned, fields: [Field]) -> Bool {
-  (every row: Row { input.reaches(row.values(fields)) == planned.can_hold(row) })
-    and every row: Row, table: Text, source: List<Int> {
-      input.leads_to(row.values(fields), table, source) == planned.draws_on(row, table, source)
-    }
-}
-
-spec fn Row.shares(self, other: Row, fields: [Field], kept: [Field]) -> Bool {
-  every field in fields {
-    if has_field(kept, field.name) { @value(field.name) == other.value(field.name) }
-  }
-}
-
-// Whether `fields` have the same names as the `others`, and allow all the rows that those do.
-spec fn takes_in(fields: [Field], others: [Field]) -> Bool {
-  (every name: Text { has_field(fields, name) == has_field(others, name) })
-    and every row: Row, words: List<Text> {
-      if row.fits(others, words) { row.fits(fields, words) }
-    }
 }

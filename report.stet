@@ -19,8 +19,8 @@ pub type Report {
   complete_rows: Region,
   incomplete_rows: Region,
 }
-  // `status_of` reads the same rows that the parts describe.
   claim are_distinct(@fields)
+  // `status_of` reads the same rows that the parts describe.
   claim describes(@complete, @complete_rows, @fields, @codebook.names)
   claim describes(@incomplete, @incomplete_rows, @fields, @codebook.names)
 
