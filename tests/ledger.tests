@@ -1,5 +1,6 @@
 import completeness {
-  Interval, Statement, at_least, at_most, between, category, equals, exactly, none_of, number,
+  Interval, Problem, Statement, at_least, at_most, between, category, equals, exactly, none_of,
+  number,
 }
 import ./shop { shop }
 
@@ -55,4 +56,18 @@ test "a refusal says what was wrong" {
   var ledger = shop(), message = ""
   ledger.record("a", "orders", [equals("region", "nroth")]) catch e { message = "{e}" }
   expect message == "nroth isn't a value of region"
+}
+
+fn message_of(problem: Problem) -> Text { "{problem}" }
+
+test message_of {
+  :duplicate_table("t")                           => "there is already a table named t"
+  :unknown_table("t")                             => "there is no table named t"
+  :duplicate_field("f")                           => "two fields are named f"
+  :unknown_field("f")                             => "there is no field named f"
+  :no_values("f")                                 => "f is declared with no possible values"
+  :wrong_kind("f")                                => "f is used both as a category and as a number"
+  :empty_range("f", Interval { low: 4, high: 3 }) => "f has no value from 4 to 3"
+  :id_in_use("a")                                 => "a different statement already has the id a"
+  :unknown_statement("a")                         => "no statement has the id a"
 }

@@ -136,6 +136,32 @@ test "withdrawn statements leave no trace, and nor does the order of the others"
   expect same_answers(ledger.assess(case.sample.query), case.report)
 }
 
+test "after any series of changes, a report is that of the statements that stand" (seed: u32) {
+  var rng = random.new(seed)
+  case = draw_case(edit rng, each(WorldKind.all))
+  var ledger = case.world.ledger_with([]), standing = List<Statement>()
+
+  // With so few ids, most are used again for a different statement.
+  for drawn in case.statements + case.statements {
+    statement = Statement { ..drawn, id: "{rng.below(4)}" }
+    if standing.any(each => each.id == statement.id) {
+      ledger.withdraw(statement.id)
+      standing.retain(each => each.id != statement.id)
+    }
+
+    if rng.chance(0.7) {
+      ledger.record(statement.id, statement.table, statement.conditions)
+      standing.push(statement)
+    }
+
+    expect ledger.statements() == standing.sorted_by(each => each.id[..])
+    expect same_answers(
+      ledger.assess(case.sample.query),
+      case.world.ledger_with(standing).assess(case.sample.query),
+    )
+  }
+}
+
 test "the random cases include every kind of answer" {
   kind = each(WorldKind.all)
   var complete = 0, mixed = 0, incomplete = 0
