@@ -86,7 +86,7 @@ fn block_of(
   }
 
   var block = Block()
-  block.reserve(fields.size)
+  block.reserve_exact(fields.size)
   for at, field in fields {
     invariant extends(known.names + added.names, known.names + old added.names) and block.size == at
     invariant every words: List<Text>, index: Size {
@@ -158,7 +158,7 @@ fn codes_of(names: [Text], known: Codebook, edit added: Codebook) -> Values {
   }
 
   var values = Values()
-  values.reserve(names.size)
+  values.reserve_exact(names.size)
   for at, name in names {
     invariant extends(known.names + added.names, known.names + old added.names)
       and values.size == at
