@@ -256,7 +256,5 @@ proof fn united_by_name(inputs: [Input], all: [Planned], fields: [Field]) {
       == any each in all { each.draws_on(row, table, source) }
   }
 
-  prove every at, input in inputs { stands_for(input, all[at], fields) } by {
-    carried_whole(input, all[at], fields)
-  }
+  prove every at, input in inputs { stands_for(input, all[at], fields) }
 }
