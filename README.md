@@ -73,16 +73,28 @@ To get the deliveries for just one part, assess the query with a filter for it. 
 Assessing a million statements (3,000 branches for 365 days) takes about 0.2 s, and the program about 600 MB. Many statements that each limit a different mix of fields can take far longer: at worst, the time and the size of the answer grow exponentially with the number of fields.
 
 ## What's proved
-A query is first turned into a plan, with numbers in place of names. For every plan, whenever the call returns:
-- A row of the result isn't complete while an uncovered table row could change it, and that table row is among the missing ones.
-- No row is in two missing slices, and no covered row is in any.
-- Each row that the plan allows is in exactly one part, which is complete or incomplete.
+For any tables, statements and query, whenever `assess` returns a report:
+- A row of the result is incomplete if a table row that no statement covers could change it, and otherwise it's complete. Each row that the query could give is in exactly one part.
+- A table row is in exactly one delivery if it's uncovered and could change the result, and otherwise it's in none. `record` accepts each delivery as it is, under an unused id.
+- `is_complete()` is true just when no uncovered row could change the result.
+- `status_of` says `incomplete` if an incomplete part has a row that meets the conditions, or else `complete` if a complete part has one, or else `outside`. It refuses only conditions that don't suit the result's fields.
 
-It's also proved that recording or withdrawing a statement leaves all the others as they were, and that a withdrawn one is gone from the ledger.
+And for any ledger:
+- `add_table` adds just that table. It refuses only a name that's taken, a repeated field, or a field with no values.
+- `record` adds just that statement. It refuses only an unknown table, conditions that don't suit the table, or an id that a different statement has.
+- `withdraw` removes just that statement, and refuses only an unknown id. `statements()` lists exactly those that stand.
+- A call that's refused leaves the ledger as it was.
+
+### Where the proofs stop
+- "Covers", "could give" and "could change" are defined in meaning.stet, which the proofs take on trust. A table row could change a result's row if it could go into it, given any contents of the other tables and any value of a total.
+- They're about rows whose values are among those you declared, and about calls that return.
+- Each is about one report. It follows that the needed deliveries complete a result, and that a withdrawn statement no longer makes any row complete, but no claim compares two reports.
 
 ## What's only tested
-- Turning queries and statements into a plan and its covered rows, and turning the answer into a report, including `status_of`.
-- That nothing is called incomplete or asked for without need.
-- That after a withdrawal, reports are as if the statement had never been made.
+- That meaning.stet matches what queries really do.
+- That `assess` accepts every valid query and refuses the others, which values a result's fields accept, and which `Problem` a refusal gives. The checks of each operation are proved, but not how a whole query puts them together.
+- How rows are cut into slices: that they're short, and the same however the statements were split, ordered, withdrawn or recorded again.
+- The printed text of parts, deliveries and problems.
+- That every call ends without a panic, even on large inputs.
 
-Random statements and queries test these against a plain database that really runs the queries, and traces every possible row of a small world. That every call ends without a panic is also only tested.
+Random tables, statements and queries are tried against a plain database that really runs the queries, and traces every possible row of a small world. Examples cover the printed text and the large inputs.
