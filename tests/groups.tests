@@ -43,6 +43,12 @@ test "a selected row depends on the fields that were dropped" {
   expect complete(ledger.assess(rows_of("orders").select(["product"]))) == ["product = tea"]
 }
 
+test "selecting no fields of no possible rows gives no row" {
+  nothing = rows_of("orders").filter_any([]).select([])
+  expect shop().assess(nothing).status_of([]) == :outside
+  expect shop().assess(rows_of("returns").join(nothing, on: [])).needed.is_empty()
+}
+
 test "the order of the keys doesn't change a report" {
   var ledger = shop()
   ledger.record("a", "orders", [equals("region", "north"), equals("product", "tea")])
