@@ -49,7 +49,18 @@ pub fn Query.group(take self, keys: [Text], totals: [Text] = []) -> Query {
 
 // Keeps only these fields. It makes no difference here whether duplicate rows are kept.
 pub fn Query.select(take self, fields: [Text]) -> Query {
-  claim result.step is :group(input, kept, []) and identical(input, old @step) and kept == fields
+  // Each row comes from one that the input could give.
+  claim every row: Row, tables: Tables, words: List<Text> {
+    result.step.can_give(row, tables, words) == any member: Row {
+      member.agrees_in(fields, row) and (old @step).can_give(member, tables, words)
+    }
+  }
+
+  claim every row: Row, table: Text, source: Row, tables: Tables, words: List<Text> {
+    result.step.depends_on(row, table, source, tables, words) == any member: Row {
+      member.agrees_in(fields, row) and (old @step).depends_on(member, table, source, tables, words)
+    }
+  }
 
   @group(fields)
 }

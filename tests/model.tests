@@ -33,6 +33,7 @@ pub type Expression =
   | table(Text)
   | filter(Expression, List<List<Condition>>)
   | group(Expression, List<Size>, List<Size>)
+  | select(Expression, List<Size>)
   | rename(Expression, Size, Size)
   | union(Expression, Expression)
   | join(Expression, Expression)
@@ -69,6 +70,9 @@ pub fn run(expression: Expression, dataset: [TableRow], totals: Totals) -> Rows 
       if alternatives.any(conditions => meets(row, conditions)) { add(edit result, row, origin) }
     }
     :group(input, keys, added) => result = grouped(run(input, dataset, totals), keys, added, totals)
+    :select(input, fields) => for row, origin in run(input, dataset, totals) {
+      add(edit result, with_only(row, fields), origin)
+    }
     :rename(input, old_field, new_field) => for row, origin in run(input, dataset, totals) {
       var renamed = copy row
       renamed.swap(old_field, new_field)
@@ -90,20 +94,17 @@ fn add(edit rows: Rows, row: Row, origin: Origin) {
   found.sources.add_all(origin.sources)
 }
 
+fn with_only(row: Row, fields: [Size]) -> Row {
+  Row.filled_by(row.size, at => if fields.has(at) { row[at] } else { none })
+}
+
 fn grouped(rows: Rows, keys: [Size], total_fields: [Size], totals: Totals) -> Rows {
   var groups = Rows(), result = Rows()
   if keys.is_empty() {
     add(edit groups, Row.filled(field_names.size, none), Origin { copies: 0, sources: Set() })
   }
 
-  for row, origin in rows {
-    add(
-      edit groups,
-      Row.filled_by(row.size, at => if keys.has(at) { row[at] } else { none }),
-      origin,
-    )
-  }
-
+  for row, origin in rows { add(edit groups, with_only(row, keys), origin) }
   for key, origin in groups {
     values: List<Int> = if totals == :counted { [origin.copies] } else { [0, 1, 2, 3] }
     var filled: List<Row> = [key]

@@ -27,11 +27,13 @@ pub fn draw_query(edit rng: Rng, world: World, depth: Int) -> Sample {
   match rng.below(6) {
     0 | 1 => {
       rows = input.possible_rows(world)
-      count = draw_length(edit rng)
+      count = if rng.below(12) == 0 { 0 } else { draw_length(edit rng) }
       filtered(input, List.filled_by(count, _ => conditions_for(edit rng, input.columns, rows)))
     }
     2 => {
       keys = rng.sample(fields, rng.between(0, fields.size))
+      if rng.chance(0.3) { return selected(input, keys) }
+
       totals = rng.sample(all_fields.filter(at => not is_category(at)), rng.between(1, 2))
       grouped(input, keys, totals.filter(total => not keys.has(total)))
     }
@@ -134,6 +136,14 @@ fn grouped(input: Sample, keys: [Size], totals: [Size]) -> Sample {
   }
 }
 
+fn selected(input: Sample, fields: [Size]) -> Sample {
+  Sample {
+    query: input.query.select(names(fields)),
+    expression: :select(input.expression, fields),
+    columns: fields.filter_map(field => input.column(field)),
+  }
+}
+
 fn renamed(input: Sample, field: Size, new_field: Size) -> Sample {
   Sample {
     query: input.query.rename(field_names[field], field_names[new_field]),
@@ -144,7 +154,7 @@ fn renamed(input: Sample, field: Size, new_field: Size) -> Sample {
   }
 }
 
-// Makes a chain of unions. A link is only grouped if it has fields that another lacks.
+// Makes a chain of unions. A link drops any fields that another lacks.
 fn united(first: Sample, others: [Sample]) -> Sample {
   fields = first.fields().filter(field => others.all(other => other.fields().has(field)))
   var chain = first.with_only(fields)
@@ -161,7 +171,7 @@ fn united(first: Sample, others: [Sample]) -> Sample {
 }
 
 fn Sample.with_only(self, fields: [Size]) -> Sample {
-  if @columns.size == fields.size { self } else { grouped(self, fields, []) }
+  if @columns.size == fields.size { self } else { selected(self, fields) }
 }
 
 fn joined(left: Sample, right: Sample) -> Sample {
