@@ -81,6 +81,9 @@ spec fn Step.can_give(self, row: Row, tables: Tables, words: [Text]) -> Bool {
     :group(input, keys, _) => keys.size == 0 or any member: Row {
       member.agrees_in(keys, row) and input.can_give(member, tables, words)
     }
+    :select(input, fields) => any member: Row {
+      member.agrees_in(fields, row) and input.can_give(member, tables, words)
+    }
     :rename(input, field, new_name) => input.can_give(row.swapped(field, new_name), tables, words)
     :union(first, others) => first.can_give(row, tables, words)
       or any other in others { other.can_give(row, tables, words) }
@@ -109,7 +112,7 @@ spec fn Step.depends_on(
       and every field in fields { source.value(field.name) == row.value(field.name) }
     :filter(input, alternatives) =>
       input.depends_on(row, table, source, tables, words) and row.meets_any(alternatives, words)
-    :group(input, keys, _) => any member: Row {
+    :group(input, keys, _) | :select(input, keys) => any member: Row {
       member.agrees_in(keys, row) and input.depends_on(member, table, source, tables, words)
     }
     :rename(input, field, new_name) =>
@@ -125,7 +128,8 @@ spec fn Step.depends_on(
 spec fn Step.reads(self, table: Text) -> Bool {
   match self {
     :table(name) => name == table
-    :filter(input, _) | :group(input, _, _) | :rename(input, _, _) => input.reads(table)
+    :filter(input, _) | :group(input, _, _) | :select(input, _) | :rename(input, _, _) =>
+      input.reads(table)
     :union(first, others) => first.reads(table) or any other in others { other.reads(table) }
     :join(left, right, _) => left.reads(table) or right.reads(table)
   }

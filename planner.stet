@@ -25,7 +25,8 @@ fn Planner.plan(edit self, step: Step) -> Planned fails Problem {
   match step {
     :table(table) => @plan_table(table)
     :filter(input, alternatives) => @plan_filter(@plan(input), alternatives)
-    :group(input, keys, totals) => plan_group(@plan(input), keys, totals)
+    :group(input, keys, totals) => plan_group(@plan(input), keys, totals, keys.is_empty())
+    :select(input, fields) => plan_group(@plan(input), fields, [], always_has_row: false)
     :rename(input, field, new_name) => plan_rename(@plan(input), field, new_name)
     :union(first, others) => plan_union(@plan(first), @plan_each(others))
     :join(left, right, on) => plan_join(@plan(left), @plan(right), on)
@@ -78,11 +79,13 @@ fn Planner.plan_filter(edit self, take input: Planned, alternatives: [List<Condi
 
 // Only the keys are carried over. A total can have any value, even if it's named after a field of
 // the input, so a filter on it never excuses a group from being complete.
-fn plan_group(take input: Planned, keys: [Text], totals: [Text]) -> Planned fails Problem {
+fn plan_group(take input: Planned, keys: [Text], totals: [Text], always_has_row: Bool) -> Planned
+    fails Problem {
+  proved require if always_has_row { keys.is_empty() }
   claim succeeds
     == ((every key in keys { has_field((old input).fields, key) and not totals.has(key) })
       and totals.all_distinct(total => total))
-  claim if succeeds { result.is_group_of(old input, keys) }
+  claim if succeeds { result.is_group_of(old input, keys, always_has_row) }
 
   for key in keys { _ = field_named(input.fields, key) }
   key_fields = input.fields.filter(field => keys.has(field.name))
@@ -91,7 +94,7 @@ fn plan_group(take input: Planned, keys: [Text], totals: [Text]) -> Planned fail
 
   spec planned = input
   rows = input.into_input(key_fields)
-  possible = if keys.is_empty() {
+  possible = if always_has_row {
     [Block.filled(fields.size, [whole_range])]
   } else {
     region.simplified(rows.carried(rows.plan.possible, fields.size))
@@ -99,7 +102,7 @@ fn plan_group(take input: Planned, keys: [Text], totals: [Text]) -> Planned fail
 
   proof grouped_by_name(rows, planned, key_fields, fields, keys)
   prove every row: Row {
-    has(possible, row.values(fields)) == (keys.size == 0 or rows.reaches(row.values(fields)))
+    has(possible, row.values(fields)) == (always_has_row or rows.reaches(row.values(fields)))
   }
 
   Planned(fields, possible, :inputs([rows]))

@@ -8,6 +8,7 @@ type Step =
   | table(Text)
   | filter(Step, List<List<Condition>>)
   | group(Step, List<Text>, List<Text>)
+  | select(Step, List<Text>)
   | rename(Step, Text, Text)
   | union(Step, List<Step>)
   | join(Step, Step, List<Text>)
@@ -62,7 +63,7 @@ pub fn Query.select(take self, fields: [Text]) -> Query {
     }
   }
 
-  @group(fields)
+  Query { step: :select(@step, fields) }
 }
 
 // Gives a field another name, as to line it up for a union or a join.

@@ -67,10 +67,10 @@ spec fn Planned.is_filter_of(
     }
 }
 
-spec fn Planned.is_group_of(self, input: Planned, keys: [Text]) -> Bool {
+spec fn Planned.is_group_of(self, input: Planned, keys: [Text], always_has_row: Bool) -> Bool {
   (every row: Row {
     @can_hold(row)
-      == (keys.size == 0
+      == (always_has_row
         or any member: Row { member.agrees_in(keys, row) and input.can_hold(member) })
   })
     and (every row: Row, table: Text, source: List<Int> {
