@@ -37,7 +37,7 @@ demo/main.stet is a longer example, with a join.
 | `ledger.add_table(name, fields)` | Declares a table, with the fields that statements and queries will mention. |
 | `ledger.record(id, table, conditions)` | States that every row that meets all the conditions has arrived. With none, that's the whole table. |
 | `ledger.withdraw(id)` | Takes a statement back. Whatever other statements cover stays complete. |
-| `ledger.statements()` | Lists the statements that stand, as plain data that you can save and record again. |
+| `ledger.statements()` | Lists the statements that stand, as plain data that you can save, with `json.encode` for one, and record again. |
 
 | Field | Its values | Conditions on it |
 |-|-|-|

@@ -2,6 +2,7 @@
 
 pub module
 
+import json { Json }
 import ./flow { Input, Outcome, Plan, Source, agrees, draws_on, lists }
 import ./region {
   Block, Range, Region, Values, allows, corner, has, has_rows, have_width, holds, none_is_empty,
@@ -13,7 +14,7 @@ part proofs/planner, proofs/report
 
 // Says that every row of `table` that meets all the conditions has arrived. With no conditions, it
 // covers the whole table.
-pub data Statement { id: Text, table: Text, conditions: List<Condition> }
+pub data Statement is Json { id: Text, table: Text, conditions: List<Condition> }
 
 type Tables = Map<Text, List<Field>>
 

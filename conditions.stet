@@ -2,7 +2,7 @@
 
 part of completeness
 
-pub data Condition { field: Text, allowed: Allowed }
+pub data Condition is Json { field: Text, allowed: Allowed }
 
 pub type Allowed = one_of(List<Text>) | none_of(List<Text>) | within(List<Interval>)
 

@@ -3,10 +3,10 @@
 part of completeness
 
 // The rows of a result that meet all the conditions.
-pub data Part { conditions: List<Condition> }
+pub data Part is Json { conditions: List<Condition> }
 
 // The rows of a table that meet all the conditions. It can be recorded as it is, once they arrive.
-pub data Delivery { table: Text, conditions: List<Condition> }
+pub data Delivery is Json { table: Text, conditions: List<Condition> }
 
 // Each row that the result could hold is in exactly one part, which is complete or incomplete. No
 // two deliveries overlap. A report doesn't follow later changes to the ledger.

@@ -1,5 +1,5 @@
 // A program that imports the package saves its statements, and passes on what a report says.
-import completeness { Statement, at_most, equals, rows_of }
+import completeness { Delivery, Part, Statement, at_most, equals, rows_of }
 import json { Json }
 import ./shop { needed, shop }
 
@@ -17,4 +17,24 @@ test "statements can be saved as JSON and recorded again" {
 
   expect needed(restored.assess(rows_of("orders")))
     == ["orders: region = north and month from 4 to 12", "orders: region != north"]
+}
+
+test "a statement's JSON keeps its form, since programs will have saved it" {
+  conditions = [equals("region", "north"), at_most("month", 3)]
+  expect json.encode(Statement { id: "q1", table: "orders", conditions })
+    == `{"id":"q1","table":"orders","conditions":[`
+      + `{"field":"region","allowed":{"one_of":["north"]}},`
+      + `{"field":"month","allowed":{"within":[{"low":-9223372036854775808,"high":3}]}}]}`
+}
+
+// With no conditions, it would cover the whole table.
+test "a saved statement that has lost its conditions is refused" {
+  expect json.try_decode<Statement>(`{"id":"q1","table":"orders"}`) is none
+  expect json.try_decode<Statement>(`{"id":"q1","table":"orders","conditions":null}`) is none
+}
+
+data Everything is Json { statement: Statement, delivery: Delivery, done: Part }
+
+test "any statement, delivery or part reads back as it was" (value: Everything) {
+  expect json.decode<Everything>(json.encode(value)) == value
 }
