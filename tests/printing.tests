@@ -1,4 +1,7 @@
-import completeness { Ledger, equals, one_of, open_category, rows_of }
+import completeness {
+  Condition, Delivery, Interval, Ledger, at_least, at_most, between, equals, none_of, one_of,
+  open_category, rows_of,
+}
 import ./shop { needed, shop }
 
 fn asked_for(cities: [Text]) -> List<Text> {
@@ -24,4 +27,51 @@ test "a refusal shows a stray space" {
   var ledger = shop(), message = ""
   ledger.record("a", "orders", [equals("region", "north ")]) catch e { message = "{e}" }
   expect message == `"north " isn't a value of region`
+}
+
+// One condition of each form that's printed.
+fn each_form(field: Str, value: Str) -> List<Condition> {
+  [
+    equals(field, value),
+    one_of(field, [value, "a"]),
+    one_of(field, [value, "a", "a"]),
+    none_of(field, [value]),
+    none_of(field, [value, "a"]),
+    at_most(field, 1),
+    at_least(field, 1),
+    between(field, 1, 2),
+    Condition {
+      field,
+      allowed: :within([Interval { low: 1, high: 1 }, Interval { low: 3, high: 3 }]),
+    },
+    Condition { field, allowed: :within([]) },
+  ]
+}
+
+// The names that are likeliest to be misread are pieces of what's printed for other deliveries.
+test "different deliveries never print the same" {
+  var deliveries: List<Delivery> = [Delivery { table: "a", conditions: [] }]
+  for first in each_form("a", "a") + [equals("a", "a, a")] {
+    deliveries.push(Delivery { table: "a", conditions: [first] })
+    deliveries.push(Delivery { table: "a", conditions: [first, equals("a", "a")] })
+  }
+
+  var names = Set<Text>()
+  for text in deliveries.map(delivery => "{delivery}") {
+    for end in 0..=text.size {
+      for start in 0..=end { names.add(text[start..end]) }
+    }
+  }
+
+  for name in names {
+    deliveries.push(Delivery { table: name, conditions: [equals("a", "a")] })
+    for condition in each_form(name, "a") + each_form("a", name) {
+      deliveries.push(Delivery { table: "a", conditions: [condition] })
+    }
+  }
+
+  var printed = Map<Text, Delivery>()
+  for delivery in deliveries {
+    expect printed.get_or_insert("{delivery}", delivery) == delivery
+  }
 }
