@@ -24,4 +24,5 @@
 - A total could have any value, so a filter on it never makes a group complete or a delivery unnecessary.
 - A join's key or a union's field accepts the values of either side. But if a join pairs a listed category with an open one, it accepts only the listed values.
 - A report depends only on which rows are covered, and not on how the statements were split or ordered. Slices are cut by categories first and then by numbers, in the order they were declared, so they're short but not always the fewest possible.
+- When a name or a value is printed, it's quoted as in JSON if it could be misread: if it's empty, or has one of `, ( ) = < > : "`, the word "and", "or" or "not", a control character, or any spacing but single spaces between words.
 - A slice leaves out a field if it has all of its values, and names the values that it lacks if those are fewer.

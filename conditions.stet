@@ -96,16 +96,31 @@ fn Condition.sort_key(self) -> (Text, Bool, List<Text>, List<(Int, Int)>) {
 
 Condition is Shown {
   fn text(self) -> Text {
+    field = name_text(@field)
     match @allowed {
-      :one_of([value]) => "{@field} = {value}"
-      :one_of(values) => "{@field} in ({values.join(", ")})"
-      :none_of([value]) => "{@field} != {value}"
-      :none_of(values) => "{@field} not in ({values.join(", ")})"
-      :within([interval]) => interval.text_for(@field)
-      :within(intervals) => "({intervals.map(interval => interval.text_for(@field)).join(" or ")})"
+      :one_of([value]) => "{field} = {name_text(value)}"
+      :one_of(values) => "{field} in ({names_text(values)})"
+      :none_of([value]) => "{field} != {name_text(value)}"
+      :none_of(values) => "{field} not in ({names_text(values)})"
+      :within([]) => "{field} in ()"
+      :within([interval]) => interval.text_for(field)
+      :within(intervals) => "({intervals.map(interval => interval.text_for(field)).join(" or ")})"
     }
   }
 }
+
+// Quotes a name or a value that could be taken for another, or for the text around it.
+fn name_text(name: Str) -> Text {
+  if name.split(' ').all(word => is_plain(word)) { name } else { json.quote(name) }
+}
+
+fn is_plain(word: Str) -> Bool {
+  word is not "" | "and" | "or" | "not" and not word.chars.any(c => {
+    c is ',' | '(' | ')' | '=' | '<' | '>' | ':' | '"' or c.is_space() or c.is_unsafe_to_print()
+  })
+}
+
+fn names_text(names: [Text]) -> Text { names.map(name => name_text(name)).join(", ") }
 
 fn Interval.text_for(self, field: Str) -> Text {
   if @low == @high { return "{field} = {@low}" }

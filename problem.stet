@@ -16,16 +16,17 @@ pub type Problem =
 Problem is Shown {
   fn text(self) -> Text {
     match self {
-      :duplicate_table(table) => "there is already a table named {table}"
-      :unknown_table(table) => "there is no table named {table}"
-      :duplicate_field(field) => "two fields are named {field}"
-      :unknown_field(field) => "there is no field named {field}"
-      :no_values(field) => "{field} is declared with no possible values"
-      :wrong_kind(field) => "{field} is used both as a category and as a number"
-      :unknown_value(field, value) => "{value} isn't a value of {field}"
-      :empty_range(field, range) => "{field} has no value from {range.low} to {range.high}"
-      :id_in_use(id) => "a different statement already has the id {id}"
-      :unknown_statement(id) => "no statement has the id {id}"
+      :duplicate_table(table) => "there is already a table named {name_text(table)}"
+      :unknown_table(table) => "there is no table named {name_text(table)}"
+      :duplicate_field(field) => "two fields are named {name_text(field)}"
+      :unknown_field(field) => "there is no field named {name_text(field)}"
+      :no_values(field) => "{name_text(field)} is declared with no possible values"
+      :wrong_kind(field) => "{name_text(field)} is used both as a category and as a number"
+      :unknown_value(field, value) => "{name_text(value)} isn't a value of {name_text(field)}"
+      :empty_range(field, range) =>
+        "{name_text(field)} has no value from {range.low} to {range.high}"
+      :id_in_use(id) => "a different statement already has the id {name_text(id)}"
+      :unknown_statement(id) => "no statement has the id {name_text(id)}"
     }
   }
 }

@@ -202,7 +202,7 @@ Part is Shown {
 }
 
 Delivery is Shown {
-  fn text(self) -> Text { "{@table}: {conditions_text(@conditions)}" }
+  fn text(self) -> Text { "{name_text(@table)}: {conditions_text(@conditions)}" }
 }
 
 // The claims above are written in these terms, and those of meaning.stet.
