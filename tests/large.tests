@@ -41,3 +41,16 @@ test "many statements can each take in the ones before" {
   expect report.needed.map(delivery => "{delivery}")
     == ["events: second = 50000 and sensor from 1 to 9"]
 }
+
+test "each table can be put in front of a long union" {
+  var ledger = Ledger.new(), query = rows_of("0")
+  for at in 0..10_000 {
+    ledger.add_table("{at}", [number("day", 1, 365)])
+    ledger.record("{at}", "{at}", [at_most("day", at % 364 + 1)])
+    if at > 0 { query = rows_of("{at}").union(query) }
+  }
+
+  report = ledger.assess(query)
+  expect report.needed.size == 10_000
+  expect report.complete.map(done => "{done}") == ["day = 1"]
+}
