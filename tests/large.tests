@@ -2,6 +2,7 @@
 import completeness {
   Ledger, at_most, between, category, equals, none_of, number, one_of, open_category, rows_of,
 }
+import random
 
 test "a filter can pick scattered values from several categories" {
   values = List<Text>.filled_by(400, at => "{at}")
@@ -42,15 +43,22 @@ test "many statements can each take in the ones before" {
     == ["events: second = 50000 and sensor from 1 to 9"]
 }
 
-test "each table can be put in front of a long union" {
-  var ledger = Ledger.new(), query = rows_of("0")
-  for at in 0..10_000 {
-    ledger.add_table("{at}", [number("day", 1, 365)])
-    ledger.record("{at}", "{at}", [at_most("day", at % 364 + 1)])
-    if at > 0 { query = rows_of("{at}").union(query) }
+test "a long union is quick however it's put together" {
+  (at_a_time, in_front) = (each(1, 3), each(0.0, 0.5, 1.0))
+  tables = List<Text>.filled_by(10_000, at => "{at}")
+  var ledger = Ledger.new(), query = rows_of(tables[0]), rng = random.new(1)
+  for at, table in tables {
+    ledger.add_table(table, [number("day", 1, 365)])
+    ledger.record(table, table, [at_most("day", at % 364 + 1)])
+  }
+
+  for batch in tables[1..].chunks(at_a_time) {
+    var more = rows_of(batch[0])
+    for table in batch[1..] { more = more.union(rows_of(table)) }
+    query = if rng.chance(in_front) { more.union(query) } else { query.union(more) }
   }
 
   report = ledger.assess(query)
-  expect report.needed.size == 10_000
+  expect report.needed.size == tables.size
   expect report.complete.map(done => "{done}") == ["day = 1"]
 }
