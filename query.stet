@@ -91,13 +91,24 @@ pub fn Query.union(take self, take other: Query) -> Query {
         or right.depends_on(row, table, source, tables, words))
   }
 
-  // A chain of unions is one step, so that a gap isn't carried through each link in turn.
-  if edit @step is :union(_, others) {
-    others.push(other.step)
-    return self
-  }
+  // Unions of unions are one step, so that a gap isn't carried through each link in turn.
+  (first, mine) = @step.into_branches()
+  (next, theirs) = other.step.into_branches()
 
-  Query { step: :union(@step, [other.step]) }
+  // Only the first branch's place matters, so the shorter list is the one that's moved.
+  var others = mine, more = theirs
+  if more.size > others.size { swap(edit others, edit more) }
+  others.push(next)
+  others.append(more)
+  Query { step: :union(first, others) }
+}
+
+// Returns the first branch of a union and the others. Any other step is its own only branch.
+fn Step.into_branches(take self) -> (Step, List<Step>) {
+  match take self {
+    :union(first, others) => (first, others)
+    step => (step, [])
+  }
 }
 
 // An inner join, which pairs the rows that are equal in the fields `on`. The result has those once,
