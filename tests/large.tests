@@ -62,3 +62,15 @@ test "a long union is quick however it's put together" {
   expect report.needed.size == tables.size
   expect report.complete.map(done => "{done}") == ["day = 1"]
 }
+
+test "statements can advance along several numbers at once" {
+  var ledger = Ledger.new()
+  ledger.add_table("events", [number("hour", 1), number("id", 1), number("version", 1)])
+  for hour in 1..=4000 {
+    marks = [at_most("hour", hour), at_most("id", hour * 10), at_most("version", hour)]
+    ledger.record("{hour}", "events", marks)
+  }
+
+  expect ledger.assess(rows_of("events")).complete.map(done => "{done}")
+    == ["hour from 1 to 4000 and id from 1 to 40000 and version from 1 to 4000"]
+}
