@@ -1,6 +1,7 @@
 // Small inputs that would take far too long if the same work were done for each value of a field.
 import completeness {
-  Ledger, at_most, between, category, equals, none_of, number, one_of, open_category, rows_of,
+  Condition, Ledger, at_most, between, category, equals, exactly, none_of, number, one_of,
+  open_category, rows_of,
 }
 import random
 
@@ -73,4 +74,31 @@ test "statements can advance along several numbers at once" {
 
   expect ledger.assess(rows_of("events")).complete.map(done => "{done}")
     == ["hour from 1 to 4000 and id from 1 to 40000 and version from 1 to 4000"]
+}
+
+test "statements that others take in cost little, in any order and whichever way they grow" {
+  fields = List<Text>.filled_by(each(2, 3, 5), at => "field {at}")
+  var rng = random.new(each(1, 2, 3))
+  ways = fields.map(field => (field, rng.between(0, 1), rng.between(1, 3)))
+  var steps = List<Int>.filled_by(10_000, at => at + 1)
+  if each(false, true) { rng.shuffle(edit steps) }
+
+  var ledger = Ledger.new()
+  ledger.add_table("events", fields.map(field => number(field)))
+  for at, step in steps {
+    // A few statements have nothing to do with the others.
+    if at % 2500 == 0 {
+      ledger.record("stray {at}", "events", [exactly(fields[1], 50_001 + at)])
+    }
+
+    ledger.record("{step}", "events", grown(ways, step))
+  }
+
+  report = ledger.assess(rows_of("events").filter([at_most(fields[1], 50_000)]))
+  expect report.complete.map(done => done.conditions) == [grown(ways, steps.size)]
+}
+
+// Each field's range grows down and up from 0, at speeds of its own.
+fn grown(ways: [(Text, Int, Int)], step: Int) -> List<Condition> {
+  ways.map(((field, down, up)) => between(field, -down * step, up * step))
 }
