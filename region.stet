@@ -103,6 +103,8 @@ fn have_common_value(a: Values, b: Values) -> Bool {
 
 fn Range.meets(self, other: Range) -> Bool { @low <= other.high and other.low <= @high }
 
+fn Range.spans(self, other: Range) -> Bool { @low <= other.low and other.high <= @high }
+
 // Returns the values of one field that are in both `a` and `b`.
 pub fn shared(a: Values, b: Values) -> Values {
   claim every value: Int {

@@ -110,10 +110,10 @@ fn sweep(all_kept: [Strip], all_removed: [Strip], window: Range, edit rests: Res
     )
   }
 
-  kept = all_kept.filter(strip => strip.range.meets(window))
+  kept = strips_in(window, all_kept, rests.kept)
   if kept.is_empty() { return [] }
 
-  removed = all_removed.filter(strip => strip.range.meets(window))
+  removed = strips_in(window, all_removed, rests.removed)
   if middle_edge(kept, removed, window) is some(edge) {
     below = sweep(kept, removed, Range { low: window.low, high: edge - 1 }, edit rests)
     above = sweep(kept, removed, Range { low: edge, high: window.high }, edit rests)
@@ -122,6 +122,58 @@ fn sweep(all_kept: [Strip], all_removed: [Strip], window: Range, edit rests: Res
 
   answer = rests.difference(kept.map(strip => strip.rest), removed.map(strip => strip.rest))
   answer.map(rest => Piece { range: window, rest })
+}
+
+// Returns the strips that meet the window, without those that one wide strip takes in. Otherwise
+// statements that each take in the ones before would all be carried down to every window.
+fn strips_in(window: Range, strips: [Strip], rests: [Rest]) -> List<Strip> {
+  claim every strip in result { strip.range.meets(window) }
+  claim every first: Int, others: List<Int> {
+    if window.has(first) {
+      strips_have(result, rests, first, others) == strips_have(strips, rests, first, others)
+    }
+  }
+
+  var inside = strips.filter(strip => strip.range.meets(window))
+  wide = wide_strip(window, inside, rests) else return inside
+  inside.retain(
+    strip => strip.rest == wide.rest or not takes_in(rests[wide.rest], rests[strip.rest])
+  )
+  inside
+}
+
+// Picks a strip that spans the window. Any would give the same answer. Working up from the middle
+// one tends to find the last of the longest series, whatever other strips there are.
+fn wide_strip(window: Range, strips: [Strip], rests: [Rest]) -> Strip? {
+  claim if result is some(wide) { strips.has(wide) and wide.range.spans(window) }
+
+  spanning = strips.filter(strip => strip.range.spans(window))
+  var wide = try spanning.get(spanning.size / 2)
+  for strip in spanning {
+    if strip.rest != wide.rest and takes_in(rests[strip.rest], rests[wide.rest]) { wide = strip }
+  }
+
+  wide
+}
+
+// Whether `outer` plainly has every row of `inner`. To stay quick, it doesn't search among ranges.
+fn takes_in(outer: Rest, inner: Rest) -> Bool {
+  require outer.size == inner.size
+  claim every row: List<Int> {
+    if result and holds(inner, row) { holds(outer, row) }
+  }
+
+  for at, values in inner {
+    is_inside = if outer[at] is [only] {
+      values.all(range => only.spans(range))
+    } else {
+      values == outer[at]
+    }
+
+    if not is_inside { return false }
+  }
+
+  true
 }
 
 fn Rests.difference(edit self, kept: List<Size>, removed: List<Size>) -> Region {
