@@ -63,3 +63,18 @@ test "the same rows always give the same blocks" (a: [Shape], b: [Shape]) {
   (first, second) = (blocks_of(a), blocks_of(b))
   expect simplified(intersection(second, first) + difference(first, second)) == simplified(first)
 }
+
+// How many positions are in the keys of the saved differences, after `removed` is swept.
+fn saved_positions(removed: [Block]) -> Int {
+  everything: Block = [[whole_range], [whole_range]]
+  (kept_strips, kept_rests) = strips_of([everything[..]])
+  (removed_strips, removed_rests) = strips_of(removed.map(block => block[..]))
+  var rests = Rests { kept: kept_rests, removed: removed_rests, solved: Map() }
+  _ = sweep(kept_strips, removed_strips, whole_range, edit rests)
+  rests.solved.keys().sum(key => key.0.size + key.1.size)
+}
+
+test "saved differences don't fill memory when each day lacks a different branch" {
+  days = Region.filled_by(2000, day => [without([whole_range], [span(day, day)]), [span(day, day)]])
+  expect saved_positions(days) <= 1_000_000
+}
