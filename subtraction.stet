@@ -16,6 +16,10 @@ type Piece { range: Range, rest: Block }
 type Rests { kept: List<Rest>, removed: List<Rest>, solved: Map<(List<Size>, List<Size>), Region> }
   claim every choice, answer in @solved { solves(answer, choice.0, choice.1, @kept, @removed) }
   claim every _, answer in @solved { none_is_empty(answer) }
+  claim @solved.size <= 1 or positions_in(@solved) <= max_saved_positions
+
+// The keys of the saved differences take about 8 MB at most. This limits no input.
+const max_saved_positions = 1_000_000
 
 // Settles the first field, and calls itself through `sweep` for the others.
 fn subtract(kept: [[Values]], removed: [[Values]]) -> Region {
@@ -304,6 +308,10 @@ spec fn times_in_pieces(pieces: [Piece], first: Int, others: [Int]) -> Int {
 
 spec fn chosen_have(positions: [Size], rests: [Block], row: [Int]) -> Bool {
   any at in positions { at < rests.size and holds(rests[at], row) }
+}
+
+spec fn positions_in(solved: Map<(List<Size>, List<Size>), Region>) -> Int {
+  solved.keys().sum(choice => choice.0.size + choice.1.size)
 }
 
 spec fn solves(
