@@ -13,12 +13,18 @@ type Piece { range: Range, rest: Block }
 
 // The distinct rests of each side, and the differences between choices of them. Many windows need
 // the same difference, and the time would multiply with each field if each worked it out again.
-type Rests { kept: List<Rest>, removed: List<Rest>, solved: Map<(List<Size>, List<Size>), Region> }
+type Rests {
+  kept: List<Rest>,
+  removed: List<Rest>,
+  solved: Map<(List<Size>, List<Size>), Region>,
+  saved_positions: Int = 0,
+}
   claim every choice, answer in @solved { solves(answer, choice.0, choice.1, @kept, @removed) }
   claim every _, answer in @solved { none_is_empty(answer) }
+  claim @saved_positions == positions_in(@solved)
   claim @solved.size <= 1 or positions_in(@solved) <= max_saved_positions
 
-// The keys of the saved differences take about 8 MB at most. This limits no input.
+// About 8 MB. Past this, the saved differences are forgotten, which changes no answer.
 const max_saved_positions = 1_000_000
 
 // Settles the first field, and calls itself through `sweep` for the others.
@@ -187,7 +193,14 @@ fn Rests.difference(edit self, kept: List<Size>, removed: List<Size>) -> Region 
   if @solved.get((kept, removed)) is some(answer) { return answer }
 
   answer = subtract(kept.map(at => @kept[at]), removed.map(at => @removed[at]))
+  positions = kept.size + removed.size
+  if @saved_positions + positions > max_saved_positions {
+    @solved.clear()
+    @saved_positions = 0
+  }
+
   @solved[(kept, removed)] = answer
+  @saved_positions += positions
   answer
 }
 
