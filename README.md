@@ -59,7 +59,7 @@ Start with `rows_of(table)`.
 | `.select(fields)`, `.rename(field, new_name)` | The rows with fewer fields, or with a new name for one. |
 
 ## Reports
-`ledger.assess(query)` returns a report. Its parts and deliveries are lists of conditions, which you can print or read as data.
+`ledger.assess(query)` returns a report. Its parts and deliveries are lists of conditions, which you can print, read as data or write as JSON. In JSON an open end is the smallest or the largest Int, which JavaScript would round.
 
 | Member | What it says |
 |-|-|
@@ -70,7 +70,11 @@ Start with `rows_of(table)`.
 
 To get the deliveries for just one part, assess the query with a filter for it. A call with an unknown name or value fails with a `Problem`, and changes nothing.
 
-Assessing a million statements (3,000 branches for 365 days) takes about 0.2 s, and the program about 600 MB. Many statements that each limit a different mix of fields can take far longer: at worst, the time and the size of the answer grow exponentially with the number of fields.
+Assessing a million statements (3,000 branches for 365 days) takes about 0.2 s, and the program about 600 MB. Statements that each take in the ones before are quick too. These can take far longer:
+- Many statements that overlap without taking each other in, such as "day 5, except for branch 9". The time grows with the square of their number, or a higher power if they differ in more fields: 8,000 of those, each for a different day and branch, take about 1.5 s.
+- Many statements that each limit a different mix of fields. At worst, the time and the size of the answer grow exponentially with the number of fields.
+- A query that reads one table many times, since each use costs as much as the first. A union of 2,000 filters of a table with 2,000 branches takes about 0.5 s and 250 MB, so prefer `filter_any`.
+- Long lists of scattered values in two fields, where the time and the memory grow with their product. Picking 4,000 of 8,000 values in each takes about 0.3 s and 250 MB.
 
 ## What's proved
 For any tables, statements and query, whenever `assess` returns a report:
@@ -94,7 +98,7 @@ And for any ledger:
 - That meaning.stet matches what queries really do.
 - That `assess` accepts every valid query and refuses the others, which values a result's fields accept, and which `Problem` a refusal gives. The checks of each operation are proved, but not how a whole query puts them together.
 - How rows are cut into slices: that they're short, and the same however the statements were split, ordered, withdrawn or recorded again.
-- The printed text of parts, deliveries and problems.
-- That every call ends without a panic, even on large inputs.
+- The printed text of parts, deliveries and problems, and that what's written as JSON reads back.
+- That every call ends without a panic, and how long it takes on large inputs.
 
 Random tables, statements and queries are tried against a plain database that really runs the queries, and traces every possible row of a small world. Examples cover the printed text and the large inputs.
