@@ -115,7 +115,7 @@ pub fn Ledger.assess(self, query: Query) -> Report fails Problem {
   outcome = flow.outcome(planned.plan, covered)
   codebook = take planner.codebook
   proof in_query_terms(
-    Facts { ledger: self, step: query.step, planned, covered, outcome },
+    Assessment { ledger: self, step: query.step, planned, covered, outcome },
     codebook.names,
   )
 

@@ -3,7 +3,7 @@
 part of completeness
 
 // What `assess` knows once it has the outcome of a plan.
-spec data Facts {
+spec data Assessment {
   ledger: Ledger,
   step: Step,
   planned: Planned,
@@ -11,7 +11,7 @@ spec data Facts {
   outcome: Outcome,
 }
 
-spec fn Facts.hold_for(self, words: [Text]) -> Bool {
+spec fn Assessment.hold_for(self, words: [Text]) -> Bool {
   @planned.means(@step, @ledger.tables, words)
     and @outcome.is_exact(@planned.plan, @covered)
     and every table: Text, source: Row {
@@ -21,32 +21,32 @@ spec fn Facts.hold_for(self, words: [Text]) -> Bool {
     }
 }
 
-proof fn in_query_terms(facts: Facts, names: List<Text>) {
-  spec ledger = facts.ledger
-  spec planned = facts.planned
-  spec missing = facts.outcome.missing
+proof fn in_query_terms(known: Assessment, names: List<Text>) {
+  spec ledger = known.ledger
+  spec planned = known.planned
+  spec missing = known.outcome.missing
 
   require extends(names, names) and every words: List<Text> {
-    if extends(words, names) { facts.hold_for(words) }
+    if extends(words, names) { known.hold_for(words) }
   }
 
   claim every words: List<Text>, row: Row {
     if extends(words, names) {
-      has(facts.outcome.incomplete, row.values(planned.fields))
-          == ledger.waits(facts.step, row, words)
-        and planned.can_hold(row) == facts.step.can_give(row, ledger.tables, words)
+      has(known.outcome.incomplete, row.values(planned.fields))
+          == ledger.waits(known.step, row, words)
+        and planned.can_hold(row) == known.step.can_give(row, ledger.tables, words)
         and if planned.can_hold(row) { row.fits(planned.fields, words) }
     }
   } by {
-    incomplete_rows_wait(facts, row, words)
+    incomplete_rows_wait(known, row, words)
   }
 
   claim every words: List<Text>, table: Text, source: Row {
     if extends(words, names) and ledger.tables.get(table) is some(fields) {
-      lists(missing, table, source.values(fields)) == ledger.lacks(facts.step, table, source, words)
+      lists(missing, table, source.values(fields)) == ledger.lacks(known.step, table, source, words)
     }
   } by {
-    missing_rows_are_lacked(facts, table, source, words)
+    missing_rows_are_lacked(known, table, source, words)
   }
 
   claim every table: Text, block: Block {
@@ -54,128 +54,144 @@ proof fn in_query_terms(facts: Facts, names: List<Text>) {
       ledger.tables.get(table) is some(fields) and is_within(block, fields, names)
     }
   } by {
-    missing_blocks_are_lacked(facts, table, block, names)
+    missing_blocks_are_lacked(known, table, block, names)
   }
 
   claim every words: List<Text> {
     if extends(words, names) and any _, blocks in missing { not blocks.is_empty() } {
-      any row: Row { ledger.waits(facts.step, row, words) }
+      any row: Row { ledger.waits(known.step, row, words) }
     }
   } by {
-    something_waits(facts, words)
+    something_waits(known, words)
   }
 }
 
-proof fn source_by_name(facts: Facts, row: Row, table: Text, values: List<Int>, words: List<Text>) {
-  require facts.hold_for(words) and facts.planned.draws_on(row, table, values)
-  claim facts.ledger.tables.get(table) is some(fields) and any source: Row {
+proof fn source_by_name(
+  known: Assessment,
+  row: Row,
+  table: Text,
+  values: List<Int>,
+  words: List<Text>,
+) {
+  require known.hold_for(words) and known.planned.draws_on(row, table, values)
+  claim known.ledger.tables.get(table) is some(fields) and any source: Row {
     source.values(fields) == values
-      and facts.step.depends_on(row, table, source, facts.ledger.tables, words)
+      and known.step.depends_on(row, table, source, known.ledger.tables, words)
   }
 
-  if facts.ledger.tables.get(table) is some(fields) { names_for(values, fields) }
+  if known.ledger.tables.get(table) is some(fields) { names_for(values, fields) }
 }
 
-proof fn row_by_name(facts: Facts, values: List<Int>, table: Text, source: List<Int>) {
-  require draws_on(facts.planned.plan, values, table, source)
-  claim any row: Row { facts.planned.draws_on(row, table, source) }
+proof fn row_by_name(known: Assessment, values: List<Int>, table: Text, source: List<Int>) {
+  require draws_on(known.planned.plan, values, table, source)
+  claim any row: Row { known.planned.draws_on(row, table, source) }
 
-  names_for(values, facts.planned.fields)
+  names_for(values, known.planned.fields)
 }
 
-proof fn incomplete_rows_wait(facts: Facts, row: Row, words: List<Text>) {
-  require facts.hold_for(words)
-  claim has(facts.outcome.incomplete, row.values(facts.planned.fields))
-    == facts.ledger.waits(facts.step, row, words)
+proof fn incomplete_rows_wait(known: Assessment, row: Row, words: List<Text>) {
+  require known.hold_for(words)
+  claim has(known.outcome.incomplete, row.values(known.planned.fields))
+    == known.ledger.waits(known.step, row, words)
 
   prove every table: Text, values: List<Int> {
-    if facts.planned.draws_on(row, table, values) and not lists(facts.covered, table, values) {
-      facts.ledger.waits(facts.step, row, words)
+    if known.planned.draws_on(row, table, values) and not lists(known.covered, table, values) {
+      known.ledger.waits(known.step, row, words)
     }
   } by {
-    source_by_name(facts, row, table, values, words)
+    source_by_name(known, row, table, values, words)
   }
 }
 
-proof fn missing_rows_are_lacked(facts: Facts, table: Text, source: Row, words: List<Text>) {
-  require facts.hold_for(words)
-  claim if facts.ledger.tables.get(table) is some(fields) {
-    lists(facts.outcome.missing, table, source.values(fields))
-      == facts.ledger.lacks(facts.step, table, source, words)
+proof fn missing_rows_are_lacked(known: Assessment, table: Text, source: Row, words: List<Text>) {
+  require known.hold_for(words)
+  claim if known.ledger.tables.get(table) is some(fields) {
+    lists(known.outcome.missing, table, source.values(fields))
+      == known.ledger.lacks(known.step, table, source, words)
   }
 
-  unfold facts.planned.means(facts.step, facts.ledger.tables, words)
-  if facts.ledger.tables.get(table) is some(fields) {
+  unfold known.planned.means(known.step, known.ledger.tables, words)
+  if known.ledger.tables.get(table) is some(fields) {
     prove every values: List<Int> {
-      if draws_on(facts.planned.plan, values, table, source.values(fields)) {
+      if draws_on(known.planned.plan, values, table, source.values(fields)) {
         any row: Row {
-          facts.step.depends_on(row, table, source, facts.ledger.tables, words)
+          known.step.depends_on(row, table, source, known.ledger.tables, words)
         }
       }
     } by {
-      row_by_name(facts, values, table, source.values(fields))
+      row_by_name(known, values, table, source.values(fields))
     }
   }
 }
 
-proof fn missing_rows_have_names(facts: Facts, table: Text, values: List<Int>, words: List<Text>) {
-  require facts.hold_for(words) and lists(facts.outcome.missing, table, values)
-  claim facts.ledger.tables.get(table) is some(fields) and any source: Row {
+proof fn missing_rows_have_names(
+  known: Assessment,
+  table: Text,
+  values: List<Int>,
+  words: List<Text>,
+) {
+  require known.hold_for(words) and lists(known.outcome.missing, table, values)
+  claim known.ledger.tables.get(table) is some(fields) and any source: Row {
     source.values(fields) == values
       and source.fits(fields, words)
-      and facts.ledger.lacks(facts.step, table, source, words)
+      and known.ledger.lacks(known.step, table, source, words)
   }
 
-  prove any row: Row { facts.planned.draws_on(row, table, values) } by {
+  prove any row: Row { known.planned.draws_on(row, table, values) } by {
     prove every coded: List<Int> {
-      if draws_on(facts.planned.plan, coded, table, values) {
-        any row: Row { facts.planned.draws_on(row, table, values) }
+      if draws_on(known.planned.plan, coded, table, values) {
+        any row: Row { known.planned.draws_on(row, table, values) }
       }
     } by {
-      row_by_name(facts, coded, table, values)
+      row_by_name(known, coded, table, values)
     }
   }
 
   prove every row: Row {
-    if facts.planned.draws_on(row, table, values) {
-      facts.ledger.tables.get(table) is some(fields) and any source: Row {
+    if known.planned.draws_on(row, table, values) {
+      known.ledger.tables.get(table) is some(fields) and any source: Row {
         source.values(fields) == values
           and source.fits(fields, words)
-          and facts.ledger.lacks(facts.step, table, source, words)
+          and known.ledger.lacks(known.step, table, source, words)
       }
     }
   } by {
-    source_by_name(facts, row, table, values, words)
+    source_by_name(known, row, table, values, words)
   }
 }
 
-proof fn missing_blocks_are_lacked(facts: Facts, table: Text, block: Block, words: List<Text>) {
-  require facts.hold_for(words)
-    and facts.outcome.missing.get(table) is some(blocks)
+proof fn missing_blocks_are_lacked(
+  known: Assessment,
+  table: Text,
+  block: Block,
+  words: List<Text>,
+) {
+  require known.hold_for(words)
+    and known.outcome.missing.get(table) is some(blocks)
     and blocks.has(block)
-  claim facts.ledger.tables.get(table) is some(fields) and is_within(block, fields, words)
-  claim any row: Row { facts.ledger.waits(facts.step, row, words) }
+  claim known.ledger.tables.get(table) is some(fields) and is_within(block, fields, words)
+  claim any row: Row { known.ledger.waits(known.step, row, words) }
 
-  missing_rows_have_names(facts, table, corner(block), words)
-  if facts.ledger.tables.get(table) is some(fields) {
+  missing_rows_have_names(known, table, corner(block), words)
+  if known.ledger.tables.get(table) is some(fields) {
     prove every at: Size, value: Int {
       if at < fields.size and allows(block[at], value) { fields[at].domain.admits(value, words) }
     } by {
-      missing_rows_have_names(facts, table, corner(block).with_item_at(at, value), words)
+      missing_rows_have_names(known, table, corner(block).with_item_at(at, value), words)
     }
   }
 }
 
-proof fn something_waits(facts: Facts, words: List<Text>) {
-  require facts.hold_for(words) and any _, blocks in facts.outcome.missing { not blocks.is_empty() }
-  claim any row: Row { facts.ledger.waits(facts.step, row, words) }
+proof fn something_waits(known: Assessment, words: List<Text>) {
+  require known.hold_for(words) and any _, blocks in known.outcome.missing { not blocks.is_empty() }
+  claim any row: Row { known.ledger.waits(known.step, row, words) }
 
-  prove every table, blocks in facts.outcome.missing {
+  prove every table, blocks in known.outcome.missing {
     if not blocks.is_empty() {
-      any row: Row { facts.ledger.waits(facts.step, row, words) }
+      any row: Row { known.ledger.waits(known.step, row, words) }
     }
   } by {
-    missing_blocks_are_lacked(facts, table, blocks[0], words)
+    missing_blocks_are_lacked(known, table, blocks[0], words)
   }
 }
 
