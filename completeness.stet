@@ -9,7 +9,7 @@ import ./region {
   times, whole_range,
 }
 
-part codebook, conditions, fields, meaning, planner, problem, query, report
+part codebook, conditions, facts, fields, meaning, planner, problem, query, report
 part proofs/planner, proofs/report
 
 // Says that every row of `table` that meets all the conditions has arrived. With no conditions, it
@@ -18,18 +18,19 @@ pub data Statement is Json { id: Text, table: Text, conditions: List<Condition> 
 
 type Tables = Map<Text, List<Field>>
 
-// The tables, and the statements that stand. It keeps no conclusions, so none can outlive a
-// withdrawal.
-pub type Ledger { tables: Tables, standing: Map<Text, Statement> }
+// The tables, and the statements and facts that stand. It keeps no conclusions, so none can outlive
+// a withdrawal.
+pub type Ledger { tables: Tables, standing: Map<Text, Statement>, standing_facts: Map<Text, Fact> }
   claim every _, fields in @tables { can_declare(fields) }
   claim every id, statement in @standing {
     statement.id == id and can_state(@tables, statement.table, statement.conditions)
   }
+  claim every id, fact in @standing_facts { fact.id == id and not @standing.has(id) }
 
 pub fn Ledger.new() -> Ledger {
-  claim result.tables.is_empty() and result.standing.is_empty()
+  claim result.tables.is_empty() and result.standing.is_empty() and result.standing_facts.is_empty()
 
-  Ledger { tables: Map(), standing: Map() }
+  Ledger { tables: Map(), standing: Map(), standing_facts: Map() }
 }
 
 // Declares a table. It needs only the fields that statements and queries will mention.
@@ -41,7 +42,7 @@ pub fn Ledger.add_table(edit self, name: Str, fields: [Field]) fails Problem {
     identical(self, old self)
   }
 
-  claim identical(@standing, old @standing)
+  claim identical(@standing, old @standing) and identical(@standing_facts, old @standing_facts)
   claim every other: Text {
     other == name or identical(@tables.get(other), (old @tables).get(other))
   }
@@ -61,6 +62,7 @@ pub fn Ledger.add_table(edit self, name: Str, fields: [Field]) fails Problem {
 pub fn Ledger.record(edit self, id: Str, table: Str, conditions: [Condition]) fails Problem {
   claim succeeds
     == (can_state(@tables, table, conditions)
+      and not (old @standing_facts).has(id)
       and if (old @standing).get(id) is some(earlier) {
         earlier.table == table and earlier.conditions == conditions
       })
@@ -74,22 +76,26 @@ pub fn Ledger.record(edit self, id: Str, table: Str, conditions: [Condition]) fa
     identical(self, old self)
   }
 
-  claim @differs_only_at(id, old self)
+  claim @differs_only_at(id, old self) and identical(@standing_facts, old @standing_facts)
 
   check_conditions(conditions, @fields_of(table))
+
+  if @standing_facts.has(id) { fail :id_in_use_by_fact(id) }
 
   statement = Statement { id, table, conditions }
   if @standing.get(id) is some(earlier) and earlier != statement { fail :id_in_use(id) }
   @standing[id] = statement
 }
 
-// Takes a statement back. An unknown id fails, since the statement that was meant would still
+// Takes a statement or a fact back. An unknown id fails, since the one that was meant would still
 // stand.
 pub fn Ledger.withdraw(edit self, id: Str) fails Problem {
-  claim fails == not (old @standing).has(id)
-  claim not @standing.has(id) and @differs_only_at(id, old self)
+  claim succeeds == ((old @standing).has(id) or (old @standing_facts).has(id))
+  claim not @standing.has(id) and not @standing_facts.has(id) and @differs_only_at(id, old self)
 
-  if @standing.swap_remove(id) is none { fail :unknown_statement(id) }
+  if @standing.swap_remove(id) is none and @standing_facts.swap_remove(id) is none {
+    fail :unknown_statement(id)
+  }
 }
 
 // Returns the statements that stand, in order of their ids.
@@ -104,10 +110,12 @@ fn Ledger.fields_of(self, table: Str) -> [Field] fails Problem {
   @tables.get(table) else fail :unknown_table(table)
 }
 
-// Whether the ledgers have the same tables, and the same statement under every other id.
+// Whether the ledgers have the same tables, and the same statement or fact under every other id.
 spec fn Ledger.differs_only_at(self, id: Str, other: Ledger) -> Bool {
   identical(@tables, other.tables) and every each: Text {
-    each == id or @standing.get(each) == other.standing.get(each)
+    each == id
+      or (@standing.get(each) == other.standing.get(each)
+        and @standing_facts.get(each) == other.standing_facts.get(each))
   }
 }
 

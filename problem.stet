@@ -11,6 +11,7 @@ pub type Problem =
   | unknown_value(Text, Text)
   | empty_range(Text, Interval)
   | id_in_use(Text)
+  | id_in_use_by_fact(Text)
   | unknown_statement(Text)
 
 Problem is Shown {
@@ -26,6 +27,7 @@ Problem is Shown {
       :empty_range(field, range) =>
         "{name_text(field)} has no value from {range.low} to {range.high}"
       :id_in_use(id) => "a different statement already has the id {name_text(id)}"
+      :id_in_use_by_fact(id) => "a fact already has the id {name_text(id)}"
       :unknown_statement(id) => "no statement has the id {name_text(id)}"
     }
   }

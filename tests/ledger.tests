@@ -69,5 +69,6 @@ test message_of {
   :wrong_kind("f")                                => "f is used both as a category and as a number"
   :empty_range("f", Interval { low: 4, high: 3 }) => "f has no value from 4 to 3"
   :id_in_use("a")                                 => "a different statement already has the id a"
+  :id_in_use_by_fact("a")                         => "a fact already has the id a"
   :unknown_statement("a")                         => "no statement has the id a"
 }

@@ -1,5 +1,6 @@
-// A program that imports the package saves its statements, and passes on what a report says.
-import completeness { Delivery, Part, Statement, at_most, equals, rows_of }
+// A program that imports the package saves its statements and facts, and passes on what a report
+// says.
+import completeness { Delivery, Fact, Part, Statement, at_most, equals, rows_of }
 import json { Json }
 import ./shop { needed, shop }
 
@@ -33,8 +34,25 @@ test "a saved statement that has lost its conditions is refused" {
   expect json.try_decode<Statement>(`{"id":"q1","table":"orders","conditions":null}`) is none
 }
 
-data Everything is Json { statement: Statement, delivery: Delivery, done: Part }
+test "a fact's JSON keeps its form too" {
+  conditions = [equals("product", "tea")]
+  fact = Fact { id: "f", table: "catalog", conditions, field: "kind", value: :category("drink") }
+  expect json.encode(fact)
+    == `{"id":"f","table":"catalog","conditions":[{"field":"product","allowed":{"one_of":["tea"]}}],`
+      + `"field":"kind","value":{"category":"drink"}}`
+  expect json.encode(Fact { ..fact, value: :number(2) }).ends_with(`"value":{"number":2}}`)
+}
 
-test "any statement, delivery or part reads back as it was" (value: Everything) {
+// With no conditions, it would be about every row.
+test "a saved fact that has lost its conditions is refused" {
+  rest = `"id":"f","table":"orders","field":"month","value":{"number":2}}`
+  expect json.try_decode<Fact>(`{"conditions":[],` + rest) is not none
+  expect json.try_decode<Fact>(`{` + rest) is none
+  expect json.try_decode<Fact>(`{"conditions":null,` + rest) is none
+}
+
+data Everything is Json { statement: Statement, fact: Fact, delivery: Delivery, done: Part }
+
+test "any statement, fact, delivery or part reads back as it was" (value: Everything) {
   expect json.decode<Everything>(json.encode(value)) == value
 }

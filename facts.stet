@@ -1,0 +1,51 @@
+// Facts, which say what rows a table can't have.
+
+part of completeness
+
+// Says that every row of `table` that meets all the conditions has `value` in `field`, whether or
+// not it has arrived. With no conditions, it's about every row.
+pub data Fact is Json {
+  id: Text,
+  table: Text,
+  conditions: List<Condition>,
+  field: Text,
+  value: Value,
+}
+
+pub type Value = category(Text) | number(Int)
+
+// Records that every row of `table` that meets all the conditions has `value` in `field`. It's
+// taken on trust. You choose the id, which no statement may have, and withdraw the fact by it.
+// Recording the same fact again changes nothing.
+pub fn Ledger.record_fact(
+  edit self,
+  id: Str,
+  table: Str,
+  conditions: [Condition],
+  field: Str,
+  value: Value,
+) fails Problem {
+  fact = Fact { id, table, conditions, field, value }
+  fields = @fields_of(table)
+  check_conditions(conditions, fields)
+  check_condition(fact.conclusion(), field_named(fields, field))
+
+  if @standing.has(id) { fail :id_in_use(id) }
+  if @standing_facts.get(id) is some(earlier) and earlier != fact { fail :id_in_use_by_fact(id) }
+  @standing_facts[id] = fact
+}
+
+// Returns the facts that stand, in order of their ids.
+pub fn Ledger.facts(self) -> List<Fact> {
+  claim is_permutation(result, @standing_facts.values()) and result.is_sorted_by(fact => fact.id)
+
+  @standing_facts.values().sorted_by(fact => fact.id[..])
+}
+
+// The condition that the fact's rows are said to meet.
+fn Fact.conclusion(self) -> Condition {
+  match @value {
+    :category(name) => equals(@field, name)
+    :number(n) => exactly(@field, n)
+  }
+}
