@@ -9,7 +9,7 @@ import ./region {
   times, whole_range,
 }
 
-part codebook, conditions, facts, fields, meaning, planner, problem, query, report
+part codebook, conditions, facts, fields, meaning, overlap, planner, problem, query, report
 part proofs/planner, proofs/report
 
 // Says that every row of `table` that meets all the conditions has arrived. With no conditions, it

@@ -32,6 +32,7 @@ pub fn Ledger.record_fact(
 
   if @standing.has(id) { fail :id_in_use(id) }
   if @standing_facts.get(id) is some(earlier) and earlier != fact { fail :id_in_use_by_fact(id) }
+  if @first_contradicted_by(fact) is some(other) { fail :contradicts_fact(other) }
   @standing_facts[id] = fact
 }
 
@@ -48,4 +49,25 @@ fn Fact.conclusion(self) -> Condition {
     :category(name) => equals(@field, name)
     :number(n) => exactly(@field, n)
   }
+}
+
+// Returns the first id, in order, of the standing facts that this one contradicts.
+fn Ledger.first_contradicted_by(self, fact: Fact) -> Text? {
+  fields = @tables[fact.table]
+  var first: Text? = none
+  for id, other in @standing_facts {
+    if first is some(found) and found < id { continue }
+    if fact.contradicts(other, fields) { first = id }
+  }
+
+  first
+}
+
+// Other facts are ignored, even if they rule out every row that these two disagree about. They
+// might be withdrawn.
+fn Fact.contradicts(self, other: Fact, fields: [Field]) -> Bool {
+  @table == other.table
+    and @field == other.field
+    and @value != other.value
+    and can_be_met(@conditions + other.conditions, fields)
 }

@@ -13,6 +13,7 @@ pub type Problem =
   | id_in_use(Text)
   | id_in_use_by_fact(Text)
   | unknown_statement(Text)
+  | contradicts_fact(Text)
 
 Problem is Shown {
   fn text(self) -> Text {
@@ -29,6 +30,7 @@ Problem is Shown {
       :id_in_use(id) => "a different statement already has the id {name_text(id)}"
       :id_in_use_by_fact(id) => "a fact already has the id {name_text(id)}"
       :unknown_statement(id) => "no statement has the id {name_text(id)}"
+      :contradicts_fact(id) => "the fact {name_text(id)} gives some of these rows a different value"
     }
   }
 }

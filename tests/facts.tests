@@ -1,6 +1,9 @@
 // Recording, refusing and withdrawing facts.
-import completeness { Fact, Interval, Ledger, at_least, equals, exactly }
-import ./chain { chain }
+import completeness {
+  Fact, Interval, Condition, Ledger, Value, at_least, at_most, between, equals, exactly, none_of,
+  number, one_of, open_category,
+}
+import ./chain { branch, chain, day, region }
 
 fn fact_ids(ledger: Ledger) -> List<Text> { ledger.facts().map(fact => fact.id) }
 
@@ -85,4 +88,76 @@ test "a fact that doesn't fit its table is refused" {
     :number(4),
   ) fails :empty_range("month", Interval { low: 4, high: 4 })
   expect ledger.facts() == chain().facts()
+}
+
+test "a fact that contradicts others is refused, naming the first" {
+  var ledger = chain()
+  (north, south) = (Value.category("north"), Value.category("south"))
+  expect ledger.record_fact(
+    "x",
+    "branches",
+    [one_of("branch", ["b", "c"])],
+    "region",
+    north,
+  ) fails :contradicts_fact("s")
+  expect ledger.record_fact("x", "branches", [], "region", south) fails :contradicts_fact("n")
+
+  // "jan" was recorded before "feb".
+  expect ledger.record_fact("x", "calendar", [], "month", :number(3)) fails :contradicts_fact("feb")
+  expect ledger.facts() == chain().facts()
+
+  expect ledger.record_fact("x", "branches", [equals("branch", "a")], "region", north) succeeds
+  ledger.withdraw("s")
+  expect ledger.record_fact("y", "branches", [], "region", north) succeeds
+}
+
+fn sales_ledger() -> Ledger {
+  var ledger = Ledger.new()
+  ledger.add_table("sales", [branch(), region(), day(), open_category("product"), number("id")])
+  ledger
+}
+
+// Whether it's a contradiction to put the first rows in the north, and the second in the south.
+fn clash(first: [Condition], second: [Condition]) -> Bool {
+  var ledger = sales_ledger()
+  ledger.record_fact("first", "sales", first, "region", :category("north"))
+  ledger.record_fact(
+    "second",
+    "sales",
+    second,
+    "region",
+    :category("south"),
+  ) catch :contradicts_fact(_) {
+    return true
+  }
+
+  false
+}
+
+test "facts contradict each other just if a row of declared values meets both" {
+  expect not clash([none_of("branch", ["a"])], [none_of("branch", ["b", "c"])])
+  expect clash([none_of("branch", ["a"])], [none_of("branch", ["b"])])
+  expect clash([none_of("product", ["tea"])], [none_of("product", ["jam"])])
+  expect not clash([equals("product", "tea")], [none_of("product", ["tea"])])
+  expect clash([equals("product", "tea")], [equals("branch", "a")])
+  expect clash([at_most("day", 45)], [at_least("day", 45)])
+  expect not clash([at_most("day", 45)], [at_least("day", 46)])
+  expect clash([at_least("id", 0)], [exactly("id", Int.max_value())])
+  expect clash([at_most("id", 0)], [exactly("id", Int.min_value())])
+}
+
+test "a fact that matches no row contradicts nothing" {
+  expect not clash([], [one_of("product", [])])
+  expect not clash([], [Condition { field: "day", allowed: :within([]) }])
+  expect not clash([], [equals("branch", "a"), equals("branch", "b")])
+  expect not clash([between("day", 1, 5), between("day", 6, 9)], [])
+}
+
+test "a contradiction is refused even if other facts rule out its rows" {
+  var ledger = sales_ledger()
+  ledger.record_fact("only a", "sales", [], "branch", :category("a"))
+  ledger.record_fact("b", "sales", [equals("branch", "b")], "region", :category("north"))
+  expect ledger.record_fact("x", "sales", [], "region", :category("south")) fails :contradicts_fact(
+    "b"
+  )
 }

@@ -71,4 +71,5 @@ test message_of {
   :id_in_use("a")                                 => "a different statement already has the id a"
   :id_in_use_by_fact("a")                         => "a fact already has the id a"
   :unknown_statement("a")                         => "no statement has the id a"
+  :contradicts_fact("a")                          => "the fact a gives some of these rows a different value"
 }
