@@ -33,6 +33,7 @@ pub fn Ledger.record_fact(
   if @standing.has(id) { fail :id_in_use(id) }
   if @standing_facts.get(id) is some(earlier) and earlier != fact { fail :id_in_use_by_fact(id) }
   if @first_contradicted_by(fact) is some(other) { fail :contradicts_fact(other) }
+  if @fields_behind(fact).has(field) { fail :circular_field(field) }
   @standing_facts[id] = fact
 }
 
@@ -70,4 +71,27 @@ fn Fact.contradicts(self, other: Fact, fields: [Field]) -> Bool {
     and @field == other.field
     and @value != other.value
     and can_be_met(@conditions + other.conditions, fields)
+}
+
+// Returns the fields that the fact's conditions name, and whatever those depend on.
+fn Ledger.fields_behind(self, fact: Fact) -> List<Text> {
+  var found = List<Text>(), done = 0
+  add_fields(edit found, fact.conditions)
+  while done < found.size {
+    for _, other in @standing_facts {
+      if other.table == fact.table and other.field == found[done] {
+        add_fields(edit found, other.conditions)
+      }
+    }
+
+    done += 1
+  }
+
+  found
+}
+
+fn add_fields(edit names: List<Text>, conditions: [Condition]) {
+  for condition in conditions {
+    if not names.has(condition.field) { names.push(condition.field) }
+  }
 }

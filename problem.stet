@@ -14,6 +14,7 @@ pub type Problem =
   | id_in_use_by_fact(Text)
   | unknown_statement(Text)
   | contradicts_fact(Text)
+  | circular_field(Text)
 
 Problem is Shown {
   fn text(self) -> Text {
@@ -31,6 +32,7 @@ Problem is Shown {
       :id_in_use_by_fact(id) => "a fact already has the id {name_text(id)}"
       :unknown_statement(id) => "no statement has the id {name_text(id)}"
       :contradicts_fact(id) => "the fact {name_text(id)} gives some of these rows a different value"
+      :circular_field(field) => "{name_text(field)} would depend on itself"
     }
   }
 }

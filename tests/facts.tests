@@ -161,3 +161,64 @@ test "a contradiction is refused even if other facts rule out its rows" {
     "b"
   )
 }
+
+test "a field can't depend on itself" {
+  var ledger = chain()
+  north = [equals("region", "north")]
+  expect ledger.record_fact("x", "branches", north, "branch", :category("a")) fails :circular_field(
+    "branch"
+  )
+  expect ledger.record_fact(
+    "x",
+    "orders",
+    [exactly("day", 2)],
+    "day",
+    :number(2),
+  ) fails :circular_field("day")
+
+  // This is circular too, but a contradiction is reported first.
+  expect ledger.record_fact(
+    "x",
+    "calendar",
+    [exactly("month", 2)],
+    "month",
+    :number(2),
+  ) fails :contradicts_fact("jan")
+
+  // A condition names its field even if it matches every row, or none.
+  idle = [each(one_of("region", []), none_of("region", []))]
+  expect ledger.record_fact("x", "branches", idle, "branch", :category("a")) fails :circular_field(
+    "branch"
+  )
+  expect ledger.facts() == chain().facts()
+}
+
+test "a field depends on others only through its table's standing facts" {
+  var ledger = chain()
+  north = [equals("region", "north")]
+  ledger.add_table("sales", [branch(), region()])
+  expect ledger.record_fact("x", "sales", north, "branch", :category("a")) succeeds
+
+  ledger.withdraw("n")
+  expect ledger.record_fact("y", "branches", north, "branch", :category("a")) fails :circular_field(
+    "branch"
+  )
+  ledger.withdraw("s")
+  expect ledger.record_fact("y", "branches", north, "branch", :category("a")) succeeds
+}
+
+test "a long circle is refused, whichever fact closes it" {
+  fields = List<Text>.filled_by(6, at => "field {at}")
+  (start, step) = (each(0..6), each(1, 5))
+  var ledger = Ledger.new()
+  ledger.add_table("t", fields.map(field => number(field)))
+  for count in 1..=6 {
+    at = (start + count * step) % 6
+    (given, field) = ([exactly(fields[at], 0)], fields[(at + 1) % 6])
+    if count < 6 {
+      ledger.record_fact(field, "t", given, field, :number(1))
+    } else {
+      expect ledger.record_fact(field, "t", given, field, :number(1)) fails :circular_field(field)
+    }
+  }
+}

@@ -72,4 +72,5 @@ test message_of {
   :id_in_use_by_fact("a")                         => "a fact already has the id a"
   :unknown_statement("a")                         => "no statement has the id a"
   :contradicts_fact("a")                          => "the fact a gives some of these rows a different value"
+  :circular_field("f")                            => "f would depend on itself"
 }
