@@ -70,25 +70,42 @@ spec fn Domain.admits(self, value: Int, words: [Text]) -> Bool {
   }
 }
 
+// Whether the row has the fact's value, or isn't one that the fact is about.
+spec fn Row.obeys(self, fact: Fact, words: [Text]) -> Bool {
+  not @meets(fact.conditions, words) or match fact.value {
+    :category(name) => words.get(@value(fact.field)) == name
+    :number(n) => @value(fact.field) == n
+  }
+}
+
+// Whether the table could have this row. Its values are declared, and it breaks no standing fact.
+spec fn Ledger.can_have(self, table: Text, row: Row, words: [Text]) -> Bool {
+  @tables.get(table) is some(fields)
+    and row.fits(fields, words)
+    and every _, fact in @standing_facts {
+      if fact.table == table { row.obeys(fact, words) }
+    }
+}
+
 // Whether some contents of the tables would give the result this row. Only the names of the
 // result's own fields count, and a total could have any value. The two sides of a join share
 // just its keys, so a joined row is one that both could give.
-spec fn Step.can_give(self, row: Row, tables: Tables, words: [Text]) -> Bool {
+spec fn Step.can_give(self, row: Row, ledger: Ledger, words: [Text]) -> Bool {
   match self {
-    :table(name) => tables.get(name) is some(fields) and row.fits(fields, words)
+    :table(name) => ledger.can_have(name, row, words)
     :filter(input, alternatives) =>
-      input.can_give(row, tables, words) and row.meets_any(alternatives, words)
+      input.can_give(row, ledger, words) and row.meets_any(alternatives, words)
     :group(input, keys, _) => keys.size == 0 or any member: Row {
-      member.agrees_in(keys, row) and input.can_give(member, tables, words)
+      member.agrees_in(keys, row) and input.can_give(member, ledger, words)
     }
     :select(input, fields) => any member: Row {
-      member.agrees_in(fields, row) and input.can_give(member, tables, words)
+      member.agrees_in(fields, row) and input.can_give(member, ledger, words)
     }
-    :rename(input, field, new_name) => input.can_give(row.swapped(field, new_name), tables, words)
-    :union(first, others) => first.can_give(row, tables, words)
-      or any other in others { other.can_give(row, tables, words) }
+    :rename(input, field, new_name) => input.can_give(row.swapped(field, new_name), ledger, words)
+    :union(first, others) => first.can_give(row, ledger, words)
+      or any other in others { other.can_give(row, ledger, words) }
     :join(left, right, _) =>
-      left.can_give(row, tables, words) and right.can_give(row, tables, words)
+      left.can_give(row, ledger, words) and right.can_give(row, ledger, words)
   }
 }
 
@@ -98,30 +115,30 @@ spec fn Step.depends_on(
   row: Row,
   table: Text,
   source: Row,
-  tables: Tables,
+  ledger: Ledger,
   words: [Text],
 ) -> Bool {
   claim if result {
-    @reads(table) and tables.get(table) is some(fields) and source.fits(fields, words)
+    @reads(table) and ledger.tables.get(table) is some(fields) and source.fits(fields, words)
   }
 
   match self {
     :table(name) => name == table
-      and tables.get(name) is some(fields)
-      and row.fits(fields, words)
+      and ledger.can_have(name, row, words)
+      and ledger.tables.get(name) is some(fields)
       and every field in fields { source.value(field.name) == row.value(field.name) }
     :filter(input, alternatives) =>
-      input.depends_on(row, table, source, tables, words) and row.meets_any(alternatives, words)
+      input.depends_on(row, table, source, ledger, words) and row.meets_any(alternatives, words)
     :group(input, keys, _) | :select(input, keys) => any member: Row {
-      member.agrees_in(keys, row) and input.depends_on(member, table, source, tables, words)
+      member.agrees_in(keys, row) and input.depends_on(member, table, source, ledger, words)
     }
     :rename(input, field, new_name) =>
-      input.depends_on(row.swapped(field, new_name), table, source, tables, words)
-    :union(first, others) => first.depends_on(row, table, source, tables, words)
-      or any other in others { other.depends_on(row, table, source, tables, words) }
-    :join(left, right, _) => @can_give(row, tables, words)
-      and (left.depends_on(row, table, source, tables, words)
-        or right.depends_on(row, table, source, tables, words))
+      input.depends_on(row.swapped(field, new_name), table, source, ledger, words)
+    :union(first, others) => first.depends_on(row, table, source, ledger, words)
+      or any other in others { other.depends_on(row, table, source, ledger, words) }
+    :join(left, right, _) => @can_give(row, ledger, words)
+      and (left.depends_on(row, table, source, ledger, words)
+        or right.depends_on(row, table, source, ledger, words))
   }
 }
 
@@ -145,12 +162,12 @@ spec fn Ledger.covers(self, table: Text, source: Row, words: [Text]) -> Bool {
 // Whether a table row that no statement covers could still change this row of the result.
 spec fn Ledger.waits(self, step: Step, row: Row, words: [Text]) -> Bool {
   any table: Text, source: Row {
-    step.depends_on(row, table, source, @tables, words) and not @covers(table, source, words)
+    step.depends_on(row, table, source, self, words) and not @covers(table, source, words)
   }
 }
 
 // Whether no statement covers this row of a table, though it could change the result.
 spec fn Ledger.lacks(self, step: Step, table: Text, source: Row, words: [Text]) -> Bool {
   not @covers(table, source, words)
-    and any row: Row { step.depends_on(row, table, source, @tables, words) }
+    and any row: Row { step.depends_on(row, table, source, self, words) }
 }

@@ -56,7 +56,32 @@ fn Planner.plan_table(edit self, table: Str) -> Planned fails Problem {
 
   fields = @ledger.fields_of(table)
   @tables.add(table)
-  Planned(fields, [@codebook.whole_block(fields)], :table(table))
+  whole = @codebook.whole_block(fields)
+  ruled_out = @codebook.ruled_out(@ledger, table, fields)
+  possible: Region = if ruled_out.is_empty() {
+    [whole]
+  } else {
+    region.difference([whole], ruled_out)
+  }
+
+  Planned(fields, possible, :table(table))
+}
+
+// Returns the rows of a table that break a standing fact.
+fn Codebook.ruled_out(edit self, ledger: Ledger, table: Str, fields: [Field]) -> Region {
+  var blocks = Region()
+  for _, fact in ledger.standing_facts {
+    if fact.table == table { blocks.append(@breaking(fact, fields)) }
+  }
+
+  blocks
+}
+
+// Returns the rows that meet a fact's conditions, but don't have its value.
+fn Codebook.breaking(edit self, fact: Fact, fields: [Field]) -> Region {
+  about = @block(fact.conditions, fields)
+  with_value = @block([fact.conclusion()], fields)
+  region.difference([about], [with_value])
 }
 
 // A filter only narrows what's possible, so it needs no plan of its own.

@@ -51,15 +51,15 @@ pub fn Query.group(take self, keys: [Text], totals: [Text] = []) -> Query {
 // Keeps only these fields. It makes no difference here whether duplicate rows are kept.
 pub fn Query.select(take self, fields: [Text]) -> Query {
   // Each row comes from one that the input could give.
-  claim every row: Row, tables: Tables, words: List<Text> {
-    result.step.can_give(row, tables, words) == any member: Row {
-      member.agrees_in(fields, row) and (old @step).can_give(member, tables, words)
+  claim every row: Row, ledger: Ledger, words: List<Text> {
+    result.step.can_give(row, ledger, words) == any member: Row {
+      member.agrees_in(fields, row) and (old @step).can_give(member, ledger, words)
     }
   }
 
-  claim every row: Row, table: Text, source: Row, tables: Tables, words: List<Text> {
-    result.step.depends_on(row, table, source, tables, words) == any member: Row {
-      member.agrees_in(fields, row) and (old @step).depends_on(member, table, source, tables, words)
+  claim every row: Row, table: Text, source: Row, ledger: Ledger, words: List<Text> {
+    result.step.depends_on(row, table, source, ledger, words) == any member: Row {
+      member.agrees_in(fields, row) and (old @step).depends_on(member, table, source, ledger, words)
     }
   }
 
@@ -80,15 +80,15 @@ pub fn Query.rename(take self, field: Str, new_name: Str) -> Query {
 pub fn Query.union(take self, take other: Query) -> Query {
   spec left = old @step
   spec right = old other.step
-  claim every row: Row, tables: Tables, words: List<Text> {
-    result.step.can_give(row, tables, words)
-      == (left.can_give(row, tables, words) or right.can_give(row, tables, words))
+  claim every row: Row, ledger: Ledger, words: List<Text> {
+    result.step.can_give(row, ledger, words)
+      == (left.can_give(row, ledger, words) or right.can_give(row, ledger, words))
   }
 
-  claim every row: Row, table: Text, source: Row, tables: Tables, words: List<Text> {
-    result.step.depends_on(row, table, source, tables, words)
-      == (left.depends_on(row, table, source, tables, words)
-        or right.depends_on(row, table, source, tables, words))
+  claim every row: Row, table: Text, source: Row, ledger: Ledger, words: List<Text> {
+    result.step.depends_on(row, table, source, ledger, words)
+      == (left.depends_on(row, table, source, ledger, words)
+        or right.depends_on(row, table, source, ledger, words))
   }
 
   // Unions of unions are one step, so that a gap isn't carried through each link in turn.

@@ -1,4 +1,4 @@
-// What the statements say about one result.
+// What the statements and facts say about one result.
 
 part of completeness
 
@@ -24,8 +24,8 @@ pub type Report {
   claim describes(@complete, @complete_rows, @fields, @codebook.names)
   claim describes(@incomplete, @incomplete_rows, @fields, @codebook.names)
 
-// `outside` means that the result can never hold such rows, as when its filter leaves them out. So
-// their absence says nothing about what happened.
+// `outside` means that the result can never hold such rows, as when a filter or a fact rules them
+// out. So their absence says nothing about what happened.
 pub type Status = complete | incomplete | outside
 
 // Whether the whole result can be trusted.
@@ -59,7 +59,7 @@ pub fn Ledger.assess(self, query: Query) -> Report fails Problem {
   claim every words: List<Text>, row: Row, table: Text, late: Row {
     if succeeds
         and extends(words, result.codebook.names)
-        and query.step.depends_on(row, table, late, @tables, words)
+        and query.step.depends_on(row, table, late, self, words)
         and not @covers(table, late, words) {
       not result.is_complete()
         and times_in(result.complete, row, words) == 0
@@ -73,14 +73,14 @@ pub fn Ledger.assess(self, query: Query) -> Report fails Problem {
     if succeeds and extends(words, result.codebook.names) and row.fits(result.fields, words) {
       times_in(result.incomplete, row, words) == Int(@waits(query.step, row, words))
         and times_in(result.complete, row, words) + times_in(result.incomplete, row, words)
-          == Int(query.step.can_give(row, @tables, words))
+          == Int(query.step.can_give(row, self, words))
     }
   }
 
   claim every words: List<Text>, row: Row {
     if succeeds
         and extends(words, result.codebook.names)
-        and query.step.can_give(row, @tables, words) {
+        and query.step.can_give(row, self, words) {
       row.fits(result.fields, words)
     }
   }

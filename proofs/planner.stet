@@ -14,26 +14,26 @@ spec fn Planner.has_planned(self, planned: Planned, step: Step) -> Bool {
     if step.reads(table) { @tables.has(table) }
   })
     and every words: List<Text> {
-      if extends(words, @codebook.names) { planned.means(step, @ledger.tables, words) }
+      if extends(words, @codebook.names) { planned.means(step, @ledger, words) }
     }
 }
 
 // Whether the plan has just the rows that the query could give, each with just the table rows that
 // could change it.
-spec fn Planned.means(self, step: Step, tables: Tables, words: [Text]) -> Bool {
+spec fn Planned.means(self, step: Step, ledger: Ledger, words: [Text]) -> Bool {
   opaque
 
   @keeps_to_fields(words)
-    and (every row: Row { @can_hold(row) == step.can_give(row, tables, words) })
+    and (every row: Row { @can_hold(row) == step.can_give(row, ledger, words) })
     and (every row: Row, table: Text, source: Row {
-      if tables.get(table) is some(fields) {
+      if ledger.tables.get(table) is some(fields) {
         @draws_on(row, table, source.values(fields))
-          == step.depends_on(row, table, source, tables, words)
+          == step.depends_on(row, table, source, ledger, words)
       }
     })
     and every row: Row, table: Text, source: List<Int> {
       if @draws_on(row, table, source) {
-        tables.get(table) is some(fields) and source.size == fields.size
+        ledger.tables.get(table) is some(fields) and source.size == fields.size
       }
     }
 }

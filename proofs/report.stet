@@ -12,7 +12,7 @@ spec data Assessment {
 }
 
 spec fn Assessment.hold_for(self, words: [Text]) -> Bool {
-  @planned.means(@step, @ledger.tables, words)
+  @planned.means(@step, @ledger, words)
     and @outcome.is_exact(@planned.plan, @covered)
     and every table: Text, source: Row {
       if @step.reads(table) and @ledger.tables.get(table) is some(fields) {
@@ -34,7 +34,7 @@ proof fn in_query_terms(known: Assessment, names: List<Text>) {
     if extends(words, names) {
       has(known.outcome.incomplete, row.values(planned.fields))
           == ledger.waits(known.step, row, words)
-        and planned.can_hold(row) == known.step.can_give(row, ledger.tables, words)
+        and planned.can_hold(row) == known.step.can_give(row, ledger, words)
         and if planned.can_hold(row) { row.fits(planned.fields, words) }
     }
   } by {
@@ -76,7 +76,7 @@ proof fn source_by_name(
   require known.hold_for(words) and known.planned.draws_on(row, table, values)
   claim known.ledger.tables.get(table) is some(fields) and any source: Row {
     source.values(fields) == values
-      and known.step.depends_on(row, table, source, known.ledger.tables, words)
+      and known.step.depends_on(row, table, source, known.ledger, words)
   }
 
   if known.ledger.tables.get(table) is some(fields) { names_for(values, fields) }
@@ -110,12 +110,12 @@ proof fn missing_rows_are_lacked(known: Assessment, table: Text, source: Row, wo
       == known.ledger.lacks(known.step, table, source, words)
   }
 
-  unfold known.planned.means(known.step, known.ledger.tables, words)
+  unfold known.planned.means(known.step, known.ledger, words)
   if known.ledger.tables.get(table) is some(fields) {
     prove every values: List<Int> {
       if draws_on(known.planned.plan, values, table, source.values(fields)) {
         any row: Row {
-          known.step.depends_on(row, table, source, known.ledger.tables, words)
+          known.step.depends_on(row, table, source, known.ledger, words)
         }
       }
     } by {
