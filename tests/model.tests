@@ -1,6 +1,6 @@
 // A slow, plain database that really runs queries, in a world small enough to list every row. It's
 // written from SPEC.md, and uses only the package's data types.
-import completeness { Condition }
+import completeness { Condition, Fact, Problem }
 
 // Some names and words differ only in their case or their spaces.
 pub const field_names: List<Text> = [
@@ -56,6 +56,44 @@ pub fn meets(row: Row, conditions: [Condition]) -> Bool {
       :within(intervals) => intervals.any(each => each.low <= value <= each.high)
     }
   })
+}
+
+pub fn breaks(each: TableRow, fact: Fact) -> Bool {
+  if each.table != fact.table or not meets(each.row, fact.conditions) { return false }
+
+  field = field_names.find(fact.field) else panic("an unknown field")
+  value = each.row[field] else panic("a field that the row lacks")
+  match fact.value {
+    :category(name) => words[value] != name
+    :number(n) => value != n
+  }
+}
+
+// Why a fact can't join the standing ones, if it can't. `rows` has every row of declared values.
+pub fn refusal(fact: Fact, standing: [Fact], rows: [TableRow]) -> Problem? {
+  others = standing.filter(other => other.table == fact.table).sorted_by(other => other.id[..])
+  about = rows.filter(each => each.table == fact.table and meets(each.row, fact.conditions))
+  for other in others {
+    if other.field == fact.field
+        and other.value != fact.value
+        and about.any(each => meets(each.row, other.conditions)) {
+      return :contradicts_fact(other.id)
+    }
+  }
+
+  // Each pair is a field, and one that it depends on.
+  var pairs = Set.of(
+    (others + [fact]).flat_map(each => each.conditions.map(named => (each.field, named.field)))
+  )
+  for middle in field_names {
+    for a in field_names {
+      for b in field_names {
+        if pairs.has((a, middle)) and pairs.has((middle, b)) { pairs.add((a, b)) }
+      }
+    }
+  }
+
+  if pairs.any(((a, b)) => a == b) { :circular_field(fact.field) } else { none }
 }
 
 pub fn run(expression: Expression, dataset: [TableRow], totals: Totals) -> Rows {

@@ -1,14 +1,16 @@
-// The rules in NOTES.md, tried on random tables, statements and queries.
+// The rules in NOTES.md, tried on random tables, statements, facts and queries.
 import completeness { Condition, Ledger, Part, Report, Statement, Status, equals }
 import random { Rng }
 import ./model { Row, TableRow, field_names, is_category, meets, words }
-import ./samples { Sample, draw_conditions, draw_query, draw_statements }
+import ./samples { Sample, draw_conditions, draw_query, draw_statements, with_drawn_facts }
 import ./worlds { World, WorldKind, draw_world }
 
 type Case { world: World, statements: List<Statement>, sample: Sample, report: Report }
 
-fn draw_case(edit rng: Rng, kind: WorldKind) -> Case {
-  world = draw_world(edit rng, kind)
+fn draw_case(edit rng: Rng, kind: WorldKind, has_facts: Bool) -> Case {
+  var world = draw_world(edit rng, kind)
+  if has_facts { world = with_drawn_facts(edit rng, world) }
+
   statements = draw_statements(edit rng, world)
   sample = draw_query(edit rng, world, rng.between(1, 4))
   Case { report: world.ledger_with(statements).assess(sample.query), world, statements, sample }
@@ -20,6 +22,12 @@ fn Case.covers(self, each: TableRow) -> Bool {
   )
 }
 
+fn Case.times_needed(self, each: TableRow) -> Int {
+  @report.needed.count(
+    delivery => delivery.table == each.table and meets(each.row, delivery.conditions)
+  )
+}
+
 fn times_in(parts: [Part], row: Row) -> Int { parts.count(each => meets(row, each.conditions)) }
 
 fn same_answers(a: Report, b: Report) -> Bool {
@@ -28,7 +36,7 @@ fn same_answers(a: Report, b: Report) -> Bool {
 
 test "rows that no statement covers never change a complete part" (seed: u32) {
   var rng = random.new(seed)
-  case = draw_case(edit rng, each(WorldKind.all))
+  case = draw_case(edit rng, each(WorldKind.all), has_facts: each(false, true))
   arrived = case.world.rows.filter(each => case.covers(each) and rng.chance(0.7))
   late = case.world.rows.filter(each => not case.covers(each) and rng.chance(0.7))
 
@@ -42,23 +50,24 @@ test "rows that no statement covers never change a complete part" (seed: u32) {
 }
 
 test "a report is exactly what tracing every possible row gives" (seed: u32) {
-  check_by_tracing(seed, each(WorldKind.all))
+  check_by_tracing(seed, each(WorldKind.all), has_facts: each(false, true))
 }
 
 // A slip that needs a long list or a wide table shows in only a few cases out of a hundred.
 test "the same holds for many more cases" {
   set_time_limit(120s)
-  kind = each(WorldKind.all)
-  for seed in 0..500 { check_by_tracing(u32(seed), kind) }
+  (kind, has_facts) = (each(WorldKind.all), each(false, true))
+  for seed in 0..500 { check_by_tracing(u32(seed), kind, has_facts) }
 }
 
-fn check_by_tracing(seed: u32, kind: WorldKind) {
+fn check_by_tracing(seed: u32, kind: WorldKind, has_facts: Bool) {
   var rng = random.new(seed)
-  case = draw_case(edit rng, kind)
+  case = draw_case(edit rng, kind, has_facts)
   asked = draw_conditions(edit rng, case.world, case.sample)
 
   var matters = Set<Size>(), status = Status.outside
-  for row, origin in model.run(case.sample.expression, case.world.rows, :every_value) {
+  possible = model.run(case.sample.expression, case.world.rows, :every_value)
+  for row, origin in possible {
     is_complete = origin.sources.all(at => case.covers(case.world.rows[at]))
     expect times_in(case.report.complete, row) == Int(is_complete)
     expect times_in(case.report.incomplete, row) == Int(not is_complete)
@@ -72,17 +81,22 @@ fn check_by_tracing(seed: u32, kind: WorldKind) {
   expect case.report.status_of(asked) == status
   expect case.report.is_complete() == matters.all(at => case.covers(case.world.rows[at]))
   for at, each in case.world.rows {
-    times_needed = case.report.needed.count(delivery => {
-      delivery.table == each.table and meets(each.row, delivery.conditions)
-    })
+    expect case.times_needed(each) == Int(matters.has(at) and not case.covers(each))
+  }
 
-    expect times_needed == Int(matters.has(at) and not case.covers(each))
+  if not has_facts { return }
+
+  // Nothing mentions a row that breaks a fact, or a result's row that only such rows could give.
+  expect case.world.ruled_out.all(each => case.times_needed(each) == 0)
+  parts = case.report.complete + case.report.incomplete
+  for row, _ in model.run(case.sample.expression, case.world.declared_rows(), :every_value) {
+    expect times_in(parts, row) == Int(possible.has(row))
   }
 }
 
 test "a result accepts just the fields and values that it should" (seed: u32) {
   var rng = random.new(seed)
-  case = draw_case(edit rng, each(WorldKind.all))
+  case = draw_case(edit rng, each(WorldKind.all), has_facts: each(false, true))
   for field, name in field_names {
     for value, word in words {
       text = equals(name, word)
@@ -107,7 +121,7 @@ test "a result accepts just the fields and values that it should" (seed: u32) {
 
 test "the needed deliveries complete a result, and none can be spared" (seed: u32) {
   var rng = random.new(seed)
-  case = draw_case(edit rng, each(WorldKind.all))
+  case = draw_case(edit rng, each(WorldKind.all), has_facts: each(false, true))
   var ledger = case.world.ledger_with(case.statements)
   for at, delivery in case.report.needed {
     ledger.record("delivery {at}", delivery.table, delivery.conditions)
@@ -124,7 +138,7 @@ test "the needed deliveries complete a result, and none can be spared" (seed: u3
 
 test "withdrawn statements leave no trace, and nor does the order of the others" (seed: u32) {
   var rng = random.new(seed)
-  case = draw_case(edit rng, each(WorldKind.all))
+  case = draw_case(edit rng, each(WorldKind.all), has_facts: each(false, true))
   mistakes =
     draw_statements(edit rng, case.world).map(each => Statement { ..each, id: "mistake {each.id}" })
   var statements = case.statements + mistakes
@@ -138,7 +152,7 @@ test "withdrawn statements leave no trace, and nor does the order of the others"
 
 test "after any series of changes, a report is that of the statements that stand" (seed: u32) {
   var rng = random.new(seed)
-  case = draw_case(edit rng, each(WorldKind.all))
+  case = draw_case(edit rng, each(WorldKind.all), has_facts: each(false, true))
   var ledger = case.world.ledger_with([]), standing = List<Statement>()
 
   // With so few ids, most are used again for a different statement.
@@ -163,11 +177,11 @@ test "after any series of changes, a report is that of the statements that stand
 }
 
 test "the random cases include every kind of answer" {
-  kind = each(WorldKind.all)
+  (kind, has_facts) = (each(WorldKind.all), each(false, true))
   var complete = 0, mixed = 0, incomplete = 0
   for seed in 0..200 {
     var rng = random.new(seed)
-    report = draw_case(edit rng, kind).report
+    report = draw_case(edit rng, kind, has_facts).report
     match (report.complete.is_empty(), report.incomplete.is_empty()) {
       (false, true) => complete += 1
       (false, false) => mixed += 1

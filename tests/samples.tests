@@ -1,5 +1,5 @@
-// Draws statements and queries about one of the model's small worlds.
-import completeness { Condition, Interval, Query, Statement, none_of, one_of, rows_of }
+// Draws statements, facts and queries about one of the model's small worlds.
+import completeness { Condition, Fact, Interval, Query, Statement, Value, none_of, one_of, rows_of }
 import random { Rng }
 import ./model { Expression, Row, all_fields, field_names, is_category, meets, words }
 import ./worlds { Column, Table, World, any_value }
@@ -17,6 +17,35 @@ pub fn draw_statements(edit rng: Rng, world: World) -> List<Statement> {
     conditions = draw_conditions(edit rng, world, table_sample(table))
     Statement { id: "{at}", table: table.name, conditions }
   })
+}
+
+// Draws a fact that suits its table, though it may clash with others. It's none if the table has no
+// fields.
+pub fn draw_fact(edit rng: Rng, world: World, id: Str) -> Fact? {
+  table = pick(edit rng, world.tables)
+  column = try rng.choice(table.columns)
+  is_name = is_category(column.field)
+  chosen = pick(edit rng, column.values.filter(each => not is_name or each < 3))
+  value: Value = if is_name { :category(words[chosen]) } else { :number(chosen) }
+
+  named = if rng.chance(0.1) { table.columns } else { table.columns.filter(each => each != column) }
+  conditions = conditions_for(edit rng, named, table_sample(table).possible_rows(world))
+  Fact { id, table: table.name, conditions, field: field_names[column.field], value }
+}
+
+// Adds some facts that the model accepts.
+pub fn with_drawn_facts(edit rng: Rng, take world: World) -> World {
+  for _ in 0..rng.between(1, 12) {
+    fact = draw_fact(edit rng, world, "fact {world.facts.size}") else continue
+
+    // A fact about every row leaves its field one value, so many of those would leave few rows.
+    if fact.conditions.is_empty() and rng.chance(0.8) { continue }
+    if model.refusal(fact, world.facts, world.declared_rows()) is none {
+      world = world.with_fact(fact)
+    }
+  }
+
+  world
 }
 
 pub fn draw_query(edit rng: Rng, world: World, depth: Int) -> Sample {

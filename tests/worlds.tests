@@ -1,5 +1,5 @@
 // Draws the tables of a small world, and lists every row that they could hold.
-import completeness { Field, Ledger, Statement, category, number, open_category }
+import completeness { Fact, Field, Ledger, Statement, category, number, open_category }
 import random { Rng }
 import ./model { Row, TableRow, all_fields, field_names, is_category, words }
 
@@ -8,7 +8,13 @@ pub data Column { field: Size, values: List<Int> }
 
 pub data Table { name: Text, columns: List<Column> }
 
-pub data World { tables: List<Table>, rows: List<TableRow> }
+// `rows` are those that can exist, and `ruled_out` are those that break a fact.
+pub data World {
+  tables: List<Table>,
+  facts: List<Fact> = [],
+  rows: List<TableRow>,
+  ruled_out: List<TableRow> = [],
+}
 
 // `shop` is always the same three tables. `narrow` and `wide` ones are drawn.
 pub type WorldKind = shop | narrow | wide
@@ -99,12 +105,28 @@ fn Column.declared(self) -> Field {
   number(name, model.lowest(@values[0]), model.highest(@values[@values.size - 1]))
 }
 
+pub fn World.with_fact(self, fact: Fact) -> World {
+  World {
+    tables: @tables,
+    facts: @facts + [fact],
+    rows: @rows.filter(each => not model.breaks(each, fact)),
+    ruled_out: @ruled_out + @rows.filter(each => model.breaks(each, fact)),
+  }
+}
+
+pub fn World.declared_rows(self) -> List<TableRow> { @rows + @ruled_out }
+
 pub fn World.ledger_with(self, statements: [Statement]) -> Ledger {
   var ledger = Ledger.new()
   for table in @tables {
     ledger.add_table(table.name, table.columns.map(each => each.declared()))
   }
 
+  for fact in @facts { record_fact(edit ledger, fact) }
   for each in statements { ledger.record(each.id, each.table, each.conditions) }
   ledger
+}
+
+pub fn record_fact(edit ledger: Ledger, fact: Fact) {
+  ledger.record_fact(fact.id, fact.table, fact.conditions, fact.field, fact.value)
 }
