@@ -1,9 +1,13 @@
 // The rules in NOTES.md, tried on random tables, statements, facts and queries.
-import completeness { Condition, Ledger, Part, Report, Statement, Status, equals }
+import completeness {
+  Allowed, Condition, Fact, Ledger, Part, Problem, Report, Statement, Status, equals, rows_of,
+}
 import random { Rng }
 import ./model { Row, TableRow, field_names, is_category, meets, words }
-import ./samples { Sample, draw_conditions, draw_query, draw_statements, with_drawn_facts }
-import ./worlds { World, WorldKind, draw_world }
+import ./samples {
+  Sample, draw_conditions, draw_fact, draw_query, draw_statements, with_drawn_facts,
+}
+import ./worlds { World, WorldKind, draw_world, record_fact }
 
 type Case { world: World, statements: List<Statement>, sample: Sample, report: Report }
 
@@ -174,6 +178,105 @@ test "after any series of changes, a report is that of the statements that stand
       case.world.ledger_with(standing).assess(case.sample.query),
     )
   }
+}
+
+fn refusal_of(edit ledger: Ledger, fact: Fact) -> Problem? {
+  record_fact(edit ledger, fact) catch problem { return problem }
+  none
+}
+
+// Records and withdraws facts at random, and returns the ledger's answer to each one.
+fn change_facts(edit rng: Rng, world: World, edit ledger: Ledger) -> List<Problem?> {
+  var standing = List<Fact>(), answers = List<Problem?>()
+  for _ in 0..30 {
+    fact = draw_fact(edit rng, world, "fact {rng.below(12)}") else continue
+    if standing.any(each => each.id == fact.id) {
+      ledger.withdraw(fact.id)
+      standing.retain(each => each.id != fact.id)
+    }
+
+    answer = refusal_of(edit ledger, fact)
+    expect answer == model.refusal(fact, standing, world.rows)
+    if answer is none { standing.push(fact) }
+    expect ledger.facts() == standing.sorted_by(each => each.id[..])
+    answers.push(answer)
+  }
+
+  answers
+}
+
+test "a fact is refused just when it should be, whatever has been withdrawn" {
+  kind = each(WorldKind.all)
+  var answers = List<Problem?>()
+  for seed in 0..200 {
+    var rng = random.new(seed)
+    world = draw_world(edit rng, kind)
+    var ledger = world.ledger_with([])
+    answers.append(change_facts(edit rng, world, edit ledger))
+  }
+
+  expect answers.count(answer => answer is none) >= 200
+  expect answers.count(answer => answer is some(:contradicts_fact(_))) >= 200
+  expect answers.count(answer => answer is some(:circular_field(_))) >= 200
+}
+
+test "a table can hold a row with any values of the fields that no fact sets" (seed: u32) {
+  var rng = random.new(seed)
+  world = draw_world(edit rng, each(WorldKind.all))
+  var ledger = world.ledger_with([])
+  _ = change_facts(edit rng, world, edit ledger)
+
+  // With no statements, every possible row is in an incomplete part.
+  for table in world.tables {
+    is_set = field_names.map(
+      name => ledger.facts().any(fact => fact.table == table.name and fact.field == name)
+    )
+    rows = world.rows.filter(each => each.table == table.name).map(each => each.row)
+    report = ledger.assess(rows_of(table.name))
+    possible = rows.filter(row => times_in(report.incomplete, row) == 1)
+    for picked in rows {
+      expect possible.any(row => model.all_fields.all(at => is_set[at] or row[at] == picked[at]))
+    }
+  }
+}
+
+test "withdrawn facts leave no trace, and nor does the order of the others" (seed: u32) {
+  var rng = random.new(seed)
+  case = draw_case(edit rng, each(WorldKind.all), has_facts: false)
+  var ledger = case.world.ledger_with(case.statements)
+  _ = change_facts(edit rng, case.world, edit ledger)
+
+  var facts = ledger.facts()
+  rng.shuffle(edit facts)
+  fresh = World { ..case.world, facts }.ledger_with(case.statements)
+  expect same_answers(ledger.assess(case.sample.query), fresh.assess(case.sample.query))
+
+  for fact in facts { ledger.withdraw(fact.id) }
+  expect same_answers(ledger.assess(case.sample.query), case.report)
+}
+
+test "it makes no difference how facts are split" (seed: u32) {
+  var rng = random.new(seed)
+  case = draw_case(edit rng, each(WorldKind.all), has_facts: true)
+  facts = case.world.facts.flat_map(fact => split(fact))
+  ledger = World { ..case.world, facts }.ledger_with(case.statements)
+  expect same_answers(ledger.assess(case.sample.query), case.report)
+}
+
+// Returns a fact for each value or range in the first condition.
+fn split(fact: Fact) -> List<Fact> {
+  first = fact.conditions.first() else return [fact]
+  pieces: List<Allowed> = match first.allowed {
+    :one_of(names) => names.map(name => Allowed.one_of([name]))
+    :within(intervals) => intervals.map(interval => Allowed.within([interval]))
+    :none_of(_) => return [fact]
+  }
+
+  List.filled_by(pieces.size, at => Fact {
+    ..fact,
+    id: "{fact.id}/{at}",
+    conditions: [Condition { field: first.field, allowed: pieces[at] }] + fact.conditions[1..],
+  })
 }
 
 test "the random cases include every kind of answer" {
