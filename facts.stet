@@ -70,6 +70,7 @@ fn Fact.contradicts(self, other: Fact, fields: [Field]) -> Bool {
   @table == other.table
     and @field == other.field
     and @value != other.value
+    and not are_plainly_apart(@conditions, other.conditions)
     and can_be_met(@conditions + other.conditions, fields)
 }
 

@@ -54,3 +54,17 @@ fn leaves_a_number(conditions: [Condition], field: Str, bounds: Interval) -> Boo
 fn first_from(start: Int, intervals: [Interval]) -> Int? {
   intervals.filter(each => each.high >= start).map(each => max(each.low, start)).min()
 }
+
+// Whether the lists each pick a different single name or range of some field. This quickly settles
+// most pairs of facts.
+fn are_plainly_apart(first: [Condition], second: [Condition]) -> Bool {
+  first.any(
+    a => second.any(
+      b => a.field == b.field and match (a.allowed, b.allowed) {
+        (:one_of([x]), :one_of([y])) => x != y
+        (:within([x]), :within([y])) => x.overlap(y) is none
+        else => false
+      }
+    )
+  )
+}

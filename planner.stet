@@ -74,7 +74,7 @@ fn Codebook.ruled_out(edit self, ledger: Ledger, table: Str, fields: [Field]) ->
     if fact.table == table { blocks.append(@breaking(fact, fields)) }
   }
 
-  blocks
+  region.compacted(blocks, fields.size)
 }
 
 // Returns the rows that meet a fact's conditions, but don't have its value.
@@ -304,6 +304,14 @@ fn Planner.covered(edit self) -> Map<Text, Region> {
 
     edit blocks = covered.get(statement.table) else continue
     blocks.push(@codebook.block(statement.conditions, @ledger.tables[statement.table]))
+  }
+
+  // Facts cut a table along fields that its statements may not mention, and each piece would have
+  // to go through all of those statements.
+  if not @ledger.standing_facts.is_empty() {
+    for table, edit blocks in covered {
+      blocks = region.compacted(replace(edit blocks, []), @ledger.tables[table].size)
+    }
   }
 
   covered

@@ -62,6 +62,29 @@ pub fn intersection(a: [Block], b: [Block]) -> Region {
   difference(a, difference(a, b))
 }
 
+// Returns the same rows, after joining the blocks that differ in only one field. They may still
+// overlap, but unlike `simplified`, it's always quick and never makes more blocks.
+pub fn compacted(take blocks: Region, width: Size) -> Region {
+  // Deliveries tend to advance along the last field, so that usually joins the most.
+  for at in reverse 0..width { blocks = joined_along(blocks, at) }
+  blocks
+}
+
+fn joined_along(take blocks: Region, at: Size) -> Region {
+  var groups = Map<Block, Values>()
+  for block in take blocks {
+    var others = block
+    values = replace(edit others[at], [])
+    groups.get_or_insert(others, []).append(values)
+  }
+
+  groups.map((others, values) => {
+    var block = copy others
+    block[at] = merged(values)
+    block
+  })
+}
+
 // Whether some row is in both blocks.
 fn overlaps(a: Block, b: Block) -> Bool {
   require a.size == b.size

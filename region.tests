@@ -64,6 +64,17 @@ test "the same rows always give the same blocks" (a: [Shape], b: [Shape]) {
   expect simplified(intersection(second, first) + difference(first, second)) == simplified(first)
 }
 
+test "compacting keeps the same rows, in no more blocks" (shapes: [Shape]) {
+  blocks = blocks_of(shapes)
+  fewer = compacted(blocks, 3)
+  expect simplified(fewer) == simplified(blocks) and fewer.size <= blocks.size
+}
+
+test "a grid of single rows is compacted into one block" {
+  grid = Region.filled_by(12, n => [[span(n / 4, n / 4)], [span(n % 4, n % 4)]])
+  expect compacted(grid, 2) == [[[span(0, 2)], [span(0, 3)]]]
+}
+
 // How many positions are in the keys of the saved differences, after `removed` is swept.
 fn saved_positions(removed: [Block]) -> Int {
   everything: Block = [[whole_range], [whole_range]]
