@@ -25,7 +25,9 @@ pub type Ledger { tables: Tables, standing: Map<Text, Statement>, standing_facts
   claim every id, statement in @standing {
     statement.id == id and can_state(@tables, statement.table, statement.conditions)
   }
-  claim every id, fact in @standing_facts { fact.id == id and not @standing.has(id) }
+  claim every id, fact in @standing_facts {
+    fact.id == id and not @standing.has(id) and fact.suits(@tables)
+  }
 
 pub fn Ledger.new() -> Ledger {
   claim result.tables.is_empty() and result.standing.is_empty() and result.standing_facts.is_empty()

@@ -46,6 +46,12 @@ pub fn Ledger.facts(self) -> List<Fact> {
 
 // The condition that the fact's rows are said to meet.
 fn Fact.conclusion(self) -> Condition {
+  claim result.field == @field
+  claim every domain: Domain { result.allowed.suits(domain) == domain.has(@value) }
+  claim every n: Int, words: List<Text> {
+    result.allowed.permits(n, words) == @value.is_coded_as(n, words)
+  }
+
   match @value {
     :category(name) => equals(@field, name)
     :number(n) => exactly(@field, n)
@@ -94,5 +100,24 @@ fn Ledger.fields_behind(self, fact: Fact) -> List<Text> {
 fn add_fields(edit names: List<Text>, conditions: [Condition]) {
   for condition in conditions {
     if not names.has(condition.field) { names.push(condition.field) }
+  }
+}
+
+// The claims above are written in these terms.
+
+// Whether its table has its field and its value, and its conditions could be a statement's.
+spec fn Fact.suits(self, tables: Tables) -> Bool {
+  tables.get(@table) is some(fields) and @suits_fields(fields)
+}
+
+spec fn Fact.suits_fields(self, fields: [Field]) -> Bool {
+  can_ask(@conditions, fields)
+    and any field in fields { field.name == @field and field.domain.has(@value) }
+}
+
+spec fn Domain.has(self, value: Value) -> Bool {
+  match value {
+    :category(name) => self is :any_text or (self is :listed(known) and known.has(name))
+    :number(n) => self is :numbers(bounds) and bounds.low <= n <= bounds.high
   }
 }

@@ -72,9 +72,13 @@ spec fn Domain.admits(self, value: Int, words: [Text]) -> Bool {
 
 // Whether the row has the fact's value, or isn't one that the fact is about.
 spec fn Row.obeys(self, fact: Fact, words: [Text]) -> Bool {
-  not @meets(fact.conditions, words) or match fact.value {
-    :category(name) => words.get(@value(fact.field)) == name
-    :number(n) => @value(fact.field) == n
+  not @meets(fact.conditions, words) or fact.value.is_coded_as(@value(fact.field), words)
+}
+
+spec fn Value.is_coded_as(self, code: Int, words: [Text]) -> Bool {
+  match self {
+    :category(name) => words.get(code) == name
+    :number(n) => code == n
   }
 }
 

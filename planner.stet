@@ -69,8 +69,27 @@ fn Planner.plan_table(edit self, table: Str) -> Planned fails Problem {
 
 // Returns the rows of a table that break a standing fact.
 fn Codebook.ruled_out(edit self, ledger: Ledger, table: Str, fields: [Field]) -> Region {
+  proved require ledger.tables.get(table) is some(declared) and identical(declared, fields)
+  claim extends(@names, old @names)
+  claim every words: List<Text>, row: Row {
+    if extends(words, @names) {
+      has(result, row.values(fields)) == any _, fact in ledger.standing_facts {
+        fact.table == table and not row.obeys(fact, words)
+      }
+    }
+  }
+
   var blocks = Region()
   for _, fact in ledger.standing_facts {
+    invariant extends(@names, old @names) and have_width(blocks, fields.size)
+    invariant every words: List<Text>, row: Row {
+      if extends(words, @names) {
+        has(blocks, row.values(fields)) == any id, earlier in ledger.standing_facts {
+          not _rest.has(id) and earlier.table == table and not row.obeys(earlier, words)
+        }
+      }
+    }
+
     if fact.table == table { blocks.append(@breaking(fact, fields)) }
   }
 
@@ -79,6 +98,14 @@ fn Codebook.ruled_out(edit self, ledger: Ledger, table: Str, fields: [Field]) ->
 
 // Returns the rows that meet a fact's conditions, but don't have its value.
 fn Codebook.breaking(edit self, fact: Fact, fields: [Field]) -> Region {
+  proved require fact.suits_fields(fields)
+  claim extends(@names, old @names) and have_width(result, fields.size)
+  claim every words: List<Text>, row: Row {
+    if extends(words, @names) {
+      has(result, row.values(fields)) == not row.obeys(fact, words)
+    }
+  }
+
   about = @block(fact.conditions, fields)
   with_value = @block([fact.conclusion()], fields)
   region.difference([about], [with_value])

@@ -65,14 +65,28 @@ pub fn intersection(a: [Block], b: [Block]) -> Region {
 // Returns the same rows, after joining the blocks that differ in only one field. They may still
 // overlap, but unlike `simplified`, it's always quick and never makes more blocks.
 pub fn compacted(take blocks: Region, width: Size) -> Region {
+  claim every row: List<Int> { has(result, row) == has(old blocks, row) }
+
   // Deliveries tend to advance along the last field, so that usually joins the most.
-  for at in reverse 0..width { blocks = joined_along(blocks, at) }
+  for at in reverse 0..width {
+    invariant every row: List<Int> { has(blocks, row) == has(old blocks, row) }
+
+    blocks = joined_along(blocks, at)
+  }
+
   blocks
 }
 
 fn joined_along(take blocks: Region, at: Size) -> Region {
+  claim every row: List<Int> { has(result, row) == has(old blocks, row) }
+
   var groups = Map<Block, Values>()
-  for block in take blocks {
+  for index, block in take blocks {
+    invariant every row: List<Int> {
+      has((old blocks)[..index], row)
+        == any others, values in groups { holds_with(others, at, values, row) }
+    }
+
     var others = block
     values = replace(edit others[at], [])
     groups.get_or_insert(others, []).append(values)
@@ -167,6 +181,14 @@ pub spec fn holds(block: [Values], row: [Int]) -> Bool {
   opaque
 
   block.size == row.size and every at in 0..block.size { allows(block[at], row[at]) }
+}
+
+// Whether the block would hold the row, if it had these values in one field.
+spec fn holds_with(block: [Values], at: Size, values: [Range], row: [Int]) -> Bool {
+  block.size == row.size
+    and at < row.size
+    and allows(values, row[at])
+    and every other in 0..block.size { other == at or allows(block[other], row[other]) }
 }
 
 pub spec fn has(blocks: [Block], row: [Int]) -> Bool {
