@@ -10,17 +10,18 @@ import ./region {
 }
 
 part codebook, conditions, facts, fields, meaning, overlap, planner, problem, query, report
-part proofs/planner, proofs/report
+part proofs/facts, proofs/planner, proofs/report
 
 // Says that every row of `table` that meets all the conditions has arrived. With no conditions, it
 // covers the whole table.
 pub data Statement is Json { id: Text, table: Text, conditions: List<Condition> }
 
 type Tables = Map<Text, List<Field>>
+type Facts = Map<Text, Fact>
 
 // The tables, and the statements and facts that stand. It keeps no conclusions, so none can outlive
 // a withdrawal.
-pub type Ledger { tables: Tables, standing: Map<Text, Statement>, standing_facts: Map<Text, Fact> }
+pub type Ledger { tables: Tables, standing: Map<Text, Statement>, standing_facts: Facts }
   claim every _, fields in @tables { can_declare(fields) }
   claim every id, statement in @standing {
     statement.id == id and can_state(@tables, statement.table, statement.conditions)
@@ -28,6 +29,10 @@ pub type Ledger { tables: Tables, standing: Map<Text, Statement>, standing_facts
   claim every id, fact in @standing_facts {
     fact.id == id and not @standing.has(id) and fact.suits(@tables)
   }
+  claim every _, a in @standing_facts {
+    every _, b in @standing_facts { not a.clashes_with(b, @tables) }
+  }
+  claim every table: Text, names: List<Text> { not is_circle(names, table, @standing_facts) }
 
 pub fn Ledger.new() -> Ledger {
   claim result.tables.is_empty() and result.standing.is_empty() and result.standing_facts.is_empty()

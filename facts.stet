@@ -25,6 +25,11 @@ pub fn Ledger.record_fact(
   field: Str,
   value: Value,
 ) fails Problem {
+  spec given = Fact { id, table, conditions, field, value }
+  claim succeeds == (old self).accepts(given)
+  claim if succeeds { @standing_facts.get(id) == given } else { identical(self, old self) }
+  claim @differs_only_at(id, old self) and identical(@standing, old @standing)
+
   fact = Fact { id, table, conditions, field, value }
   fields = @fields_of(table)
   check_conditions(conditions, fields)
@@ -33,8 +38,12 @@ pub fn Ledger.record_fact(
   if @standing.has(id) { fail :id_in_use(id) }
   if @standing_facts.get(id) is some(earlier) and earlier != fact { fail :id_in_use_by_fact(id) }
   if @first_contradicted_by(fact) is some(other) { fail :contradicts_fact(other) }
-  if @fields_behind(fact).has(field) { fail :circular_field(field) }
+
+  behind = @fields_behind(fact)
+  if behind.has(field) { fail :circular_field(field) }
+
   @standing_facts[id] = fact
+  proof no_new_circle(old @standing_facts, @standing_facts, given, behind)
 }
 
 // Returns the facts that stand, in order of their ids.
@@ -60,11 +69,29 @@ fn Fact.conclusion(self) -> Condition {
 
 // Returns the first id, in order, of the standing facts that this one contradicts.
 fn Ledger.first_contradicted_by(self, fact: Fact) -> Text? {
-  fields = @tables[fact.table]
+  proved require fact.suits(@tables)
+  claim if result is some(id) {
+    @standing_facts.get(id) is some(other) and fact.clashes_with(other, @tables)
+  }
+
+  claim every id, other in @standing_facts {
+    if fact.clashes_with(other, @tables) { result is some(first) and first <= id }
+  }
+
   var first: Text? = none
   for id, other in @standing_facts {
+    invariant if first is some(found) {
+      @standing_facts.get(found) is some(earlier) and fact.clashes_with(earlier, @tables)
+    }
+
+    invariant every key, earlier in @standing_facts {
+      if not _rest.has(key) and fact.clashes_with(earlier, @tables) {
+        first is some(found) and found <= key
+      }
+    }
+
     if first is some(found) and found < id { continue }
-    if fact.contradicts(other, fields) { first = id }
+    if fact.contradicts(other, @tables) { first = id }
   }
 
   first
@@ -72,20 +99,55 @@ fn Ledger.first_contradicted_by(self, fact: Fact) -> Text? {
 
 // Other facts are ignored, even if they rule out every row that these two disagree about. They
 // might be withdrawn.
-fn Fact.contradicts(self, other: Fact, fields: [Field]) -> Bool {
+fn Fact.contradicts(self, other: Fact, tables: Tables) -> Bool {
+  proved require @suits(tables) and other.suits(tables) and are_distinct(tables[@table])
+  claim result == @clashes_with(other, tables)
+
   @table == other.table
     and @field == other.field
     and @value != other.value
     and not are_plainly_apart(@conditions, other.conditions)
-    and can_be_met(@conditions + other.conditions, fields)
+    and can_be_met(@conditions + other.conditions, tables[@table])
 }
 
 // Returns the fields that the fact's conditions name, and whatever those depend on.
 fn Ledger.fields_behind(self, fact: Fact) -> List<Text> {
+  claim explains(result, fact, @standing_facts)
+  claim every names: List<Text> {
+    if explains(names, fact, @standing_facts) {
+      every name in result { names.has(name) }
+    }
+  }
+
   var found = List<Text>(), done = 0
   add_fields(edit found, fact.conditions)
   while done < found.size {
+    invariant 0 <= done <= found.size and fact.names_only(found)
+    invariant every _, other in @standing_facts {
+      if other.table == fact.table and found[..done].has(other.field) { other.names_only(found) }
+    }
+
+    invariant every names: List<Text> {
+      if explains(names, fact, @standing_facts) {
+        every name in found { names.has(name) }
+      }
+    }
+
+    spec before = found
     for _, other in @standing_facts {
+      invariant before.is_prefix_of(found)
+      invariant every id, earlier in @standing_facts {
+        if not _rest.has(id) and earlier.table == fact.table and earlier.field == before[done] {
+          earlier.names_only(found)
+        }
+      }
+
+      invariant every names: List<Text> {
+        if explains(names, fact, @standing_facts) {
+          every name in found { names.has(name) }
+        }
+      }
+
       if other.table == fact.table and other.field == found[done] {
         add_fields(edit found, other.conditions)
       }
@@ -98,12 +160,61 @@ fn Ledger.fields_behind(self, fact: Fact) -> List<Text> {
 }
 
 fn add_fields(edit names: List<Text>, conditions: [Condition]) {
+  claim (old names).is_prefix_of(names)
+  claim every name: Text {
+    names.has(name)
+      == ((old names).has(name) or any condition in conditions { condition.field == name })
+  }
+
   for condition in conditions {
     if not names.has(condition.field) { names.push(condition.field) }
   }
 }
 
 // The claims above are written in these terms.
+
+spec fn Ledger.accepts(self, fact: Fact) -> Bool {
+  fact.suits(@tables)
+    and not @standing.has(fact.id)
+    and (if @standing_facts.get(fact.id) is some(earlier) { earlier == fact })
+    and (every _, other in @standing_facts { not fact.clashes_with(other, @tables) })
+    and any names: List<Text> {
+      explains(names, fact, @standing_facts) and not names.has(fact.field)
+    }
+}
+
+// Whether they give one field different values, and some row of declared values meets both.
+spec fn Fact.clashes_with(self, other: Fact, tables: Tables) -> Bool {
+  @table == other.table
+    and @field == other.field
+    and @value != other.value
+    and tables.get(@table) is some(fields)
+    and every field in fields { has_value_for(field, @conditions + other.conditions) }
+}
+
+// Whether `names` has the fields that the fact's conditions name, and all that those depend on.
+spec fn explains(names: [Text], fact: Fact, facts: Facts) -> Bool {
+  fact.names_only(names) and every _, other in facts {
+    if other.table == fact.table and names.has(other.field) { other.names_only(names) }
+  }
+}
+
+spec fn Fact.names_only(self, names: [Text]) -> Bool {
+  every condition in @conditions { names.has(condition.field) }
+}
+
+// Whether each of these fields depends on one of them, so that some field depends on itself.
+spec fn is_circle(names: [Text], table: Text, facts: Facts) -> Bool {
+  names.size > 0 and every name in names {
+    any _, fact in facts {
+      fact.table == table and fact.field == name and fact.names_any(names)
+    }
+  }
+}
+
+spec fn Fact.names_any(self, names: [Text]) -> Bool {
+  any condition in @conditions { names.has(condition.field) }
+}
 
 // Whether its table has its field and its value, and its conditions could be a statement's.
 spec fn Fact.suits(self, tables: Tables) -> Bool {
@@ -117,7 +228,7 @@ spec fn Fact.suits_fields(self, fields: [Field]) -> Bool {
 
 spec fn Domain.has(self, value: Value) -> Bool {
   match value {
-    :category(name) => self is :any_text or (self is :listed(known) and known.has(name))
+    :category(name) => @has_name(name)
     :number(n) => self is :numbers(bounds) and bounds.low <= n <= bounds.high
   }
 }

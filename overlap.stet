@@ -5,6 +5,9 @@ part of completeness
 
 // Whether some row of declared values meets all the conditions.
 fn can_be_met(conditions: [Condition], fields: [Field]) -> Bool {
+  proved require are_distinct(fields) and can_ask(conditions, fields)
+  claim result == every field in fields { has_value_for(field, conditions) }
+
   fields.all(field => match field.domain {
     :numbers(bounds) => leaves_a_number(conditions, field.name, bounds)
     else => leaves_a_name(conditions, field)
@@ -12,8 +15,21 @@ fn can_be_met(conditions: [Condition], fields: [Field]) -> Bool {
 }
 
 fn leaves_a_name(conditions: [Condition], field: Field) -> Bool {
+  proved require field.domain is not :numbers(_) and all_suit(conditions, field.name, field.domain)
+  claim result == has_value_for(field, conditions)
+
   var only: Set<Text>? = none, excluded = Set<Text>()
-  for condition in conditions {
+  for at, condition in conditions {
+    invariant (only is not none) == lists_names(conditions[..at], field.name)
+    invariant every name: Text {
+      if only is some(names) and names.has(name) { field.domain.has_name(name) }
+    }
+
+    invariant every name: Text {
+      allows_name(conditions[..at], field.name, name)
+        == (not excluded.has(name) and if only is some(names) { names.has(name) })
+    }
+
     if condition.field != field.name { continue }
 
     match condition.allowed {
@@ -35,15 +51,31 @@ fn leaves_a_name(conditions: [Condition], field: Field) -> Bool {
 
 // Counts up from the lowest number, and skips those that a condition rules out.
 fn leaves_a_number(conditions: [Condition], field: Str, bounds: Interval) -> Bool {
+  proved require all_suit(conditions, field, :numbers(bounds))
+  claim result == any n: Int {
+    bounds.low <= n <= bounds.high and allows_number(conditions, field, n)
+  }
+
   var candidate = bounds.low
   while candidate <= bounds.high {
+    invariant bounds.low <= candidate and every n: Int {
+      if bounds.low <= n < candidate { not allows_number(conditions, field, n) }
+    }
+
     start = candidate
-    for condition in conditions {
+    for at, condition in conditions {
+      invariant start <= candidate and every n: Int {
+        if start <= n < candidate { not allows_number(conditions, field, n) }
+      }
+
+      invariant if candidate == start { allows_number(conditions[..at], field, start) }
+
       if condition.field == field and condition.allowed is :within(intervals) {
         candidate = first_from(candidate, intervals) else return false
       }
     }
 
+    prove if candidate == start { allows_number(conditions, field, start) }
     if candidate == start { return true }
   }
 
@@ -52,12 +84,29 @@ fn leaves_a_number(conditions: [Condition], field: Str, bounds: Interval) -> Boo
 
 // Returns the lowest number in the intervals that's at least `start`.
 fn first_from(start: Int, intervals: [Interval]) -> Int? {
+  proved require every each in intervals { each.low <= each.high }
+  claim if result is some(first) {
+    start <= first and any each in intervals { each.low <= first <= each.high }
+  }
+
+  claim every n: Int {
+    if start <= n and any each in intervals { each.low <= n <= each.high } {
+      result is some(first) and first <= n
+    }
+  }
+
   intervals.filter(each => each.high >= start).map(each => max(each.low, start)).min()
 }
 
 // Whether the lists each pick a different single name or range of some field. This quickly settles
 // most pairs of facts.
 fn are_plainly_apart(first: [Condition], second: [Condition]) -> Bool {
+  claim every fields: List<Field> {
+    if result and can_ask(first, fields) {
+      any field in fields { not has_value_for(field, first + second) }
+    }
+  }
+
   first.any(
     a => second.any(
       b => a.field == b.field and match (a.allowed, b.allowed) {
@@ -67,4 +116,52 @@ fn are_plainly_apart(first: [Condition], second: [Condition]) -> Bool {
       }
     )
   )
+}
+
+// The claims above are written in these terms.
+
+// Whether a declared value of the field meets all the conditions on it. A value that nobody has
+// named does, unless a condition lists those that it allows.
+spec fn has_value_for(field: Field, conditions: [Condition]) -> Bool {
+  if field.domain is :numbers(bounds) {
+    return any n: Int {
+      bounds.low <= n <= bounds.high and allows_number(conditions, field.name, n)
+    }
+  }
+
+  (field.domain is :any_text and not lists_names(conditions, field.name)) or any name: Text {
+    field.domain.has_name(name) and allows_name(conditions, field.name, name)
+  }
+}
+
+spec fn Domain.has_name(self, name: Text) -> Bool {
+  self is :any_text or (self is :listed(known) and known.has(name))
+}
+
+spec fn allows_number(conditions: [Condition], field: Text, n: Int) -> Bool {
+  every condition in conditions {
+    if condition.field == field and condition.allowed is :within(intervals) {
+      any each in intervals { each.low <= n <= each.high }
+    }
+  }
+}
+
+spec fn allows_name(conditions: [Condition], field: Text, name: Text) -> Bool {
+  every condition in conditions {
+    condition.field != field or match condition.allowed {
+      :one_of(names) => names.has(name)
+      :none_of(names) => not names.has(name)
+      :within(_) => true
+    }
+  }
+}
+
+spec fn lists_names(conditions: [Condition], field: Text) -> Bool {
+  any condition in conditions { condition.field == field and condition.allowed is :one_of(_) }
+}
+
+spec fn all_suit(conditions: [Condition], field: Text, domain: Domain) -> Bool {
+  every condition in conditions {
+    if condition.field == field { condition.allowed.suits(domain) }
+  }
 }
