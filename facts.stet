@@ -53,6 +53,21 @@ pub fn Ledger.facts(self) -> List<Fact> {
   @standing_facts.values().sorted_by(fact => fact.id[..])
 }
 
+// Facts never contradict each other and hide a late branch. Whatever declared values are `picked`
+// for the fields that no fact sets, the table can have a row with them.
+pub proof fn facts_leave_a_row(ledger: Ledger, table: Text, picked: Row, words: List<Text>) {
+  require ledger.tables.get(table) is some(fields) and picked.fits(fields, words)
+  require ledger.has_words_in(words)
+  claim any row: Row {
+    ledger.can_have(table, row, words) and every field in ledger.tables[table] {
+      ledger.sets(table, field.name) or row.value(field.name) == picked.value(field.name)
+    }
+  }
+
+  spec names = ledger.tables[table].map(field => field.name)
+  settle(ledger, table, picked, names.filter(name => ledger.sets(table, name)), words)
+}
+
 // The condition that the fact's rows are said to meet.
 fn Fact.conclusion(self) -> Condition {
   claim result.field == @field
@@ -172,6 +187,17 @@ fn add_fields(edit names: List<Text>, conditions: [Condition]) {
 }
 
 // The claims above are written in these terms.
+
+spec fn Ledger.sets(self, table: Text, field: Text) -> Bool {
+  any _, fact in @standing_facts { fact.table == table and fact.field == field }
+}
+
+// Whether `words` has no word twice, and has each one that a fact gives, so that rows can have it.
+spec fn Ledger.has_words_in(self, words: [Text]) -> Bool {
+  words.all_distinct(word => word) and every _, fact in @standing_facts {
+    if fact.value is :category(name) { words.has(name) }
+  }
+}
 
 spec fn Ledger.accepts(self, fact: Fact) -> Bool {
   fact.suits(@tables)
