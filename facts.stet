@@ -95,10 +95,6 @@ fn Ledger.first_contradicted_by(self, fact: Fact) -> Text? {
 
   var first: Text? = none
   for id, other in @standing_facts {
-    invariant if first is some(found) {
-      @standing_facts.get(found) is some(earlier) and fact.clashes_with(earlier, @tables)
-    }
-
     invariant every key, earlier in @standing_facts {
       if not _rest.has(key) and fact.clashes_with(earlier, @tables) {
         first is some(found) and found <= key
@@ -127,9 +123,9 @@ fn Fact.contradicts(self, other: Fact, tables: Tables) -> Bool {
 
 // Returns the fields that the fact's conditions name, and whatever those depend on.
 fn Ledger.fields_behind(self, fact: Fact) -> List<Text> {
-  claim explains(result, fact, @standing_facts)
+  claim has_fields_behind(result, fact, @standing_facts)
   claim every names: List<Text> {
-    if explains(names, fact, @standing_facts) {
+    if has_fields_behind(names, fact, @standing_facts) {
       every name in result { names.has(name) }
     }
   }
@@ -142,15 +138,8 @@ fn Ledger.fields_behind(self, fact: Fact) -> List<Text> {
       if other.table == fact.table and found[..done].has(other.field) { other.names_only(found) }
     }
 
-    invariant every names: List<Text> {
-      if explains(names, fact, @standing_facts) {
-        every name in found { names.has(name) }
-      }
-    }
-
     spec before = found
     for _, other in @standing_facts {
-      invariant before.is_prefix_of(found)
       invariant every id, earlier in @standing_facts {
         if not _rest.has(id) and earlier.table == fact.table and earlier.field == before[done] {
           earlier.names_only(found)
@@ -158,7 +147,7 @@ fn Ledger.fields_behind(self, fact: Fact) -> List<Text> {
       }
 
       invariant every names: List<Text> {
-        if explains(names, fact, @standing_facts) {
+        if has_fields_behind(names, fact, @standing_facts) {
           every name in found { names.has(name) }
         }
       }
@@ -205,7 +194,7 @@ spec fn Ledger.accepts(self, fact: Fact) -> Bool {
     and (if @standing_facts.get(fact.id) is some(earlier) { earlier == fact })
     and (every _, other in @standing_facts { not fact.clashes_with(other, @tables) })
     and any names: List<Text> {
-      explains(names, fact, @standing_facts) and not names.has(fact.field)
+      has_fields_behind(names, fact, @standing_facts) and not names.has(fact.field)
     }
 }
 
@@ -219,7 +208,7 @@ spec fn Fact.clashes_with(self, other: Fact, tables: Tables) -> Bool {
 }
 
 // Whether `names` has the fields that the fact's conditions name, and all that those depend on.
-spec fn explains(names: [Text], fact: Fact, facts: Facts) -> Bool {
+spec fn has_fields_behind(names: [Text], fact: Fact, facts: Facts) -> Bool {
   fact.names_only(names) and every _, other in facts {
     if other.table == fact.table and names.has(other.field) { other.names_only(names) }
   }

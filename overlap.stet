@@ -63,12 +63,10 @@ fn leaves_a_number(conditions: [Condition], field: Str, bounds: Interval) -> Boo
     }
 
     start = candidate
-    for at, condition in conditions {
+    for condition in conditions {
       invariant start <= candidate and every n: Int {
         if start <= n < candidate { not allows_number(conditions, field, n) }
       }
-
-      invariant if candidate == start { allows_number(conditions[..at], field, start) }
 
       if condition.field == field and condition.allowed is :within(intervals) {
         candidate = first_from(candidate, intervals) else return false

@@ -64,6 +64,13 @@ fn Planner.plan_table(edit self, table: Str) -> Planned fails Problem {
     region.difference([whole], ruled_out)
   }
 
+  // The proof finds this by itself, but only after a long search.
+  prove every words: List<Text>, row: Row {
+    if extends(words, @codebook.names) {
+      has(possible, row.values(fields)) == @ledger.can_have(table, row, words)
+    }
+  }
+
   Planned(fields, possible, :table(table))
 }
 

@@ -68,12 +68,7 @@ pub fn compacted(take blocks: Region, width: Size) -> Region {
   claim every row: List<Int> { has(result, row) == has(old blocks, row) }
 
   // Deliveries tend to advance along the last field, so that usually joins the most.
-  for at in reverse 0..width {
-    invariant every row: List<Int> { has(blocks, row) == has(old blocks, row) }
-
-    blocks = joined_along(blocks, at)
-  }
-
+  for at in reverse 0..width { blocks = joined_along(blocks, at) }
   blocks
 }
 

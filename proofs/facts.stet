@@ -5,11 +5,10 @@ part of completeness
 // A circle's fields that are `behind` the new fact would have been a circle already. If it has none
 // of those, it doesn't use the new fact.
 proof fn no_new_circle(before: Facts, after: Facts, fact: Fact, behind: List<Text>) {
-  require explains(behind, fact, before) and not behind.has(fact.field)
+  require has_fields_behind(behind, fact, before) and not behind.has(fact.field)
   require every id, each in after { identical(each, fact) or before.get(id) == each }
   require every table: Text, names: List<Text> { not is_circle(names, table, before) }
   claim every table: Text, names: List<Text> { not is_circle(names, table, after) } by {
-    prove not is_circle(names, table, before)
     prove not is_circle(names.filter(name => behind.has(name)), table, before)
   }
 }
@@ -48,7 +47,6 @@ proof fn settle(ledger: Ledger, table: Text, row: Row, open: List<Text>, words: 
   decreases open.size
 
   spec fields = ledger.tables[table]
-  prove not is_circle(open, table, ledger.standing_facts)
   if open.first_where(name => is_free(name, open, table, ledger.standing_facts)) is some(name) {
     spec rest = open.filter(each => each != name)
     settle_one(ledger, table, row, open, name, rest, words)
@@ -61,9 +59,6 @@ proof fn settle(ledger: Ledger, table: Text, row: Row, open: List<Text>, words: 
     } by {
       settle(ledger, table, next, rest, words)
     }
-  } else {
-    prove open.size == 0
-    prove ledger.can_have(table, row, words) and row.differs_only_in(open, row, fields)
   }
 }
 
@@ -95,7 +90,6 @@ proof fn settle_one(
       }
     } by {
       met_by_a_row(row, fact.conditions, other.conditions, fields, words)
-      prove not fact.clashes_with(other, ledger.tables)
     }
 
     row_with_value(row, fact, fields, words)
@@ -113,8 +107,6 @@ proof fn settle_one(
         }
       }
     }
-  } else {
-    prove ledger.is_settled(table, row, rest, words) and row.differs_only_in([name], row, fields)
   }
 }
 
@@ -128,10 +120,10 @@ proof fn met_by_a_row(
   require are_distinct(fields) and can_ask(a, fields) and can_ask(b, fields)
   require row.fits(fields, words) and row.meets(a, words) and row.meets(b, words)
   claim every field in fields { has_value_for(field, a + b) } by {
-    prove all_suit(a + b, field.name, field.domain) and row.meets(a + b, words)
     if field.domain is :numbers(_) {
       prove allows_number(a + b, field.name, row.value(field.name))
     } else if words.get(row.value(field.name)) is some(word) {
+      // A value that isn't among the words is one that nobody has named.
       prove field.domain.has_name(word) and allows_name(a + b, field.name, word)
     }
   }
@@ -151,7 +143,6 @@ proof fn row_with_value(row: Row, fact: Fact, fields: [Field], words: List<Text>
     :number(n) => n
   }
 
-  prove fact.value.is_coded_as(code, words)
   names_for(
     fields.map(field => if field.name == fact.field { code } else { row.value(field.name) }),
     fields,
