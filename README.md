@@ -36,7 +36,7 @@ demo/main.stet is a longer example, with a join.
 |-|-|
 | `ledger.add_table(name, fields)` | Declares a table, with the fields that statements and queries will mention. |
 | `ledger.record(id, table, conditions)` | States that every row that meets all the conditions has arrived. With none, that's the whole table. |
-| `ledger.withdraw(id)` | Takes a statement back. Whatever other statements cover stays complete. |
+| `ledger.withdraw(id)` | Takes a statement or a fact back. Whatever the others support stays complete. |
 | `ledger.statements()` | Lists the statements that stand, as plain data that you can save, with `json.encode` for one, and record again. |
 
 | Field | Its values | Conditions on it |
@@ -46,6 +46,50 @@ demo/main.stet is a longer example, with a join.
 | `number(name, low, high)` | Whole numbers, and the bounds can be left out | `exactly`, `between`, `at_least`, `at_most` |
 
 Ranges include both ends. Answers assume that no row has a value outside those you declared. For the shortest reports, declare the number that deliveries advance along, such as the day, after the other numbers.
+
+## Facts
+Say that files arrive by branch, and you report by region. One late branch holds up every region, even when the table of branches has arrived, since the package can't see its rows. A fact tells it which region a branch is in.
+
+```stet
+import local/completeness { Ledger, category, equals, none_of, one_of, rows_of }
+
+fn main() {
+  var ledger = Ledger.new()
+  branch = category("branch", ["a", "b", "c"])
+  ledger.add_table("orders", [branch])
+  ledger.add_table("branches", [branch, category("region", ["north", "south"])])
+  ledger.record("all-branches", "branches", [])
+  ledger.record("all-but-c", "orders", [none_of("branch", ["c"])])
+
+  ledger.record_fact("n", "branches", [one_of("branch", ["a", "b"])], "region", :category("north"))
+  ledger.record_fact("s", "branches", [equals("branch", "c")], "region", :category("south"))
+
+  sales = rows_of("orders").join(rows_of("branches"), on: ["branch"])
+  report = ledger.assess(sales.group(["region"], totals: ["sales"]))
+  for done in report.complete { Console.print("complete: {done}") }
+  for delivery in report.needed { Console.print("waiting for {delivery}") }
+}
+```
+```text
+complete: region = north
+waiting for orders: branch = c
+```
+
+**Facts are taken on trust.** The package assumes that a row that breaks one can't exist, so it never waits for such a row. If branch c is really in the north, the total above is called complete while c's orders are missing. When a branch moves, withdraw its fact. If the table has a day, you can then record one fact for the days before the move, and one for those after.
+
+| Call | What it does |
+|-|-|
+| `ledger.record_fact(id, table, conditions, field, value)` | States that every row that meets all the conditions, arrived or not, has that value in that field. The value is `:category("north")` or `:number(2)`. |
+| `ledger.facts()` | Lists the facts that stand, in order of their ids. You can save them as JSON, and record them again in any order. |
+
+Facts and statements share one set of ids. A fact is about its own table only, and never says that a row has arrived, so a lookup table still needs its statements. Facts work together, so days can give months while months give quarters.
+
+| A fact is refused with | If |
+|-|-|
+| The same `Problem` as a statement | Its table, conditions, field or value don't suit what was declared. |
+| `id_in_use` or `id_in_use_by_fact` | A statement, or a different fact, has its id. A statement under a fact's id gets the second too. |
+| `contradicts_fact(id)` | That fact gives the field a different value, and some row of declared values meets the conditions of both. |
+| `circular_field(field)` | Its field would depend on itself. So you can't have branches give regions while regions give branches. |
 
 ## Queries
 Start with `rows_of(table)`.
@@ -66,7 +110,7 @@ Start with `rows_of(table)`.
 | `is_complete()` | Whether the whole result can be trusted. |
 | `complete`, `incomplete` | The parts of the result that no late row can change, and the others. |
 | `needed` | The slices of each table that are still missing. Record one as it is when it arrives. |
-| `status_of(conditions)` | `complete` or `incomplete` for some of the result's rows, or `outside` if the result can't hold such rows. |
+| `status_of(conditions)` | `complete` or `incomplete` for some of the result's rows, or `outside` if the result can't hold such rows, as when a filter or a fact rules them out. |
 
 To get the deliveries for just one part, assess the query with a filter for it. A call with an unknown name or value fails with a `Problem`, and changes nothing.
 
@@ -76,8 +120,14 @@ Assessing a million statements (3,000 branches for 365 days) takes about 0.2 s, 
 - A query that reads one table many times, since each use costs as much as the first. A union of 2,000 filters of a table with 2,000 branches takes about 0.5 s and 250 MB, so prefer `filter_any`.
 - Long lists of scattered values in two fields, where the time and the memory grow with their product. Picking 4,000 of 8,000 values in each takes about 0.3 s and 250 MB.
 
+With a million statements, recording a fact for each of 3,000 branches and 365 days and then assessing takes 0.4 to 1.5 s. There's no limit on the number of facts, but these are slower:
+- Many more facts, since each new one is compared with all that stand. 10,000 take about 0.6 s to record and 30,000 about 5 s, or some ten times that if they pick lists of values. One fact for each region, with `one_of` its branches, is quick.
+- Facts that set several unrelated fields of one table or join, since their values multiply. 12 regions, 12 months and 20 kinds of product take 3 to 7 s to assess. Facts that each name a different mix of fields can grow exponentially, as statements do, even if the query filters most rows out.
+
+Facts can make a report longer too. If nothing has arrived in a table with 12 regions and 12 months, it needs 144 deliveries, since none may include a row that can't exist.
+
 ## What's proved
-For any tables, statements and query, whenever `assess` returns a report:
+Here a table's rows are those that break no standing fact. For any tables, statements, facts and query, whenever `assess` returns a report:
 - A row of the result is incomplete if a table row that no statement covers could change it, and otherwise it's complete. Each row that the query could give is in exactly one part.
 - A table row is in exactly one delivery if it's uncovered and could change the result, and otherwise it's in none. `record` accepts each delivery as it is, under an unused id.
 - `is_complete()` is true just when no uncovered row could change the result.
@@ -85,20 +135,22 @@ For any tables, statements and query, whenever `assess` returns a report:
 
 And for any ledger:
 - `add_table` adds just that table. It refuses only a name that's taken, a repeated field, or a field with no values.
-- `record` adds just that statement. It refuses only an unknown table, conditions that don't suit the table, or an id that a different statement has.
-- `withdraw` removes just that statement, and refuses only an unknown id. `statements()` lists exactly those that stand.
+- `record` adds just that statement. It refuses only an unknown table, conditions that don't suit the table, or an id that a fact or a different statement has.
+- `record_fact` adds just that fact. It refuses it exactly when one of the four reasons under Facts applies.
+- Whatever declared values you pick for the fields that no fact sets, the table can hold a row with them. So facts never contradict each other and hide a late branch.
+- `withdraw` removes just that statement or fact, and refuses only an unknown id. `statements()` and `facts()` list exactly those that stand, in order of their ids.
 - A call that's refused leaves the ledger as it was.
 
 ### Where the proofs stop
-- "Covers", "could give" and "could change" are defined in meaning.stet, which the proofs take on trust. A table row could change a result's row if it could go into it, given any contents of the other tables and any value of a total.
-- They're about rows whose values are among those you declared, and about calls that return.
-- Each is about one report. It follows that the needed deliveries complete a result, and that a withdrawn statement no longer makes any row complete, but no claim compares two reports.
+- "Covers", "breaks", "could give" and "could change" are defined in meaning.stet, and the reasons for refusing a fact at the ends of facts.stet and overlap.stet. The proofs take those on trust. A table row could change a result's row if it could go into it, given any contents of the other tables and any value of a total.
+- They're about rows whose values are among those you declared, and about calls that return. Nothing checks that your facts and statements are true.
+- Each is about one report. It follows that the needed deliveries complete a result, and that a withdrawn statement or fact no longer makes any row complete, but no claim compares two reports.
 
 ## What's only tested
-- That meaning.stet matches what queries really do.
+- That those definitions match what queries really do, and which facts should be refused.
 - That `assess` accepts every valid query and refuses the others, which values a result's fields accept, and which `Problem` a refusal gives. The checks of each operation are proved, but not how a whole query puts them together.
-- How rows are cut into slices: that they're short, and the same however the statements were split, ordered, withdrawn or recorded again.
+- How rows are cut into slices: that they're short, and the same however the statements and facts were split, ordered, withdrawn or recorded again.
 - The printed text of parts, deliveries and problems, and that what's written as JSON reads back.
 - That every call ends without a panic, and how long it takes on large inputs.
 
-Random tables, statements and queries are tried against a plain database that really runs the queries, and traces every possible row of a small world. Examples cover the printed text and the large inputs.
+Random tables, statements, facts and queries are tried against a plain database that really runs the queries, and traces every possible row of a small world. Examples cover the printed text and the large inputs.
