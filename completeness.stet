@@ -8,8 +8,10 @@ import ./region {
   Block, Range, Region, Values, allows, corner, has, has_rows, have_width, holds, none_is_empty,
   times, whole_range,
 }
+import ./shortening
 
 part codebook, conditions, facts, fields, meaning, overlap, planner, problem, query, report
+part slices
 part proofs/facts, proofs/planner, proofs/report
 
 // Says that every row of `table` that meets all the conditions has arrived. With no conditions, it

@@ -6,6 +6,7 @@ part of completeness
 pub data Part is Json { conditions: List<Condition> }
 
 // The rows of a table that meet all the conditions. It can be recorded as it is, once they arrive.
+// It names a field that facts set only where it would otherwise ask for rows that aren't needed.
 pub data Delivery is Json { table: Text, conditions: List<Condition> }
 
 // Each row that the result could hold is in exactly one part, which is complete or incomplete. No
@@ -113,7 +114,7 @@ pub fn Ledger.assess(self, query: Query) -> Report fails Problem {
   planned = planner.plan(query.step)
   covered = planner.covered()
   outcome = flow.outcome(planned.plan, covered)
-  codebook = take planner.codebook
+  var codebook = take planner.codebook
   proof in_query_terms(
     Assessment { ledger: self, step: query.step, planned, covered, outcome },
     codebook.names,
@@ -121,10 +122,11 @@ pub fn Ledger.assess(self, query: Query) -> Report fails Problem {
 
   fields = take planned.fields
   Outcome { complete, incomplete, missing } = take outcome
+  slices = codebook.slices_by_table(self, missing)
   Report {
     complete: codebook.parts(complete, fields),
     incomplete: codebook.parts(incomplete, fields),
-    needed: @deliveries(missing, codebook),
+    needed: @deliveries(slices, codebook),
     fields,
     codebook,
     complete_rows: complete,

@@ -17,7 +17,7 @@ pub fn Table.shortened(self, missing: [Block]) -> Region {
 }
 
 // Leaves each of the `fields` in turn out of the combinations where that takes in no `unwanted`
-// row. The others are cut separately, so that no slice names a field that it could do without.
+// row. The others are cut separately, so that a field is never named for both kinds.
 fn Table.leave_out(self, fields: [Size], rows: [Block], unwanted: [Block]) -> Region {
   if fields.is_empty() or rows.is_empty() { return rows }
 

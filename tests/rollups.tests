@@ -50,11 +50,7 @@ test "a lookup table still needs its statements" {
   ledger.withdraw("branches")
   report = ledger.assess(by_region())
   expect report.complete.is_empty()
-  expect needed(report) == [
-    "branches: branch = c and region = south",
-    "branches: branch != c and region = north",
-    lost_file,
-  ]
+  expect needed(report) == ["branches: everything", lost_file]
 
   for at, each in report.needed { ledger.record("{at}", each.table, each.conditions) }
   expect ledger.assess(by_region()).is_complete()
@@ -71,7 +67,7 @@ test "a fact is about its own table only" {
   record_regions(edit ledger, "sales", prefix: "sales ")
   report = ledger.assess(by_branch)
   expect complete(report) == ["branch != c"] and incomplete(report) == ["branch = c"]
-  expect needed(report) == ["sales: branch = c and region = south and day from 60 to 90"]
+  expect needed(report) == ["sales: branch = c and day from 60 to 90"]
 }
 
 test "a branch can move" {
@@ -88,7 +84,7 @@ test "a branch can move" {
 
   report = ledger.assess(rows_of("sales").group(["region"], totals: ["total"]))
   expect complete(report) == ["region = north"] and incomplete(report) == ["region = south"]
-  expect needed(report) == ["sales: branch = b and region = south and day = 46"]
+  expect needed(report) == ["sales: branch = b and day = 46"]
   expect ledger.record_fact(
     "x",
     "sales",

@@ -1,6 +1,7 @@
 // The rules in NOTES.md, tried on random tables, statements, facts and queries.
 import completeness {
-  Allowed, Condition, Fact, Ledger, Part, Problem, Report, Statement, Status, equals, rows_of,
+  Allowed, Condition, Delivery, Fact, Ledger, Part, Problem, Report, Statement, Status, equals,
+  rows_of,
 }
 import random { Rng }
 import ./model { Row, TableRow, field_names, is_category, meets, words }
@@ -26,10 +27,16 @@ fn Case.covers(self, each: TableRow) -> Bool {
   )
 }
 
-fn Case.times_needed(self, each: TableRow) -> Int {
-  @report.needed.count(
+fn Case.times_needed(self, each: TableRow) -> Int { times_asked(@report.needed, each) }
+
+fn times_asked(deliveries: [Delivery], each: TableRow) -> Int {
+  deliveries.count(
     delivery => delivery.table == each.table and meets(each.row, delivery.conditions)
   )
+}
+
+fn Case.names_set_field(self, delivery: Delivery) -> Bool {
+  delivery.conditions.any(condition => @world.sets(delivery.table, condition.field))
 }
 
 fn times_in(parts: [Part], row: Row) -> Int { parts.count(each => meets(row, each.conditions)) }
@@ -90,8 +97,10 @@ fn check_by_tracing(seed: u32, kind: WorldKind, has_facts: Bool) {
 
   if not has_facts { return }
 
-  // Nothing mentions a row that breaks a fact, or a result's row that only such rows could give.
-  expect case.world.ruled_out.all(each => case.times_needed(each) == 0)
+  // Deliveries may match a row that breaks a fact, but still don't overlap.
+  expect case.world.ruled_out.all(each => case.times_needed(each) <= 1)
+
+  // No part has a row that only such rows could give.
   parts = case.report.complete + case.report.incomplete
   for row, _ in model.run(case.sample.expression, case.world.declared_rows(), :every_value) {
     expect times_in(parts, row) == Int(possible.has(row))
@@ -125,7 +134,15 @@ test "a result accepts just the fields and values that it should" (seed: u32) {
 
 test "the needed deliveries complete a result, and none can be spared" (seed: u32) {
   var rng = random.new(seed)
-  case = draw_case(edit rng, each(WorldKind.all), has_facts: each(false, true))
+  check_sparing(draw_case(edit rng, each(WorldKind.all), has_facts: each(false, true)))
+}
+
+test "that holds for a delivery that gets shorter once the others have arrived" {
+  var rng = random.new(329)
+  check_sparing(draw_case(edit rng, :shop, has_facts: true))
+}
+
+fn check_sparing(case: Case) {
   var ledger = case.world.ledger_with(case.statements)
   for at, delivery in case.report.needed {
     ledger.record("delivery {at}", delivery.table, delivery.conditions)
@@ -133,11 +150,20 @@ test "the needed deliveries complete a result, and none can be spared" (seed: u3
 
   report = ledger.assess(case.sample.query)
   expect report.is_complete() and report.incomplete.is_empty()
-  if case.report.needed.is_empty() { return }
 
-  spared = rng.below(case.report.needed.size)
-  ledger.withdraw("delivery {spared}")
-  expect ledger.assess(case.sample.query).needed == [case.report.needed[spared]]
+  for at, spared in case.report.needed {
+    ledger.withdraw("delivery {at}")
+    again = ledger.assess(case.sample.query).needed
+    ledger.record("delivery {at}", spared.table, spared.conditions)
+
+    // It may have kept a field for the sake of another delivery with the same combination.
+    if case.names_set_field(spared) {
+      expect not again.is_empty()
+      expect case.world.rows.all(each => times_asked(again, each) == times_asked([spared], each))
+    } else {
+      expect again == [spared]
+    }
+  }
 }
 
 test "withdrawn statements leave no trace, and nor does the order of the others" (seed: u32) {
@@ -271,6 +297,9 @@ fn split(fact: Fact) -> List<Fact> {
     :within(intervals) => intervals.map(interval => Allowed.within([interval]))
     :none_of(_) => return [fact]
   }
+
+  // A fact about no rows still sets its field, so dropping it wouldn't be a split.
+  if pieces.is_empty() { return [fact] }
 
   List.filled_by(pieces.size, at => Fact {
     ..fact,

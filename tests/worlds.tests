@@ -114,6 +114,10 @@ pub fn World.with_fact(self, fact: Fact) -> World {
   }
 }
 
+pub fn World.sets(self, table: Str, field: Str) -> Bool {
+  @facts.any(fact => fact.table == table and fact.field == field)
+}
+
 pub fn World.declared_rows(self) -> List<TableRow> { @rows + @ruled_out }
 
 pub fn World.ledger_with(self, statements: [Statement]) -> Ledger {
