@@ -1,6 +1,7 @@
 // Deliveries leave out the fields that facts set.
 import completeness {
-  Delivery, Ledger, Query, at_least, at_most, between, equals, exactly, one_of, rows_of,
+  Delivery, Ledger, Query, at_least, at_most, between, equals, exactly, number, one_of,
+  open_category, rows_of,
 }
 import json
 import ./chain { branch, day, month, record_months, record_regions, region }
@@ -113,4 +114,18 @@ test "or for rows that can't affect the result" {
   ledger.withdraw("s")
   expect needed(ledger.assess(monthly().filter([equals("region", "north")])))
     == ["sales: branch = c and region = north", "sales: branch != c"]
+}
+
+test "fields that can have any value are left out too, even if none remain" {
+  var ledger = Ledger.new()
+  ledger.add_table("notes", [open_category("kind"), number("year")])
+  ledger.record_fact("kind", "notes", [], "kind", :category("memo"))
+  expect needed(ledger.assess(rows_of("notes").filter([at_most("year", 0)])))
+    == ["notes: year <= 0"]
+
+  ledger.record_fact("year", "notes", [equals("kind", "memo")], "year", :number(0))
+  expect needed(ledger.assess(rows_of("notes"))) == ["notes: everything"]
+
+  ledger.record("memos", "notes", [equals("kind", "memo")])
+  expect ledger.assess(rows_of("notes")).is_complete()
 }

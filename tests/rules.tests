@@ -107,6 +107,76 @@ fn check_by_tracing(seed: u32, kind: WorldKind, has_facts: Bool) {
   }
 }
 
+test "deliveries leave out the fields that facts set, wherever they can" (seed: u32) {
+  _ = check_short_form(seed, each(WorldKind.all))
+}
+
+test "the same holds for many more cases, some of which have to keep a field" {
+  set_time_limit(120s)
+  kind = each(WorldKind.all)
+  var short = 0, long = 0
+  for seed in 0..500 {
+    counts = check_short_form(u32(seed), kind)
+    short += Int(counts.0 > 0)
+    long += Int(counts.1 > 0)
+  }
+
+  expect short >= 50 and long >= 10
+}
+
+// Returns how many deliveries of tables with facts name no field that facts set, and how many do.
+fn check_short_form(seed: u32, kind: WorldKind) -> (Int, Int) {
+  var rng = random.new(seed), matters = Set<Size>()
+  case = draw_case(edit rng, kind, has_facts: true)
+
+  // A fact can tell 0 from the numbers below it, which the model's rows can't, so none are
+  // declared.
+  world = World { ..case.world, has_open_ends: false }
+  report = world.ledger_with(case.statements).assess(case.sample.query)
+  for _, origin in model.run(case.sample.expression, world.rows, :every_value) {
+    matters.add_all(origin.sources)
+  }
+
+  var needed = Set<TableRow>(), unwanted = List<TableRow>()
+  for at, each in world.rows {
+    if matters.has(at) and not case.covers(each) {
+      needed.add(world.combination(each))
+    } else {
+      unwanted.push(each)
+    }
+  }
+
+  // The combinations whose rows are all needed are asked for as if there were no other fields.
+  clashing = needed.intersection(Set.of(unwanted.map(each => world.combination(each))))
+  short = report.needed.filter(delivery => not case.names_set_field(delivery))
+  expect short == world.deliveries_without_set_fields(needed.difference(clashing).keys())
+
+  // The other deliveries are for the other needed combinations.
+  long = report.needed.filter(delivery => case.names_set_field(delivery))
+  asked = world.declared_rows().filter(each => times_asked(long, each) > 0)
+  expect Set.of(asked.map(each => world.combination(each))) == clashing
+
+  // Each of those keeps a field only if it would otherwise ask for a row that isn't needed.
+  for combination in clashing {
+    rows = asked.filter(each => world.combination(each) == combination)
+    deliveries = long.filter(delivery => rows.any(each => times_asked([delivery], each) > 0))
+    for kept in deliveries.flat_map(delivery => delivery.conditions) {
+      if not world.sets(combination.table, kept.field) { continue }
+
+      wider = deliveries.map(delivery => Delivery {
+        ..delivery,
+        conditions: delivery.conditions.filter(condition => condition.field != kept.field),
+      })
+
+      expect unwanted.any(
+        each => world.combination(each) == combination and times_asked(wider, each) > 0
+      )
+    }
+  }
+
+  (short.count(delivery => world.facts.any(fact => fact.table == delivery.table)), long.size)
+}
+
 test "a result accepts just the fields and values that it should" (seed: u32) {
   var rng = random.new(seed)
   case = draw_case(edit rng, each(WorldKind.all), has_facts: each(false, true))

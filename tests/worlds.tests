@@ -1,5 +1,8 @@
 // Draws the tables of a small world, and lists every row that they could hold.
-import completeness { Fact, Field, Ledger, Statement, category, number, open_category }
+import completeness {
+  Condition, Delivery, Fact, Field, Ledger, Statement, category, equals, none_of, number,
+  open_category, rows_of, between,
+}
 import random { Rng }
 import ./model { Row, TableRow, all_fields, field_names, is_category, words }
 
@@ -8,12 +11,14 @@ pub data Column { field: Size, values: List<Int> }
 
 pub data Table { name: Text, columns: List<Column> }
 
-// `rows` are those that can exist, and `ruled_out` are those that break a fact.
+// `rows` are those that can exist, and `ruled_out` are those that break a fact. With open ends, a
+// number's 0 and 3 stand for those beyond them too. Otherwise no such numbers are declared.
 pub data World {
   tables: List<Table>,
   facts: List<Fact> = [],
   rows: List<TableRow>,
   ruled_out: List<TableRow> = [],
+  has_open_ends: Bool = true,
 }
 
 // `shop` is always the same three tables. `narrow` and `wide` ones are drawn.
@@ -95,19 +100,24 @@ fn Table.every_row(self) -> List<TableRow> {
 
 pub fn Column.is_open(self) -> Bool { is_category(@field) and @values.has(3) }
 
-fn Column.declared(self) -> Field {
+fn Column.declared(self, has_open_ends: Bool) -> Field {
   name = field_names[@field]
   if @is_open() { return open_category(name) }
   if is_category(@field) {
     return category(name, @values.map(value => words[value]).reversed())
   }
 
-  number(name, model.lowest(@values[0]), model.highest(@values[@values.size - 1]))
+  (low, high) = (@values[0], @values[@values.size - 1])
+  if has_open_ends {
+    number(name, model.lowest(low), model.highest(high))
+  } else {
+    number(name, low, high)
+  }
 }
 
 pub fn World.with_fact(self, fact: Fact) -> World {
   World {
-    tables: @tables,
+    ..self,
     facts: @facts + [fact],
     rows: @rows.filter(each => not model.breaks(each, fact)),
     ruled_out: @ruled_out + @rows.filter(each => model.breaks(each, fact)),
@@ -118,12 +128,48 @@ pub fn World.sets(self, table: Str, field: Str) -> Bool {
   @facts.any(fact => fact.table == table and fact.field == field)
 }
 
+// The row without the fields that facts set.
+pub fn World.combination(self, each: TableRow) -> TableRow {
+  row = Row.filled_by(each.row.size, at => {
+    if @sets(each.table, field_names[at]) { none } else { each.row[at] }
+  })
+
+  TableRow { table: each.table, row }
+}
+
+// What tables with no facts, and none of the fields that facts set, would ask for to get these
+// rows.
+pub fn World.deliveries_without_set_fields(self, combinations: [TableRow]) -> List<Delivery> {
+  var deliveries = List<Delivery>()
+  for table in @tables.sorted_by(table => table.name[..]) {
+    columns = table.columns.filter(column => not @sets(table.name, field_names[column.field]))
+    var ledger = Ledger.new()
+    ledger.add_table(table.name, columns.map(column => column.declared(@has_open_ends)))
+
+    wanted = combinations
+      .filter(each => each.table == table.name)
+      .map(each => columns.map(column => column.equals_that_of(each.row)))
+    deliveries.extend(ledger.assess(rows_of(table.name).filter_any(wanted)).needed)
+  }
+
+  deliveries
+}
+
+fn Column.equals_that_of(self, row: Row) -> Condition {
+  (name, value) = (field_names[@field], row[@field] else panic("a field that the row lacks"))
+  if not is_category(@field) {
+    return between(name, model.lowest(value), model.highest(value))
+  }
+
+  if value == 3 { none_of(name, words[..3]) } else { equals(name, words[value]) }
+}
+
 pub fn World.declared_rows(self) -> List<TableRow> { @rows + @ruled_out }
 
 pub fn World.ledger_with(self, statements: [Statement]) -> Ledger {
   var ledger = Ledger.new()
   for table in @tables {
-    ledger.add_table(table.name, table.columns.map(each => each.declared()))
+    ledger.add_table(table.name, table.columns.map(each => each.declared(@has_open_ends)))
   }
 
   for fact in @facts { record_fact(edit ledger, fact) }
