@@ -24,8 +24,7 @@ fn ledger_with_orders(fields: [Field]) -> Ledger {
   ledger
 }
 
-fn roll_up(title: Str, take ledger: Ledger, regions_in: Str, months_in: Str, rows: Query) {
-  start = Clock.monotonic()
+fn record_facts(edit ledger: Ledger, regions_in: Str, months_in: Str) {
   for at in 0..branches {
     ledger.record_fact(
       "branch {at}",
@@ -40,7 +39,11 @@ fn roll_up(title: Str, take ledger: Ledger, regions_in: Str, months_in: Str, row
     month = month_ends.count(end => end < day) + 1
     ledger.record_fact("day {day}", months_in, [exactly("day", day)], "month", :category("{month}"))
   }
+}
 
+fn roll_up(title: Str, take ledger: Ledger, regions_in: Str, months_in: Str, rows: Query) {
+  start = Clock.monotonic()
+  record_facts(edit ledger, regions_in, months_in)
   report = ledger.assess(rows.group(["region", "month"], totals: ["sales"]))
   elapsed = Clock.monotonic() - start
   Console.print("{title}: {elapsed}")
@@ -49,12 +52,27 @@ fn roll_up(title: Str, take ledger: Ledger, regions_in: Str, months_in: Str, row
     panic("expected only region 7 in month 2 to be incomplete")
   }
 
-  if report.needed.size != 1 { panic("expected one delivery") }
+  if report.needed.map(each => "{each}") != ["orders: branch = 7 and day = 45"] {
+    panic("expected one delivery, by branch and day")
+  }
+}
+
+fn nothing_has_arrived(fields: [Field]) {
+  var ledger = Ledger.new()
+  ledger.add_table("orders", fields)
+  record_facts(edit ledger, "orders", "orders")
+  report = ledger.assess(rows_of("orders").group(["region", "month"], totals: ["sales"]))
+  if report.needed.map(each => "{each}") != ["orders: everything"] {
+    panic("expected one delivery, for the whole table")
+  }
 }
 
 fn main() {
   (branch, region) = (numbered("branch", branches), numbered("region", regions))
   (day, month) = (number("day", 1, 365), category("month", List.filled_by(12, at => "{at + 1}")))
+
+  nothing_has_arrived([branch, region, month, day])
+  nothing_has_arrived([region, month, branch, day])
 
   var ledger = ledger_with_orders([branch, day])
   ledger.add_table("branches", [branch, region])
