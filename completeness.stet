@@ -12,7 +12,7 @@ import ./shortening
 
 part codebook, conditions, facts, fields, meaning, overlap, planner, problem, query, report
 part slices
-part proofs/facts, proofs/planner, proofs/report
+part proofs/facts, proofs/planner, proofs/report, proofs/slices
 
 // Says that every row of `table` that meets all the conditions has arrived. With no conditions, it
 // covers the whole table.

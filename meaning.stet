@@ -122,9 +122,7 @@ spec fn Step.depends_on(
   ledger: Ledger,
   words: [Text],
 ) -> Bool {
-  claim if result {
-    @reads(table) and ledger.tables.get(table) is some(fields) and source.fits(fields, words)
-  }
+  claim if result { @reads(table) and ledger.can_have(table, source, words) }
 
   match self {
     :table(name) => name == table
@@ -174,4 +172,27 @@ spec fn Ledger.waits(self, step: Step, row: Row, words: [Text]) -> Bool {
 spec fn Ledger.lacks(self, step: Step, table: Text, source: Row, words: [Text]) -> Bool {
   not @covers(table, source, words)
     and any row: Row { step.depends_on(row, table, source, self, words) }
+}
+
+// Whether two rows of a table are equal in each field that no standing fact sets.
+spec fn Ledger.same_combination(self, table: Text, a: Row, b: Row) -> Bool {
+  @tables.get(table) is some(fields) and every field in fields {
+    @sets(table, field.name) or a.value(field.name) == b.value(field.name)
+  }
+}
+
+// Whether the result lacks some row with this one's combination.
+spec fn Ledger.lacks_one_like(self, step: Step, table: Text, source: Row, words: [Text]) -> Bool {
+  any other: Row {
+    @same_combination(table, source, other) and @lacks(step, table, other, words)
+  }
+}
+
+// Whether it lacks every such row that can exist.
+spec fn Ledger.lacks_all_like(self, step: Step, table: Text, source: Row, words: [Text]) -> Bool {
+  every other: Row {
+    if @same_combination(table, source, other) and @can_have(table, other, words) {
+      @lacks(step, table, other, words)
+    }
+  }
 }

@@ -86,15 +86,28 @@ pub fn Ledger.assess(self, query: Query) -> Report fails Problem {
     }
   }
 
-  // A table's row is in one delivery if it's uncovered and could change the result, or else in
-  // none.
+  // A row that a table can have is in one delivery if it's uncovered and could change the result,
+  // or else in none.
+  claim every words: List<Text>, table: Text, source: Row {
+    if succeeds and extends(words, result.codebook.names) and @can_have(table, source, words) {
+      times_needed(result.needed, table, source, words)
+        == Int(@lacks(query.step, table, source, words))
+    }
+  }
+
+  // Even a row that breaks a fact is in one delivery at most, and only if a row with its
+  // combination is needed. Whatever it has in the fields that facts set, it is in one if all are.
   claim every words: List<Text>, table: Text, source: Row {
     if succeeds
         and extends(words, result.codebook.names)
         and @tables.get(table) is some(fields)
         and source.fits(fields, words) {
       times_needed(result.needed, table, source, words)
-        == Int(@lacks(query.step, table, source, words))
+          <= Int(@lacks_one_like(query.step, table, source, words))
+        and if @lacks_all_like(query.step, table, source, words) {
+          times_needed(result.needed, table, source, words)
+            == Int(@lacks_one_like(query.step, table, source, words))
+        }
     }
   }
 
@@ -122,7 +135,9 @@ pub fn Ledger.assess(self, query: Query) -> Report fails Problem {
 
   fields = take planned.fields
   Outcome { complete, incomplete, missing } = take outcome
+  spec lacked = missing
   slices = codebook.slices_by_table(self, missing)
+  proof slices_in_query_terms(self, query.step, lacked, slices, codebook.names)
   Report {
     complete: codebook.parts(complete, fields),
     incomplete: codebook.parts(incomplete, fields),

@@ -7,50 +7,111 @@ fn Codebook.slices_by_table(
   ledger: Ledger,
   take missing: Map<Text, Region>,
 ) -> Map<Text, Region> {
+  proved require every table, blocks in missing { ledger.can_have_all(table, blocks, @names) }
+  claim extends(@names, old @names)
+  claim every table: Text { result.has(table) == (old missing).has(table) }
+  claim every table, slices in result {
+    ledger.are_slices_for(table, slices, (old missing)[table], @names)
+  }
+
   for table, edit blocks in missing { blocks = @slices(ledger, table, replace(edit blocks, [])) }
   missing
 }
 
 fn Codebook.slices(edit self, ledger: Ledger, table: Text, take missing: Region) -> Region {
+  proved require ledger.can_have_all(table, missing, @names)
+  claim extends(@names, old @names) and ledger.are_slices_for(table, result, old missing, @names)
+
   facts = ledger.facts_on(table)
-  if facts.is_empty() { return missing }
-
-  fields = ledger.tables[table]
-  set_fields = set_positions(facts, fields)
-
-  // A listed category has a range for each value until they're joined, and each slice gets a copy.
-  whole = @whole_block(fields).map(values => region.without(values, []))
-
-  // Facts usually give their fields for every row. Then nothing is unsettled, and the slices
-  // needn't be compared with the table's other rows, which can take longer than all the rest.
-  var not_given = Region()
-  for at in set_fields {
-    not_given.append(@not_given(fields[at].name, facts, fields, whole))
+  if facts.is_empty() {
+    proof slices_without_facts(ledger, table, missing, @names)
+    return missing
   }
 
-  unsettled = region.difference(not_given, @ruled_out(ledger, table, fields))
+  fields = ledger.tables[table]
+  layout = shortening.Table {
+    whole: @joined_whole_block(fields),
+    set_fields: set_positions(facts, fields),
+    unsettled: @unsettled(ledger, table, facts),
+  }
 
-  shortening.Table { whole, set_fields, unsettled }.shortened(missing)
+  proof ready_to_shorten(ledger, table, layout, missing, @names)
+  slices = layout.shortened(missing)
+  proof shortened_by_name(ledger, table, layout, slices, missing, @names)
+  slices
 }
 
 fn Ledger.facts_on(self, table: Text) -> List<Fact> {
+  claim @lists_facts(table, result)
+
   @standing_facts.filter_map((_, fact) => if fact.table == table { fact } else { none })
+}
+
+// A listed category has a range for each value until they're joined, and each slice gets a copy.
+fn Codebook.joined_whole_block(edit self, fields: [Field]) -> Block {
+  proved require can_declare(fields)
+  claim extends(@names, old @names) and result.size == fields.size
+  claim every words: List<Text>, row: Row {
+    if extends(words, @names) { holds(result, row.values(fields)) == row.fits(fields, words) }
+  }
+
+  @whole_block(fields).map(values => region.without(values, []))
 }
 
 // Returns the positions of the fields that the facts set.
 fn set_positions(facts: [Fact], fields: [Field]) -> List<Size> {
+  claim every at in result { at < fields.size }
+  claim every at, field in fields {
+    result.has(at) == any fact in facts { fact.field == field.name }
+  }
+
   positions = List<Size>.filled_by(fields.size, at => at)
   positions.filter(at => facts.any(fact => fact.field == fields[at].name))
 }
 
-// Returns the rows of `whole` for which none of the facts gives this field a value.
-fn Codebook.not_given(
-  edit self,
-  field: Text,
-  facts: [Fact],
-  fields: [Field],
-  whole: Block,
-) -> Region {
-  alternatives = facts.filter(fact => fact.field == field).map(fact => fact.conditions)
-  region.difference([whole], @blocks(alternatives, fields))
+// Returns the rows that can exist, and that meet none of the facts that set some field. There
+// usually are none, so this is far quicker than comparing slices with all the table's other rows.
+fn Codebook.unsettled(edit self, ledger: Ledger, table: Text, facts: [Fact]) -> Region {
+  proved require ledger.tables.has(table) and ledger.lists_facts(table, facts)
+  claim extends(@names, old @names) and have_width(result, ledger.tables[table].size)
+  claim every words: List<Text>, row: Row {
+    if extends(words, @names) {
+      has(result, row.values(ledger.tables[table])) == ledger.is_unsettled(table, row, words)
+    }
+  }
+
+  fields = ledger.tables[table]
+  whole: Region = [@whole_block(fields)]
+  var rows = Region()
+  for at, field in fields {
+    invariant extends(@names, old @names) and have_width(rows, fields.size)
+    invariant every words: List<Text>, row: Row {
+      if extends(words, @names) {
+        has(whole, row.values(fields)) == row.fits(fields, words)
+          and has(rows, row.values(fields))
+            == (row.fits(fields, words) and any earlier in fields[..at] {
+              ledger.leaves_open(table, earlier.name, row, words)
+            })
+      }
+    }
+
+    alternatives = conditions_that_set(field.name, facts)
+    if alternatives.is_empty() { continue }
+
+    rows.append(region.difference(whole, @blocks(alternatives, fields)))
+  }
+
+  region.difference(rows, @ruled_out(ledger, table, fields))
+}
+
+fn conditions_that_set(field: Text, facts: [Fact]) -> List<List<Condition>> {
+  claim every conditions in result {
+    any fact in facts { fact.field == field and fact.conditions == conditions }
+  }
+
+  claim every fact in facts {
+    if fact.field == field { result.has(fact.conditions) }
+  }
+
+  facts.filter(fact => fact.field == field).map(fact => fact.conditions)
 }

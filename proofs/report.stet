@@ -30,6 +30,10 @@ proof fn in_query_terms(known: Assessment, names: List<Text>) {
     if extends(words, names) { known.hold_for(words) }
   }
 
+  require every _, blocks in missing {
+    every values: List<Int> { times(blocks, values) <= 1 }
+  }
+
   claim every words: List<Text>, row: Row {
     if extends(words, names) {
       has(known.outcome.incomplete, row.values(planned.fields))
@@ -49,12 +53,8 @@ proof fn in_query_terms(known: Assessment, names: List<Text>) {
     missing_rows_are_lacked(known, table, source, words)
   }
 
-  claim every table: Text, block: Block {
-    if missing.get(table) is some(blocks) and blocks.has(block) {
-      ledger.tables.get(table) is some(fields) and is_within(block, fields, names)
-    }
-  } by {
-    missing_blocks_are_lacked(known, table, block, names)
+  claim every table, blocks in missing { ledger.can_have_all(table, blocks, names) } by {
+    missing_rows_can_exist(known, table, blocks, names)
   }
 
   claim every words: List<Text> {
@@ -64,6 +64,91 @@ proof fn in_query_terms(known: Assessment, names: List<Text>) {
   } by {
     something_waits(known, words)
   }
+}
+
+proof fn missing_rows_can_exist(known: Assessment, table: Text, blocks: Region, names: List<Text>) {
+  require extends(names, names) and every words: List<Text> {
+    if extends(words, names) { known.hold_for(words) }
+  }
+
+  require known.outcome.missing.get(table) == blocks
+    and every values: List<Int> { times(blocks, values) <= 1 }
+  claim known.ledger.can_have_all(table, blocks, names)
+
+  prove every block in blocks {
+    known.ledger.tables.get(table) is some(fields) and block.size == fields.size
+  } by {
+    missing_rows_have_names(known, table, corner(block), names)
+  }
+
+  prove every words: List<Text>, row: Row {
+    if extends(words, names)
+        and known.ledger.tables.get(table) is some(fields)
+        and has(blocks, row.values(fields)) {
+      known.ledger.can_have(table, row, words)
+    }
+  } by {
+    missing_rows_are_lacked(known, table, row, words)
+  }
+}
+
+proof fn slices_in_query_terms(
+  ledger: Ledger,
+  step: Step,
+  missing: Map<Text, Region>,
+  slices: Map<Text, Region>,
+  names: List<Text>,
+) {
+  require every table: Text { slices.has(table) == missing.has(table) }
+  require every table, blocks in slices {
+    ledger.are_slices_for(table, blocks, missing[table], names)
+  }
+
+  require every words: List<Text>, table: Text, source: Row {
+    if extends(words, names) and ledger.tables.get(table) is some(fields) {
+      lists(missing, table, source.values(fields)) == ledger.lacks(step, table, source, words)
+    }
+  }
+
+  claim every words: List<Text>, table: Text, source: Row {
+    if extends(words, names)
+        and ledger.tables.get(table) is some(fields)
+        and source.fits(fields, words) {
+      ledger.is_asked_rightly(
+        step,
+        table,
+        source,
+        times(slices.get(table) else [], source.values(fields)),
+        words,
+      )
+    }
+  } by {
+    if ledger.tables.get(table) is some(fields) and slices.get(table) is some(blocks) {
+      unfold ledger.may_ask(
+        table,
+        source,
+        times(blocks, source.values(fields)),
+        missing[table],
+        words,
+      )
+    }
+  }
+}
+
+// Sums up what `assess` claims of a row that's in this many deliveries.
+spec fn Ledger.is_asked_rightly(
+  self,
+  step: Step,
+  table: Text,
+  source: Row,
+  count: Int,
+  words: [Text],
+) -> Bool {
+  0 <= count <= Int(@lacks_one_like(step, table, source, words))
+    and (if @lacks_all_like(step, table, source, words) {
+      count == Int(@lacks_one_like(step, table, source, words))
+    })
+    and if @can_have(table, source, words) { count == Int(@lacks(step, table, source, words)) }
 }
 
 proof fn source_by_name(
@@ -169,17 +254,9 @@ proof fn missing_blocks_are_lacked(
   require known.hold_for(words)
     and known.outcome.missing.get(table) is some(blocks)
     and blocks.has(block)
-  claim known.ledger.tables.get(table) is some(fields) and is_within(block, fields, words)
   claim any row: Row { known.ledger.waits(known.step, row, words) }
 
   missing_rows_have_names(known, table, corner(block), words)
-  if known.ledger.tables.get(table) is some(fields) {
-    prove every at: Size, value: Int {
-      if at < fields.size and allows(block[at], value) { fields[at].domain.admits(value, words) }
-    } by {
-      missing_rows_have_names(known, table, corner(block).with_item_at(at, value), words)
-    }
-  }
 }
 
 proof fn something_waits(known: Assessment, words: List<Text>) {

@@ -1,0 +1,162 @@
+// Lemmas for the claims in shortening.stet.
+
+part of shortening
+
+// Finds a row of `block` that a row of the wider one could have come from.
+proof fn widened_from(block: Block, fields: [Size], whole: Block, wider: Block, row: List<Int>) {
+  require has_rows(block) and block.size == whole.size and wider.size == whole.size
+  require every other: List<Int> {
+    if holds(block, other) { holds(whole, other) }
+  }
+
+  require every at, values in wider {
+    values == if fields.has(at) { whole[at] } else { block[at] }
+  }
+
+  claim holds(wider, row)
+    == (holds(whole, row)
+      and any other: List<Int> { holds(block, other) and differ_only_in(fields, row, other) })
+
+  if holds(wider, row) {
+    spec other =
+      range_list(0, block.size).map(at => if fields.has(at) { corner(block)[at] } else { row[at] })
+    prove holds(block, other) and differ_only_in(fields, row, other)
+    prove holds(whole, other)
+  }
+}
+
+// The regions in one step of `leave_out`.
+spec data Split {
+  rows: Region,
+  unwanted: Region,
+  wider: Region,
+  taken_in: Region,
+  must_keep: Region,
+  freed: Region,
+  held: Region,
+}
+
+spec fn Split.is_by_first_of(self, fields: [Size], table: Table) -> Bool {
+  fields.size > 0
+    and (every at in fields { at < table.whole.size and table.set_fields.has(at) })
+    and (every row: List<Int> {
+      if has(@rows, row) { holds(table.whole, row) }
+    })
+    and (every row: List<Int> {
+      has(@wider, row) == (holds(table.whole, row) and has_one_like(@rows, row, fields[..1]))
+    })
+    and (every row: List<Int> {
+      has(@taken_in, row) == (has(@unwanted, row) and has(@wider, row))
+    })
+    and (every row: List<Int> {
+      has(@must_keep, row)
+        == (holds(table.whole, row) and has_one_like(@taken_in, row, table.set_fields))
+    })
+    and (every row: List<Int> {
+      has(@freed, row) == (has(@wider, row) and not has(@must_keep, row))
+    })
+    and (every row: List<Int> {
+      has(@held, row) == (has(@rows, row) and has(@must_keep, row))
+    })
+}
+
+proof fn halves_of(table: Table, fields: [Size], split: Split) {
+  require split.is_by_first_of(fields, table)
+
+  // The halves have different combinations, so their slices can't overlap.
+  claim every row: List<Int> {
+    if has_one_like(split.freed, row, table.set_fields) {
+      not has(split.must_keep, row) and has_one_like(split.rows, row, table.set_fields)
+    }
+  } by {
+    like_a_freed_row(table, fields, split, row)
+  }
+
+  claim every row: List<Int> {
+    if holds(table.whole, row) and has_one_like(split.held, row, table.set_fields) {
+      has(split.must_keep, row) and has_one_like(split.rows, row, table.set_fields)
+    }
+  } by {
+    like_a_held_row(table, fields, split, row)
+  }
+
+  claim every row: List<Int> {
+    if holds(table.whole, row)
+        and has_one_like(split.rows, row, fields)
+        and not has_one_like(split.unwanted, row, table.set_fields) {
+      has_one_like(split.freed, row, fields[1..])
+    }
+  } by {
+    prove every other: List<Int> {
+      if has(split.rows, other) and differ_only_in(fields, row, other) {
+        has_one_like(split.freed, row, fields[1..])
+      }
+    } by {
+      freed_on_the_way(table, fields, split, row, other)
+    }
+  }
+}
+
+proof fn like_a_freed_row(table: Table, fields: [Size], split: Split, row: List<Int>) {
+  require split.is_by_first_of(fields, table) and has_one_like(split.freed, row, table.set_fields)
+  claim not has(split.must_keep, row) and has_one_like(split.rows, row, table.set_fields)
+
+  prove every other: List<Int> {
+    if has(split.freed, other) and differ_only_in(table.set_fields, row, other) {
+      not has(split.must_keep, row) and has_one_like(split.rows, row, table.set_fields)
+    }
+  } by {
+    like_the_same(split.taken_in, table.set_fields, table.set_fields, row, other)
+    like_the_same(split.rows, fields[..1], table.set_fields, row, other)
+  }
+}
+
+proof fn like_a_held_row(table: Table, fields: [Size], split: Split, row: List<Int>) {
+  require split.is_by_first_of(fields, table)
+    and holds(table.whole, row)
+    and has_one_like(split.held, row, table.set_fields)
+  claim has(split.must_keep, row) and has_one_like(split.rows, row, table.set_fields)
+
+  prove every other: List<Int> {
+    if has(split.held, other) and differ_only_in(table.set_fields, row, other) {
+      has(split.must_keep, row)
+    }
+  } by {
+    like_the_same(split.taken_in, table.set_fields, table.set_fields, row, other)
+  }
+}
+
+// The way from `other` to `row` changes the first field, and then the rest.
+proof fn freed_on_the_way(
+  table: Table,
+  fields: [Size],
+  split: Split,
+  row: List<Int>,
+  other: List<Int>,
+) {
+  require split.is_by_first_of(fields, table) and holds(table.whole, row)
+  require has(split.rows, other) and differ_only_in(fields, row, other)
+  require not has_one_like(split.unwanted, row, table.set_fields)
+  claim has_one_like(split.freed, row, fields[1..])
+
+  spec halfway = other.with_item_at(fields[0], row[fields[0]])
+  prove holds(table.whole, other) and holds(table.whole, halfway)
+  prove differ_only_in(fields[..1], halfway, other)
+    and differ_only_in(fields[1..], row, halfway)
+    and differ_only_in(table.set_fields, row, halfway)
+  like_the_same(split.taken_in, table.set_fields, table.set_fields, row, halfway)
+  prove has(split.freed, halfway)
+}
+
+// Rows that differ only in some `fields` are like the same rows.
+proof fn like_the_same(blocks: [Block], fewer: [Size], fields: [Size], a: List<Int>, b: List<Int>) {
+  require differ_only_in(fields, a, b) and every at in fewer { fields.has(at) }
+  claim if has_one_like(blocks, a, fewer) { has_one_like(blocks, b, fields) }
+  claim if has_one_like(blocks, b, fewer) { has_one_like(blocks, a, fields) }
+
+  prove every other: List<Int> {
+    if differ_only_in(fewer, a, other) or differ_only_in(fewer, b, other) {
+      differ_only_in(fields, a, other) and differ_only_in(fields, b, other)
+    }
+  }
+}
