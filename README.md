@@ -91,6 +91,37 @@ Facts and statements share one set of ids. A fact is about its own table only, a
 | `contradicts_fact(id)` | That fact gives the field a different value, and some row of declared values meets the conditions of both. |
 | `circular_field(field)` | Its field would depend on itself. So you can't have branches give regions while regions give branches. |
 
+### Deliveries leave out the fields that facts set
+Whoever sends a file may know only its branch and day. So a table's deliveries, a lookup table's too, ask by the fields that no fact on that table sets. They may match rows that break a fact, since those can't exist.
+
+```stet
+import local/completeness { Ledger, category, equals, exactly, number, one_of, rows_of }
+
+fn main() {
+  var ledger = Ledger.new()
+  region = category("region", ["north", "south"])
+  ledger.add_table("sales", [category("branch", ["a", "b", "c"]), region, number("day", 1, 2)])
+  ledger.record_fact("n", "sales", [one_of("branch", ["a", "b"])], "region", :category("north"))
+  ledger.record_fact("s", "sales", [equals("branch", "c")], "region", :category("south"))
+
+  sales = rows_of("sales").group(["region"], totals: ["total"])
+  for delivery in ledger.assess(sales).needed { Console.print("at first, {delivery}") }
+
+  ledger.record("north", "sales", [equals("region", "north")])
+  ledger.record("day-1", "sales", [exactly("day", 1)])
+  for delivery in ledger.assess(sales).needed { Console.print("then {delivery}") }
+
+  ledger.withdraw("s")
+  for delivery in ledger.assess(sales).needed { Console.print("with no region for c, {delivery}") }
+}
+```
+```text
+at first, sales: everything
+then sales: branch = c and day = 2
+with no region for c, sales: branch = c and region = south and day = 2
+```
+The last one keeps the region, because c could now have northern rows, and those have arrived. A field is kept only where leaving it out would ask for a row that has arrived or can't affect the result. That never happens if the facts give each of their fields for every row.
+
 ## Queries
 Start with `rows_of(table)`.
 
@@ -123,13 +154,13 @@ Assessing a million statements (3,000 branches for 365 days) takes about 0.2 s, 
 With a million statements, recording a fact for each of 3,000 branches and 365 days and then assessing takes 0.4 to 1.5 s. There's no limit on the number of facts, but these are slower:
 - Many more facts, since each new one is compared with all that stand. 10,000 take about 0.6 s to record and 30,000 about 5 s, or some ten times that if they pick lists of values. One fact for each region, with `one_of` its branches, is quick.
 - Facts that set several unrelated fields of one table or join, since their values multiply. 12 regions, 12 months and 20 kinds of product take 3 to 7 s to assess. Facts that each name a different mix of fields can grow exponentially, as statements do, even if the query filters most rows out.
-
-Facts can make a report longer too. If nothing has arrived in a table with 12 regions and 12 months, it needs 144 deliveries, since none may include a row that can't exist.
+- Facts that give a field for only some rows, when many scattered files are missing. With a region for just one of 3,000 branches, assessing takes about twice as long if 1% of the files are lost, and about 3 s if 30% are.
 
 ## What's proved
 Here a table's rows are those that break no standing fact. For any tables, statements, facts and query, whenever `assess` returns a report:
 - A row of the result is incomplete if a table row that no statement covers could change it, and otherwise it's complete. Each row that the query could give is in exactly one part.
 - A table row is in exactly one delivery if it's uncovered and could change the result, and otherwise it's in none. `record` accepts each delivery as it is, under an unused id.
+- Deliveries don't overlap, even in rows that break a fact. Of the fields that no fact sets, they ask only for combinations of values that some needed row has. If all the rows with such a combination are needed, they ask for it with every value of the other fields.
 - `is_complete()` is true just when no uncovered row could change the result.
 - `status_of` says `incomplete` if an incomplete part has a row that meets the conditions, or else `complete` if a complete part has one, or else `outside`. It refuses only conditions that don't suit the result's fields.
 
@@ -142,7 +173,7 @@ And for any ledger:
 - A call that's refused leaves the ledger as it was.
 
 ### Where the proofs stop
-- "Covers", "breaks", "could give" and "could change" are defined in meaning.stet, and the reasons for refusing a fact at the ends of facts.stet and overlap.stet. The proofs take those on trust. A table row could change a result's row if it could go into it, given any contents of the other tables and any value of a total.
+- "Covers", "breaks", "could give" and "could change" are defined in meaning.stet, as are combinations, and the reasons for refusing a fact at the ends of facts.stet and overlap.stet. The proofs take those on trust. A table row could change a result's row if it could go into it, given any contents of the other tables and any value of a total.
 - They're about rows whose values are among those you declared, and about calls that return. Nothing checks that your facts and statements are true.
 - Each is about one report. It follows that the needed deliveries complete a result, and that a withdrawn statement or fact no longer makes any row complete, but no claim compares two reports.
 
@@ -150,6 +181,7 @@ And for any ledger:
 - That those definitions match what queries really do, and which facts should be refused.
 - That `assess` accepts every valid query and refuses the others, which values a result's fields accept, and which `Problem` a refusal gives. The checks of each operation are proved, but not how a whole query puts them together.
 - How rows are cut into slices: that they're short, and the same however the statements and facts were split, ordered, withdrawn or recorded again.
+- That a delivery's conditions name a field that facts set only where they must, and are otherwise those of a table without such fields.
 - The printed text of parts, deliveries and problems, and that what's written as JSON reads back.
 - That every call ends without a panic, and how long it takes on large inputs.
 
