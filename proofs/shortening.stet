@@ -21,7 +21,6 @@ proof fn widened_from(block: Block, fields: [Size], whole: Block, wider: Block, 
     spec other =
       range_list(0, block.size).map(at => if fields.has(at) { corner(block)[at] } else { row[at] })
     prove holds(block, other) and differ_only_in(fields, row, other)
-    prove holds(whole, other)
   }
 }
 
@@ -116,14 +115,6 @@ proof fn like_a_held_row(table: Table, fields: [Size], split: Split, row: List<I
     and holds(table.whole, row)
     and has_one_like(split.held, row, table.set_fields)
   claim has(split.must_keep, row) and has_one_like(split.rows, row, table.set_fields)
-
-  prove every other: List<Int> {
-    if has(split.held, other) and differ_only_in(table.set_fields, row, other) {
-      has(split.must_keep, row)
-    }
-  } by {
-    like_the_same(split.taken_in, table.set_fields, table.set_fields, row, other)
-  }
 }
 
 // The way from `other` to `row` changes the first field, and then the rest.
@@ -144,8 +135,6 @@ proof fn freed_on_the_way(
   prove differ_only_in(fields[..1], halfway, other)
     and differ_only_in(fields[1..], row, halfway)
     and differ_only_in(table.set_fields, row, halfway)
-  like_the_same(split.taken_in, table.set_fields, table.set_fields, row, halfway)
-  prove has(split.freed, halfway)
 }
 
 // Rows that differ only in some `fields` are like the same rows.
@@ -153,10 +142,4 @@ proof fn like_the_same(blocks: [Block], fewer: [Size], fields: [Size], a: List<I
   require differ_only_in(fields, a, b) and every at in fewer { fields.has(at) }
   claim if has_one_like(blocks, a, fewer) { has_one_like(blocks, b, fields) }
   claim if has_one_like(blocks, b, fewer) { has_one_like(blocks, a, fields) }
-
-  prove every other: List<Int> {
-    if differ_only_in(fewer, a, other) or differ_only_in(fewer, b, other) {
-      differ_only_in(fields, a, other) and differ_only_in(fields, b, other)
-    }
-  }
 }

@@ -121,8 +121,6 @@ proof fn settled_row_is_alone(
   }
 
   prove not is_circle(differing, table, ledger.standing_facts)
-  prove differing.size == 0
-  prove every field in fields { row.value(field.name) == other.value(field.name) }
 }
 
 proof fn blocks_are_within(blocks: [Block], fields: [Field], words: List<Text>) {
@@ -137,7 +135,6 @@ proof fn blocks_are_within(blocks: [Block], fields: [Field], words: List<Text>) 
     } by {
       spec values = corner(block).with_item_at(at, value)
       names_for(values, fields)
-      prove holds(block, values) and has(blocks, values)
     }
   }
 }
@@ -156,19 +153,6 @@ proof fn slices_without_facts(ledger: Ledger, table: Text, missing: [Block], nam
     }
   } by {
     blocks_are_within(missing, fields, words)
-  }
-
-  prove every words: List<Text>, source: Row {
-    if extends(words, names) and source.fits(fields, words) {
-      ledger.may_ask(table, source, times(missing, source.values(fields)), missing, words)
-    }
-  } by {
-    prove every other: Row {
-      ledger.same_combination(table, source, other)
-        == (other.values(fields) == source.values(fields))
-    }
-
-    prove ledger.same_combination(table, source, source)
   }
 }
 
