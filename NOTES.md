@@ -29,8 +29,8 @@ A row that breaks a standing fact can't exist, so every rule about rows means th
 - A group with no rows has no row in the result, except that a grouping with no keys always has one. Selecting no fields gives a row only if the input has one.
 - A total could have any value, so a filter on it never makes a group complete or a delivery unnecessary.
 - A join's key or a union's field accepts the values of either side. But a listed category that's joined with an open one accepts only the listed values, and refuses others as typing mistakes.
-- A table's deliveries leave out the fields that its facts set, and ask for just those combinations of the other fields' values that some needed row has. They're cut and ordered as for a table with only those other fields, and may match rows that break a fact.
-- A combination keeps a field that facts set only if leaving it out would break rule 4. Such fields are tried one at a time, in the order that slices are cut by, so if either of two could go, the first does. Combinations that keep different fields are cut separately.
+- Deliveries that leave out the fields that facts set are cut and ordered as for a table with only the other fields.
+- A combination of those other fields' values keeps a field that facts set only if leaving it out would break rule 4. Such fields are tried one at a time, in the order that slices are cut by, so if either of two could go, the first does. Combinations that keep different fields are cut separately.
 - A fact sets its field even if its conditions match no rows.
 - A report depends only on which rows are possible, which are covered and which fields the facts set, and not on how the facts and statements were split or ordered. Slices are cut by categories first and then by numbers, in the order they were declared, so they're short but not always the fewest possible.
 - When a name or a value is printed, it's quoted as in JSON if it could be misread: if it's empty, or has one of `, ( ) = < > : "`, the word "and", "or" or "not", a control character, or any spacing but single spaces between words.
