@@ -160,7 +160,8 @@ With a million statements, recording a fact for each of 3,000 branches and 365 d
 Here a table's rows are those that break no standing fact. For any tables, statements, facts and query, whenever `assess` returns a report:
 - A row of the result is incomplete if a table row that no statement covers could change it, and otherwise it's complete. Each row that the query could give is in exactly one part.
 - A table row is in exactly one delivery if it's uncovered and could change the result, and otherwise it's in none. `record` accepts each delivery as it is, under an unused id.
-- Deliveries don't overlap, even in rows that break a fact. Of the fields that no fact sets, they ask only for combinations of values that some needed row has. If all the rows with such a combination are needed, they ask for it with every value of the other fields.
+- Deliveries don't overlap, even in rows that break a fact.
+- Say that facts set a table's region, and its other fields are branch and day. A branch and day is asked for only if one of its rows is needed. If all of them are, it's asked for in every region. The same goes for any fields that facts set.
 - `is_complete()` is true just when no uncovered row could change the result.
 - `status_of` says `incomplete` if an incomplete part has a row that meets the conditions, or else `complete` if a complete part has one, or else `outside`. It refuses only conditions that don't suit the result's fields.
 
@@ -168,14 +169,14 @@ And for any ledger:
 - `add_table` adds just that table. It refuses only a name that's taken, a repeated field, or a field with no values.
 - `record` adds just that statement. It refuses only an unknown table, conditions that don't suit the table, or an id that a fact or a different statement has.
 - `record_fact` adds just that fact. It refuses it exactly when one of the four reasons under Facts applies.
-- Whatever declared values you pick for the fields that no fact sets, the table can hold a row with them. So facts never contradict each other and hide a late branch.
+- Whatever declared values you pick for the fields that no fact sets, the table can hold a row with them. So a clash between facts can't hide a late branch, though a wrong fact can.
 - `withdraw` removes just that statement or fact, and refuses only an unknown id. `statements()` and `facts()` list exactly those that stand, in order of their ids.
 - A call that's refused leaves the ledger as it was.
 
 ### Where the proofs stop
-- "Covers", "breaks", "could give" and "could change" are defined in meaning.stet, as are combinations, and the reasons for refusing a fact at the ends of facts.stet and overlap.stet. The proofs take those on trust. A table row could change a result's row if it could go into it, given any contents of the other tables and any value of a total.
-- They're about rows whose values are among those you declared, and about calls that return. Nothing checks that your facts and statements are true.
-- Each is about one report. It follows that the needed deliveries complete a result, and that a withdrawn statement or fact no longer makes any row complete, but no claim compares two reports.
+- The proofs take some definitions on trust. "Covers", "breaks", "could give", "could change" and "needed" are in meaning.stet, and the reasons for refusing a fact are at the ends of facts.stet and overlap.stet. A table row could change a result's row if it could go into it, given any contents of the other tables and any value of a total.
+- The proofs are about rows whose values are among those you declared, and about calls that return. Nothing checks that your facts and statements are true.
+- No claim compares two reports. But each report is exact, so it follows that the needed deliveries complete a result, and that a withdrawn statement or fact no longer makes any row complete.
 
 ## What's only tested
 - That those definitions match what queries really do, and which facts should be refused.
