@@ -31,3 +31,42 @@ All of it went through a separate program that imports the package.
 - About 60 large ledgers, of up to 1.1 million statements. I varied the order of fields, lost files, branches that move, and chained or partial facts, and timed a third of them before the ticket too.
 - Odd names, tables with no fields, repeated keys, and facts that match no rows.
 - 100,000 chained filters (0.4 s), `status_of` for each of a million cells with 1% lost (11 s), and a loop that adds a table by `union` and then groups (0.7 s for 1,000 tables, and 90 s for 10,000).
+
+## 2027-01-09, at 3fc5e59
+A second review, which looked where the first didn't. The code is the same, so the bugs and gaps above still stand. I found no wrong answer and no panic. There are four more bugs, all about time. None needs a fact, and README.md lists none of them among its slow cases. Up to three runs shared the machine, so the times are rough.
+
+### Bugs
+**1. A long listed category makes assessing take minutes, even if no statement or query mentions it.**
+- Input: a table with the listed categories branch (3,000 values) and product (100,000), and day (1 to 365). Record a statement for each branch and day, but leave out 1% at random. Assess `rows_of` the table.
+- Right: under a second. With `open_category("product")`, the report has exactly the same text, and takes 0.5 to 0.8 s. No part or delivery names a product.
+- Seen: 82 to 145 s, or 36 s when grouped by branch. 50,000 products take about 40 s, and 5,000 take 4 s.
+
+**2. A union of a table for each branch takes minutes if the branches opened on different days.**
+- Input: 10,000 tables. Table i has the category branch, with just its own name, and day from 1 + i modulo 300 to 365. State for each that it has arrived through day 364. Assess the union of them all.
+- Right: under a second. Each table is read once, and the answer is just `day = 365` for each, with 301 parts. It takes 0.1 s if every table's days start at 1.
+- Seen: 138 s. 3,000 tables take 7 s, where they take 0.03 s if all start at 1.
+
+**3. Asking `status_of` for each row of a large result takes minutes.**
+- Input: a table with the listed category customer (1,000,000 values) and day (1 to 30). State for each customer that it has arrived through day 29 or day 30, at random. Assess it grouped by customer, with a total. Then call `status_of([equals("customer", name)])` for each, as demo/main.stet does for its regions.
+- Right: a few seconds. The report has only two parts, and assessing takes 4 s.
+- Seen: 265 s for the calls. 500,000 customers take 56 s, and 100,000 take 2 s.
+
+**4. A join of several lookup tables that each have a `filter_any` takes minutes and gigabytes, for an answer of one line.**
+- Input: a table with nine open categories as keys, and day (1 to 365), which has arrived through day 300. Each key has a lookup table that has wholly arrived, with that key, a category of 8 values and a number (1 to 100). Filter each lookup by four alternatives, where alternative i, from 0, is the category's value i with the number at most 10 + i. Join all nine to the first table, and group by day, with a total.
+- Right: the one delivery `day from 301 to 365`, in well under a second. There are only ten statements and no facts. With one alternative each, it takes 1 ms.
+- Seen: the right answer after 121 s, with 3 GB. Eight lookups take 23 s, and ten with three alternatives take 36 s.
+
+### For the owner to decide
+Each of these follows the written rules. I tried them, and they could hurt a user.
+- **A recorded delivery covers branches and days that are declared later, and gives a wrong "complete" with no warning.** Declare branches a, b and c, and days 1 to 31. Once c has arrived, the delivery is `sales: branch != c`. Record it as it is, as README.md says, and save the statements. Load them into a ledger that also has a new branch d, and the result is complete, though d has sent nothing. Load them with days 1 to 59 instead, and a and b are complete through day 59. A table can't be declared twice, so a new ledger is the only way to add a branch or a month. README.md doesn't warn of this.
+- **Saved facts load as statements, and then say that rows have arrived.** Save the facts "n" and "s" of README.md's sales table with `json.encode(ledger.facts())`. `json.decode<List<Statement>>` accepts that text, and so does `record`, and sales is then complete with nothing arrived. It takes a caller who mixes up the two files.
+- **Deliveries aren't compact when a long list limits the query, since each one repeats the list.** Take the files of bug 1 with an open product, and join a catalog that lists 20,000 products, with a fact for each of 20 kinds. Grouped by kind and day, each of the 2,835 deliveries names all 20,000. That's 420 MB of text, and takes 79 s and nearly 5 GB. With an open product in the catalog too, it's 0.2 MB and 0.9 s. A filter with `none_of` 50,000 customers ran out of the 7 GB that I allowed it.
+- **A table is asked for even if only a dropped total reads it.** `sales.join(t.group([], ["n"]), on: []).select(["branch"])` waits for all of t, though no row of t can change it. That errs on the safe side, but rule 4 in NOTES.md reads as if it couldn't happen.
+
+### What I tried
+All but the last went through a separate program that imports the package.
+- 200 ledgers built from a known set of lost files, with up to 219 branches that each move once, facts for months, and the fields in random order. The files were lost by withdrawing them. The deliveries were just those files, once each and by branch and day, the right groups were incomplete, and recording the deliveries completed the result.
+- About 50 large ledgers, in shapes that the first review doesn't list: timestamps with uneven edges, running ids, two joined tables that both lose files, a table for each day, facts with thousands of ranges, 1,000 joins in a chain, and withdrawing a million statements (2 s). With ten unmentioned numbers declared after day, one fact on another table takes a million statements from 1.4 s to 10 s.
+- Saved JSON that was cut short at each byte, or had nulls, repeated keys, missing ends, fractions or numbers out of range. All of it was refused.
+- Control characters in names. They're quoted, but DEL, U+009B, U+2028 and U+202E are left unescaped inside the quotes.
+- The project's own tests as JavaScript and as Wasm. All 119 pass on each.
