@@ -98,6 +98,29 @@ fn Table.every_row(self) -> List<TableRow> {
   rows.map(row => TableRow { table: @name, row })
 }
 
+// The same tables with no facts, declared afresh in another order. Some fields gain a value.
+pub fn World.grown(self, edit rng: Rng) -> World {
+  tables = @tables.map(table => {
+    var columns = copy table.columns
+    for _ in 0..2 {
+      rng.shuffle(edit columns)
+      edit column = columns.first() else break
+      column.gain(rng.below(4))
+    }
+
+    Table { ..table, columns }
+  })
+
+  World { rows: tables.flat_map(table => table.every_row()), tables }
+}
+
+// A listed category stays listed, and a number's values have no gaps.
+fn Column.gain(edit self, value: Int) {
+  can_gain = if is_category(@field) { value < 3 } else { @values.any(v => (v - value).abs() == 1) }
+  if can_gain { @values.push_unique(value) }
+  @values.sort()
+}
+
 pub fn Column.is_open(self) -> Bool { is_category(@field) and @values.has(3) }
 
 fn Column.declared(self, has_open_ends: Bool) -> Field {
