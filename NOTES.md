@@ -1,8 +1,5 @@
 # Notes
 
-## Open questions
-- **May a delivery take in rows that have arrived, or that don't matter, to be shorter?** The ticket leaves every field that a fact sets out of deliveries. That clashes with rule 4 where the facts give the field for only some rows. Say that a fact puts a and b in the north, none gives c a region, and the north has arrived. `sales: branch = c` would ask again for c's northern rows. Rule 4 is kept, for every row of a slice as before, so the delivery is `sales: branch = c and region = south`. A fact for c makes it short.
-
 ## Rules that must always hold
 A row that breaks a standing fact can't exist, so every rule about rows means the rows that can.
 
@@ -13,9 +10,12 @@ A row that breaks a standing fact can't exist, so every rule about rows means th
 5. Missing slices don't overlap, so I never ask for the same row twice.
 6. Once I withdraw a statement or a fact, every answer is as if I had never stated it. What the others support still stands.
 7. Facts never contradict each other and hide a late branch. Whatever declared values I pick for the fields that no fact sets, the table can hold a row with them.
+8. Saving and loading never makes a statement cover a row that it didn't cover before.
 
 ## Other rules
 - Statements and facts share one set of ids. Recording the same one under its id again changes nothing. Anything else under that id is refused, and so is withdrawing an id that isn't in use.
+- A loaded statement that would have covered new values is listed with one more condition for each such field, in order of their names: `none_of` the new values, or the old bounds. That longer form is the one that counts as the same statement, so recording the shorter one under its id is refused.
+- A load adds to what the ledger already has. It checks the tables first, then the statements and then the facts, and the first fault is the one reported. A table with nothing saved about it may change in any way.
 - A fact is checked in this order, and the first fault is the one reported: its table, conditions, field and value; its id; a contradiction; a field that would depend on itself.
 - Two facts contradict each other if they give one field of a table different values, and some row of declared values meets the conditions of both, even a row that other facts rule out. The refusal names the first such fact in order of ids.
 - A field depends on every field that its facts' conditions name, even in a condition that matches all rows or none, and on whatever those depend on. Each table's fields are separate.
@@ -30,6 +30,7 @@ A row that breaks a standing fact can't exist, so every rule about rows means th
 - A total could have any value, so a filter on it never makes a group complete or a delivery unnecessary.
 - A join's key or a union's field accepts the values of either side. But a listed category that's joined with an open one accepts only the listed values, and refuses others as typing mistakes.
 - Deliveries that leave out the fields that facts set are cut and ordered as for a table with only the other fields.
+- A delivery never takes in rows that have arrived or can't matter, just to be shorter.
 - A combination of those other fields' values keeps a field that facts set only if leaving it out would break rule 4. Such fields are tried one at a time, in the order that slices are cut by, so if either of two could go, the first does. Combinations that keep different fields are cut separately.
 - A fact sets its field even if its conditions match no rows.
 - A report depends only on which rows are possible, which are covered and which fields the facts set, and not on how the facts and statements were split or ordered. Slices are cut by categories first and then by numbers, in the order they were declared, so they're short but not always the fewest possible.

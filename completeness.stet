@@ -11,7 +11,7 @@ import ./region {
 import ./shortening
 
 part codebook, conditions, facts, fields, meaning, overlap, planner, problem, query, report
-part slices
+part saving, slices
 part proofs/facts, proofs/planner, proofs/report, proofs/slices
 
 // Says that every row of `table` that meets all the conditions has arrived. With no conditions, it
@@ -21,13 +21,23 @@ pub data Statement is Json { id: Text, table: Text, conditions: List<Condition> 
 type Tables = Map<Text, List<Field>>
 type Facts = Map<Text, Fact>
 
+// Each list keeps some loaded statements from covering the values that were declared after them.
+// They're shared, since a million statements may all have to leave out a thousand new products.
+type Limits = List<List<Condition>>
+
+// A statement as the ledger keeps it. Its rows also have to meet the limits at `limits_at`.
+data Standing { table: Text, conditions: List<Condition>, limits_at: Size? }
+
 // The tables, and the statements and facts that stand. It keeps no conclusions, so none can outlive
 // a withdrawal.
-pub type Ledger { tables: Tables, standing: Map<Text, Statement>, standing_facts: Facts }
+pub type Ledger {
+  tables: Tables,
+  standing: Map<Text, Standing>,
+  limits: Limits,
+  standing_facts: Facts,
+}
   claim every _, fields in @tables { can_declare(fields) }
-  claim every id, statement in @standing {
-    statement.id == id and can_state(@tables, statement.table, statement.conditions)
-  }
+  claim every _, statement in @standing { statement.suits(@tables, @limits) }
   claim every id, fact in @standing_facts {
     fact.id == id and not @standing.has(id) and fact.suits(@tables)
   }
@@ -39,7 +49,7 @@ pub type Ledger { tables: Tables, standing: Map<Text, Statement>, standing_facts
 pub fn Ledger.new() -> Ledger {
   claim result.tables.is_empty() and result.standing.is_empty() and result.standing_facts.is_empty()
 
-  Ledger { tables: Map(), standing: Map(), standing_facts: Map() }
+  Ledger { tables: Map(), standing: Map(), limits: [], standing_facts: Map() }
 }
 
 // Declares a table. It needs only the fields that statements and queries will mention.
@@ -51,7 +61,7 @@ pub fn Ledger.add_table(edit self, name: Str, fields: [Field]) fails Problem {
     identical(self, old self)
   }
 
-  claim identical(@standing, old @standing) and identical(@standing_facts, old @standing_facts)
+  claim identical(self, Ledger { ..old self, tables: @tables })
   claim every other: Text {
     other == name or identical(@tables.get(other), (old @tables).get(other))
   }
@@ -73,27 +83,31 @@ pub fn Ledger.record(edit self, id: Str, table: Str, conditions: [Condition]) fa
     == (can_state(@tables, table, conditions)
       and not (old @standing_facts).has(id)
       and if (old @standing).get(id) is some(earlier) {
-        earlier.table == table and earlier.conditions == conditions
+        earlier.table == table and earlier.in_full(@limits) == conditions
       })
 
   claim if succeeds {
     @standing.get(id) is some(found)
-      and found.id == id
       and found.table == table
-      and found.conditions == conditions
+      and found.in_full(@limits) == conditions
   } else {
     identical(self, old self)
   }
 
   claim @differs_only_at(id, old self) and identical(@standing_facts, old @standing_facts)
 
-  check_conditions(conditions, @fields_of(table))
+  @add_statement(id, Standing { table, conditions, limits_at: none })
+}
+
+fn Ledger.add_statement(edit self, id: Str, take statement: Standing) fails Problem {
+  check_conditions(statement.conditions, @fields_of(statement.table))
 
   if @standing_facts.has(id) { fail :id_in_use_by_fact(id) }
-
-  statement = Statement { id, table, conditions }
-  if @standing.get(id) is some(earlier) and earlier != statement { fail :id_in_use(id) }
-  @standing[id] = statement
+  if @standing.get(id) is some(earlier) {
+    if earlier.listed(id, @limits) != statement.listed(id, @limits) { fail :id_in_use(id) }
+  } else {
+    @standing[id] = statement
+  }
 }
 
 // Takes a statement or a fact back. An unknown id fails, since the one that was meant would still
@@ -107,12 +121,29 @@ pub fn Ledger.withdraw(edit self, id: Str) fails Problem {
   }
 }
 
-// Returns the statements that stand, in order of their ids.
+// Returns the statements that stand, in order of their ids. One that was loaded after its table
+// grew may have further conditions, which leave out the new values.
 pub fn Ledger.statements(self) -> List<Statement> {
-  claim is_permutation(result, @standing.values())
+  claim result.size == @standing.size
+    and result.all_distinct(statement => statement.id)
     and result.is_sorted_by(statement => statement.id)
+  claim every statement in result {
+    @standing.get(statement.id) is some(found)
+      and found.table == statement.table
+      and found.in_full(@limits) == statement.conditions
+  }
 
-  @standing.values().sorted_by(statement => statement.id[..])
+  var statements = @standing.map((id, statement) => statement.listed(id, @limits))
+  statements.sort_by(statement => statement.id[..])
+  statements
+}
+
+fn Standing.listed(self, id: Str, limits: Limits) -> Statement {
+  Statement { id, table: @table, conditions: @conditions + limits_in(limits, @limits_at) }
+}
+
+fn limits_in(limits: Limits, position: Size?) -> List<Condition> {
+  if position is some(at) { limits[at] } else { [] }
 }
 
 fn Ledger.fields_of(self, table: Str) -> [Field] fails Problem {
@@ -121,11 +152,21 @@ fn Ledger.fields_of(self, table: Str) -> [Field] fails Problem {
 
 // Whether the ledgers have the same tables, and the same statement or fact under every other id.
 spec fn Ledger.differs_only_at(self, id: Str, other: Ledger) -> Bool {
-  identical(@tables, other.tables) and every each: Text {
+  identical(@tables, other.tables) and identical(@limits, other.limits) and every each: Text {
     each == id
       or (@standing.get(each) == other.standing.get(each)
         and @standing_facts.get(each) == other.standing_facts.get(each))
   }
+}
+
+// The statement's own conditions, and then its limits.
+spec fn Standing.in_full(self, limits: [List<Condition>]) -> [Condition] {
+  if @limits_at is some(at) and at < limits.size { @conditions + limits[at] } else { @conditions }
+}
+
+spec fn Standing.suits(self, tables: Tables, limits: [List<Condition>]) -> Bool {
+  can_state(tables, @table, @conditions)
+    and if @limits_at is some(at) { at < limits.size and can_state(tables, @table, limits[at]) }
 }
 
 spec fn can_declare(fields: [Field]) -> Bool {

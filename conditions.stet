@@ -86,6 +86,8 @@ fn Interval.overlap(self, other: Interval) -> Interval? {
   if low <= high { Interval { low, high } } else { none }
 }
 
+fn Interval.spans(self, other: Interval) -> Bool { @low <= other.low and other.high <= @high }
+
 fn Condition.sort_key(self) -> (Text, Bool, List<Text>, List<(Int, Int)>) {
   match @allowed {
     :one_of(values) => (@field, false, values, [])

@@ -320,7 +320,7 @@ fn Planner.covered(edit self) -> Map<Text, Region> {
     }
   }
 
-  var covered = Map<Text, Region>()
+  var covered = Map<Text, Region>(), limited = Map<(Text, Size), Region>()
   for table in @tables { covered[table] = [] }
   for _, statement in @ledger.standing {
     invariant @follows(old self)
@@ -337,7 +337,19 @@ fn Planner.covered(edit self) -> Map<Text, Region> {
     }
 
     edit blocks = covered.get(statement.table) else continue
-    blocks.push(@codebook.block(statement.conditions, @ledger.tables[statement.table]))
+    block = @codebook.block(statement.conditions, @ledger.tables[statement.table])
+    if statement.limits_at is some(at) {
+      limited.get_or_insert((statement.table, at), []).push(block)
+    } else {
+      blocks.push(block)
+    }
+  }
+
+  // Limits can be long, so they're applied to as few blocks as possible.
+  for (table, at), blocks in take limited {
+    fields = @ledger.tables[table]
+    frame = @codebook.block(@ledger.limits[at], fields)
+    covered[table].append(region.cropped(region.compacted(blocks, fields.size), frame))
   }
 
   // Facts cut a table along fields that its statements may not mention, and each piece would have

@@ -15,6 +15,8 @@ pub type Problem =
   | unknown_statement(Text)
   | contradicts_fact(Text)
   | circular_field(Text)
+  | changed_table(Text)
+  | unreadable(Text)
 
 Problem is Shown {
   fn text(self) -> Text {
@@ -33,6 +35,8 @@ Problem is Shown {
       :unknown_statement(id) => "no statement has the id {name_text(id)}"
       :contradicts_fact(id) => "the fact {name_text(id)} gives some of these rows a different value"
       :circular_field(field) => "{name_text(field)} would depend on itself"
+      :changed_table(table) => "{name_text(table)} has changed other than by gaining values"
+      :unreadable(reason) => "this isn't a saved ledger: {reason}"
     }
   }
 }

@@ -62,6 +62,14 @@ pub fn intersection(a: [Block], b: [Block]) -> Region {
   difference(a, difference(a, b))
 }
 
+// Returns the rows that are also in `frame`. Unlike `intersection`, it takes each block by itself,
+// so it's quick however they overlap.
+pub fn cropped(blocks: [Block], frame: Block) -> Region {
+  claim every row: List<Int> { has(result, row) == (has(blocks, row) and holds(frame, row)) }
+
+  blocks.flat_map(block => intersection([block], [frame]))
+}
+
 // Returns the same rows, after joining the blocks that differ in only one field. They may still
 // overlap, but unlike `simplified`, it's always quick and never makes more blocks.
 pub fn compacted(take blocks: Region, width: Size) -> Region {

@@ -1,13 +1,14 @@
 // Random ledgers are saved and loaded again and again, while their tables grow.
 import completeness { Ledger, Statement, rows_of }
-import json
 import random
 import ./model { TableRow, meets }
 import ./samples { draw_statements }
 import ./worlds { World, WorldKind, draw_world }
 
 fn reloaded(earlier: Ledger, world: World) -> Ledger {
-  world.ledger_with(json.decode<List<Statement>>(json.encode(earlier.statements())))
+  var ledger = world.ledger_with([])
+  ledger.load(earlier.save())
+  ledger
 }
 
 fn rows_under(statement: Statement, world: World) -> Set<TableRow> {

@@ -1,8 +1,5 @@
 // A ledger is saved, and loaded into one whose tables are declared afresh.
-import completeness {
-  Field, Ledger, Query, Statement, at_most, category, equals, none_of, number, rows_of,
-}
-import json
+import completeness { Field, Ledger, Query, at_most, category, equals, none_of, number, rows_of }
 import ./shop { complete, needed }
 
 fn branches(names: [Text]) -> Field { category("branch", names) }
@@ -28,10 +25,7 @@ fn january(is_through_100: Bool = false) -> Ledger {
 
 fn reloaded(earlier: Ledger, fields: [Field]) -> Ledger {
   var ledger = sales(fields)
-  for each in json.decode<List<Statement>>(json.encode(earlier.statements())) {
-    ledger.record(each.id, each.table, each.conditions)
-  }
-
+  ledger.load(earlier.save())
   ledger
 }
 
