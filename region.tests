@@ -70,6 +70,11 @@ test "compacting keeps the same rows, in no more blocks" (shapes: [Shape]) {
   expect simplified(fewer) == simplified(blocks) and fewer.size <= blocks.size
 }
 
+test "cropping keeps the rows that an intersection does" (shapes: [Shape], frame: Shape) {
+  (blocks, frames) = (blocks_of(shapes), blocks_of([frame]))
+  expect simplified(cropped(blocks, frames[0])) == intersection(blocks, frames)
+}
+
 test "a grid of single rows is compacted into one block" {
   grid = Region.filled_by(12, n => [[span(n / 4, n / 4)], [span(n % 4, n % 4)]])
   expect compacted(grid, 2) == [[[span(0, 2)], [span(0, 3)]]]

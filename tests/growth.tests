@@ -2,7 +2,7 @@
 import completeness { Ledger, Statement, rows_of }
 import random
 import ./model { TableRow, meets }
-import ./samples { draw_statements }
+import ./samples { draw_statements, with_drawn_facts }
 import ./worlds { World, WorldKind, draw_world }
 
 fn reloaded(earlier: Ledger, world: World) -> Ledger {
@@ -46,4 +46,12 @@ test "a statement covers just the rows that it first did, however its table grow
     ledger = reloaded(ledger, world)
     check_coverage(ledger, world, covered)
   }
+}
+
+test "a ledger whose tables are unchanged loads exactly as it was" (seed: u32) {
+  var rng = random.new(seed)
+  bare = draw_world(edit rng, each(WorldKind.all))
+  earlier = with_drawn_facts(edit rng, bare).ledger_with(draw_statements(edit rng, bare))
+  ledger = reloaded(earlier, bare)
+  expect ledger.statements() == earlier.statements() and ledger.facts() == earlier.facts()
 }

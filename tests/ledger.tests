@@ -73,4 +73,6 @@ test message_of {
   :unknown_statement("a")                         => "no statement has the id a"
   :contradicts_fact("a")                          => "the fact a gives some of these rows a different value"
   :circular_field("f")                            => "f would depend on itself"
+  :changed_table("t")                             => "t has changed other than by gaining values"
+  :unreadable("it's empty")                       => "this isn't a saved ledger: it's empty"
 }
