@@ -67,7 +67,8 @@ pub fn intersection(a: [Block], b: [Block]) -> Region {
 pub fn cropped(blocks: [Block], frame: Block) -> Region {
   claim every row: List<Int> { has(result, row) == (has(blocks, row) and holds(frame, row)) }
 
-  blocks.flat_map(block => intersection([block], [frame]))
+  frames: Region = [frame]
+  blocks.flat_map(block => intersection([block], frames))
 }
 
 // Returns the same rows, after joining the blocks that differ in only one field. They may still

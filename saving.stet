@@ -147,9 +147,10 @@ fn Growth.is_outside(self, conditions: [Condition]) -> Bool {
 // Keeps one limit for each field, so that they're the same however many loads they took.
 fn add_limit(edit limits: List<Condition>, limit: Condition) {
   if limits.find_where(each => each.field == limit.field) is some(at)
-      and limits[at].allowed is :none_of(names)
+      and edit limits[at].allowed is :none_of(names)
       and limit.allowed is :none_of(more) {
-    limits[at].allowed = :none_of((names + more).sorted())
+    names.extend(more)
+    names.sort()
   } else {
     limits.push(limit)
     limits.sort_by(each => each.field[..])
