@@ -3,7 +3,7 @@ import completeness { Condition, Field, Ledger, Query, Report, category, equals,
 import random
 
 // Each job should take a second or two. This leaves room for a slow or busy machine.
-const time_limit = 15s
+const time_limit = 10s
 
 // Does the work, and panics if it takes too long.
 pub fn timed<T, E>(title: Str, work: fn() -> T fails E) -> T fails E {
