@@ -1,5 +1,5 @@
 // A field that facts set should cost about as little with many values as with few.
-import completeness { Field, Ledger, Query, equals, number, rows_of }
+import completeness { Ledger, Query, equals, number, rows_of }
 import ./timing { assessed, numbered, record_files, texts }
 
 const branches = 10_000
@@ -23,7 +23,40 @@ fn deliveries_with(managers: Int) -> List<Text> {
   texts(assessed("{managers} managers", ledger, by_manager(rows_of("sales"))).needed)
 }
 
+// Facts set two fields with many values, about sales or else about a lookup table.
+fn in_order(names: [Text], is_looked_up: Bool) {
+  fields = names.map(name => numbered(name, branches))
+  (branch, day) = (numbered("branch", branches), number("day", 1, 30))
+  var plain = Ledger.new(), ledger = Ledger.new(), rows = rows_of("sales")
+  plain.add_table("sales", [branch, day])
+  ledger.add_table("sales", if is_looked_up { [branch, day] } else { fields + [day] })
+  if is_looked_up {
+    ledger.add_table("staff", fields)
+    ledger.record("staff", "staff", [])
+    rows = rows_of("staff").join(rows, on: ["branch"])
+  }
+
+  table = if is_looked_up { "staff" } else { "sales" }
+  assign(edit ledger, table, "manager", branches)
+  assign(edit ledger, table, "deputy", branches, step: 7)
+  record_files(edit plain, branches, days: 30, lost: 0.1)
+  record_files(edit ledger, branches, days: 30, lost: 0.1)
+
+  lost = texts(plain.assess(rows_of("sales")).needed)
+  for query in [rows, by_manager(rows), rows.group(["manager", "deputy", "day"], ["total"])] {
+    if texts(assessed("{names.join(", ")} in {table}", ledger, query).needed) != lost {
+      panic("expected the deliveries of a table with only a branch and a day")
+    }
+  }
+}
+
 fn main() {
+  for is_looked_up in [false, true] {
+    in_order(["branch", "manager", "deputy"], is_looked_up)
+    in_order(["manager", "branch", "deputy"], is_looked_up)
+    in_order(["deputy", "manager", "branch"], is_looked_up)
+  }
+
   if deliveries_with(managers: branches) != deliveries_with(managers: 12) {
     panic("expected the same deliveries, however many managers there are")
   }
