@@ -9,6 +9,28 @@ type Codebook { codes: Map<Text, Int> = Map(), names: List<Text> = [] }
   claim every code, name in @names { @codes.get(name) == code }
   claim every name, code in @codes { @names.get(code) == name }
 
+// Starts with the values of these listed categories. Those that are in the same lists get
+// neighboring codes, so that a list takes few ranges even if others have some of its names.
+fn Codebook.listing(take lists: List<read Set<Text>>) -> Codebook {
+  // Each list in turn moves its names to new groups, which leaves the longest in one piece.
+  lists.sort_by_int(names => names.size)
+  var groups = Map<Str, Int>(), count = 0
+  for names in lists {
+    var moved = Map<Int, Int>()
+    for name in names {
+      edit group = groups.get_or_insert(name, 0)
+      group = moved.get_or_insert(group, count + moved.size + 1)
+    }
+
+    count += moved.size
+  }
+
+  var entries = groups.entry_list(), codebook = Codebook {}
+  entries.sort_by_int(entry => entry.value)
+  for entry in entries { _ = codebook.code(entry.key) }
+  codebook
+}
+
 fn Codebook.code(edit self, name: Str) -> Int {
   claim @names.get(result) == name
   claim @names == old @names or @names == old @names + [name]
@@ -181,37 +203,25 @@ fn code_of(name: Str, known: Codebook, edit added: Codebook) -> Int {
   known.codes.get(name) else (known.names.size + added.code(name))
 }
 
-// Returns every row that the fields allow.
-fn Codebook.whole_block(edit self, fields: [Field]) -> Block {
-  proved require can_declare(fields)
-  claim extends(@names, old @names) and result.size == fields.size and has_rows(result)
+// Returns every row that the fields allow. Their listed values have to have codes already.
+fn Codebook.whole_block(self, fields: [Field]) -> Block {
+  claim result.size == fields.size and if can_declare(fields) { has_rows(result) }
+  claim every at, field in fields { are_all_of(result[at], field.domain, @names) }
   claim every words: List<Text>, row: Row {
     if extends(words, @names) { holds(result, row.values(fields)) == row.fits(fields, words) }
   }
 
-  var block = Block()
-  for at, field in fields {
-    invariant extends(@names, old @names) and block.size == at and has_rows(block)
-    invariant every words: List<Text>, index: Size, value: Int {
-      if index < at and extends(words, @names) {
-        allows(block[index], value) == fields[index].domain.admits(value, words)
-      }
-    }
-
-    block.push(@all_values(field.domain))
-  }
-
-  block
+  fields.map(field => @all_values(field.domain))
 }
 
-fn Codebook.all_values(edit self, domain: Domain) -> Values {
-  claim extends(@names, old @names) and if domain.has_values() { result.size > 0 }
-  claim every words: List<Text>, value: Int {
-    if extends(words, @names) { allows(result, value) == domain.admits(value, words) }
-  }
+fn Codebook.all_values(self, domain: Domain) -> Values {
+  claim are_all_of(result, domain, @names) and if domain.has_values() { result.size > 0 }
 
   match domain {
-    :listed(names) => codes_of(names.keys(), Codebook {}, edit self)
+    :listed(names) => {
+      codes = names.map(name => @codes.get(name) else panic("a listed value has no code"))
+      region.merged(codes.map(code => Range { low: code, high: code }))
+    }
     :any_text => [whole_range]
     :numbers(bounds) => [Range { low: bounds.low, high: bounds.high }]
   }
@@ -232,13 +242,15 @@ fn Codebook.describe(self, blocks: [Block], fields: [Field]) -> List<List<Condit
     }
   }
 
-  var described = blocks.map(block => @conditions_for(block, fields))
+  whole = @whole_block(fields)
+  var described = blocks.map(block => @conditions_for(block, whole, fields))
   described.sort_by(conditions => conditions.map(condition => condition.sort_key()))
   described
 }
 
-fn Codebook.conditions_for(self, block: Block, fields: [Field]) -> List<Condition> {
-  proved require block.size == fields.size
+fn Codebook.conditions_for(self, block: Block, whole: Block, fields: [Field]) -> List<Condition> {
+  proved require block.size == fields.size and whole.size == fields.size
+  proved require every at, field in fields { are_all_of(whole[at], field.domain, @names) }
   claim if is_within(block, fields, @names) { can_ask(result, fields) }
   claim every words: List<Text>, row: Row {
     if extends(words, @names) and row.fits(fields, words) {
@@ -255,7 +267,7 @@ fn Codebook.conditions_for(self, block: Block, fields: [Field]) -> List<Conditio
       }
     }
 
-    if @narrowing(block[at], field.domain) is some(allowed) {
+    if @narrowing(block[at], whole[at], field.domain) is some(allowed) {
       conditions.push(Condition { field: field.name, allowed })
     }
   }
@@ -263,8 +275,10 @@ fn Codebook.conditions_for(self, block: Block, fields: [Field]) -> List<Conditio
   conditions
 }
 
-// Returns the shortest way to pick these values out of the domain, or none if they're all of it.
-fn Codebook.narrowing(self, values: Values, domain: Domain) -> Allowed? {
+// Returns the shortest way to pick these values out of `all` that the domain has, or none if
+// they're all of it. It looks up only the names that it returns, since a list may be very long.
+fn Codebook.narrowing(self, values: Values, all: Values, domain: Domain) -> Allowed? {
+  proved require are_all_of(all, domain, @names)
   claim if are_within(values, domain, @names) and result is some(allowed) { allowed.suits(domain) }
   claim every words: List<Text>, value: Int {
     if extends(words, @names) and domain.admits(value, words) {
@@ -282,13 +296,13 @@ fn Codebook.narrowing(self, values: Values, domain: Domain) -> Allowed? {
       has_unnamed_values = values.any(range => range.low < 0)
       if not has_unnamed_values { return :one_of(@names_in(values)) }
 
-      all_but(@names_in(region.without([whole_range], values)))
+      all_but(@names_in(region.without(all, values)))
     }
     :listed(known) => {
-      names = @names_in(values)
-      if names.size * 2 <= known.size { return :one_of(names) }
+      count = values.sum(range => range.high - range.low + 1)
+      if count * 2 <= known.size { return :one_of(@names_in(values)) }
 
-      all_but(known.difference(Set.of(names)).keys().sorted())
+      all_but(@names_in(region.without(all, values)))
     }
   }
 }
@@ -335,6 +349,13 @@ spec fn is_choice(values: [Range], conditions: [Condition], field: Text, words: 
     allows(values, value) == every condition in conditions {
       if condition.field == field { condition.allowed.permits(value, words) }
     }
+  }
+}
+
+// Whether these are just the values that the domain has.
+spec fn are_all_of(values: [Range], domain: Domain, names: [Text]) -> Bool {
+  every words: List<Text>, value: Int {
+    if extends(words, names) { allows(values, value) == domain.admits(value, words) }
   }
 }
 

@@ -2,7 +2,27 @@
 
 part of completeness
 
-type Planner { ledger: read Ledger, codebook: Codebook = Codebook {}, tables: Set<Text> = Set() }
+type Planner { ledger: read Ledger, codebook: Codebook, tables: Set<Text> }
+
+// Starts with the tables that a query reads, and with codes for all their listed values.
+fn Planner.new(ledger: Ledger, step: Step) -> Planner {
+  from ledger
+  claim identical(result.ledger, ledger) and every table: Text {
+    if step.reads(table) { result.tables.has(table) }
+  }
+
+  var tables = Set<Text>(), lists = List<read Set<Text>>()
+  step.add_tables(edit tables)
+  for table in tables {
+    // Planning refuses an unknown table, when it gets there.
+    fields = ledger.tables.get(table) else continue
+    for field in fields {
+      if field.domain is :listed(names) { lists.push(names) }
+    }
+  }
+
+  Planner { ledger, codebook: Codebook.listing(lists), tables }
+}
 
 type Planned { fields: List<Field>, plan: Plan }
   claim are_distinct(@fields) and @plan.width == @fields.size and @plan.is_well_formed()
@@ -55,7 +75,6 @@ fn Planner.plan_table(edit self, table: Str) -> Planned fails Problem {
   claim if succeeds { @has_planned(result, :table(table)) }
 
   fields = @ledger.fields_of(table)
-  @tables.add(table)
   whole = @codebook.whole_block(fields)
   ruled_out = @codebook.ruled_out(@ledger, table, fields)
   possible: Region = if ruled_out.is_empty() {
@@ -309,7 +328,7 @@ fn Planned.into_input(take self, result_fields: [Field]) -> Input {
   Input { positions: @fields.map(field => position_of(result_fields, field.name)), plan: @plan }
 }
 
-// Returns the rows that statements cover, for each table that has been planned.
+// Returns the rows that statements cover, for each of the query's tables.
 fn Planner.covered(edit self) -> Map<Text, Region> {
   claim @follows(old self)
   claim every words: List<Text>, table: Text, source: Row {

@@ -111,6 +111,26 @@ fn Step.into_branches(take self) -> (Step, List<Step>) {
   }
 }
 
+fn Step.add_tables(self, edit tables: Set<Text>) {
+  claim every table: Text {
+    tables.has(table) == ((old tables).has(table) or @reads(table))
+  }
+
+  match self {
+    :table(name) => tables.add(name)
+    :filter(input, _) | :group(input, _, _) | :select(input, _) | :rename(input, _, _) =>
+      input.add_tables(edit tables)
+    :union(first, others) => {
+      first.add_tables(edit tables)
+      for other in others { other.add_tables(edit tables) }
+    }
+    :join(left, right, _) => {
+      left.add_tables(edit tables)
+      right.add_tables(edit tables)
+    }
+  }
+}
+
 // An inner join, which pairs the rows that are equal in the fields `on`. The result has those once,
 // and the other fields of both sides, whose names must differ. With no `on`, all rows pair.
 pub fn Query.join(take self, take other: Query, on: [Text]) -> Query {

@@ -123,7 +123,7 @@ pub fn Ledger.assess(self, query: Query) -> Report fails Problem {
     }
   }
 
-  var planner = Planner { ledger: self }
+  var planner = Planner(self, query.step)
   planned = planner.plan(query.step)
   covered = planner.covered()
   outcome = flow.outcome(planned.plan, covered)

@@ -30,7 +30,7 @@ fn Codebook.slices(edit self, ledger: Ledger, table: Text, take missing: Region)
 
   fields = ledger.tables[table]
   layout = shortening.Table {
-    whole: @joined_whole_block(fields),
+    whole: @whole_block(fields),
     set_fields: set_positions(facts, fields),
     unsettled: @unsettled(ledger, table, facts),
   }
@@ -45,17 +45,6 @@ fn Ledger.facts_on(self, table: Text) -> List<Fact> {
   claim @lists_facts(table, result)
 
   @standing_facts.filter_map((_, fact) => if fact.table == table { fact } else { none })
-}
-
-// A listed category has a range for each value until they're joined, and each slice gets a copy.
-fn Codebook.joined_whole_block(edit self, fields: [Field]) -> Block {
-  proved require can_declare(fields)
-  claim extends(@names, old @names) and result.size == fields.size
-  claim every words: List<Text>, row: Row {
-    if extends(words, @names) { holds(result, row.values(fields)) == row.fits(fields, words) }
-  }
-
-  @whole_block(fields).map(values => region.without(values, []))
 }
 
 // Returns the positions of the fields that the facts set.

@@ -274,7 +274,8 @@ fn add_piece(edit blocks: Region, take piece: Piece) {
   }
 }
 
-fn merged(take ranges: Values) -> Values {
+// Returns the same values in ascending order, as few ranges as possible.
+pub fn merged(take ranges: Values) -> Values {
   claim every value: Int { allows(result, value) == allows(old ranges, value) }
 
   ranges.sort_by_int(range => range.low)

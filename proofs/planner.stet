@@ -6,16 +6,13 @@ part of completeness
 spec fn Planner.follows(self, earlier: Planner) -> Bool {
   identical(@ledger, earlier.ledger)
     and extends(@codebook.names, earlier.codebook.names)
-    and every table in earlier.tables { @tables.has(table) }
+    and identical(@tables, earlier.tables)
 }
 
 spec fn Planner.has_planned(self, planned: Planned, step: Step) -> Bool {
-  (every table: Text {
-    if step.reads(table) { @tables.has(table) }
-  })
-    and every words: List<Text> {
-      if extends(words, @codebook.names) { planned.means(step, @ledger, words) }
-    }
+  every words: List<Text> {
+    if extends(words, @codebook.names) { planned.means(step, @ledger, words) }
+  }
 }
 
 // Whether the plan has just the rows that the query could give, each with just the table rows that
