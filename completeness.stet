@@ -5,8 +5,8 @@ pub module
 import json { Json }
 import ./flow { Input, Outcome, Plan, Source, agrees, draws_on, lists }
 import ./region {
-  Block, Range, Region, Values, allows, corner, has, has_rows, have_width, holds, none_is_empty,
-  times, whole_range,
+  Block, Index, Range, Region, Values, allows, corner, has, has_rows, have_width, holds,
+  none_is_empty, times, whole_range,
 }
 import ./shortening
 

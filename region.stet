@@ -4,7 +4,7 @@
 // Everything here is built on `difference`. Its blocks never overlap, and they depend only on which
 // rows it holds, and not on how its arguments were cut up or ordered.
 
-part subtraction, proofs/region
+part search, subtraction, proofs/region
 
 // Both ends are included.
 pub data Range { low: Int, high: Int } where low <= high
@@ -101,45 +101,6 @@ fn joined_along(take blocks: Region, at: Size) -> Region {
     block[at] = merged(values)
     block
   })
-}
-
-// Whether some row is in both blocks.
-fn overlaps(a: Block, b: Block) -> Bool {
-  require a.size == b.size
-  claim result == every at in 0..a.size {
-    any value: Int { allows(a[at], value) and allows(b[at], value) }
-  }
-
-  claim result == any row: List<Int> { holds(a, row) and holds(b, row) }
-
-  proof overlapping_blocks_share_a_row(a, b)
-  for at, values in a {
-    if not have_common_value(values, b[at]) { return false }
-  }
-
-  true
-}
-
-// Whether some row of `block` is in the region.
-pub fn any_overlaps(blocks: [Block], block: Block) -> Bool {
-  proved require have_width(blocks, block.size)
-  claim result == share_a_row(blocks, block)
-
-  blocks.any(each => overlaps(each, block))
-}
-
-fn have_common_value(a: Values, b: Values) -> Bool {
-  claim result == any value: Int { allows(a, value) and allows(b, value) }
-
-  prove every x in a {
-    every y in b {
-      if x.meets(y) {
-        allows(a, max(x.low, y.low)) and allows(b, max(x.low, y.low))
-      }
-    }
-  }
-
-  a.any(range => b.any(other => range.meets(other)))
 }
 
 fn Range.meets(self, other: Range) -> Bool { @low <= other.high and other.low <= @high }

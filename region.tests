@@ -75,6 +75,17 @@ test "cropping keeps the rows that an intersection does" (shapes: [Shape], frame
   expect simplified(cropped(blocks, frames[0])) == intersection(blocks, frames)
 }
 
+test "an index overlaps the blocks that its region does" (shapes: [Shape], asked: Shape) {
+  (blocks, others) = (blocks_of(shapes), blocks_of([asked]))
+  for region in [blocks, simplified(blocks)] {
+    expect Index.of(region, 3).overlaps(others[0]) == not intersection(blocks, others).is_empty()
+  }
+}
+
+test "an index of no blocks has no rows, even with no fields" {
+  expect not Index.of([], 0).overlaps([]) and Index.of([[]], 0).overlaps([])
+}
+
 test "a grid of single rows is compacted into one block" {
   grid = Region.filled_by(12, n => [[span(n / 4, n / 4)], [span(n % 4, n % 4)]])
   expect compacted(grid, 2) == [[[span(0, 2)], [span(0, 3)]]]

@@ -17,13 +17,13 @@ pub type Report {
   pub readonly needed: List<Delivery>,
   fields: List<Field>,
   codebook: Codebook,
-  complete_rows: Region,
-  incomplete_rows: Region,
+  complete_rows: Index,
+  incomplete_rows: Index,
 }
   claim are_distinct(@fields)
   // `status_of` reads the same rows that the parts describe.
-  claim describes(@complete, @complete_rows, @fields, @codebook.names)
-  claim describes(@incomplete, @incomplete_rows, @fields, @codebook.names)
+  claim describes(@complete, @complete_rows.blocks, @fields, @codebook.names)
+  claim describes(@incomplete, @incomplete_rows.blocks, @fields, @codebook.names)
 
 // `outside` means that the result can never hold such rows, as when a filter or a fact rules them
 // out. So their absence says nothing about what happened.
@@ -50,8 +50,8 @@ pub fn Report.status_of(self, conditions: [Condition]) -> Status fails Problem {
 
   asked = @codebook.look_up_block(conditions, @fields)
   proof overlaps_by_name(self, asked, conditions)
-  if region.any_overlaps(@incomplete_rows, asked) { return :incomplete }
-  if region.any_overlaps(@complete_rows, asked) { :complete } else { :outside }
+  if @incomplete_rows.overlaps(asked) { return :incomplete }
+  if @complete_rows.overlaps(asked) { :complete } else { :outside }
 }
 
 // Works out which parts of a query's result are complete, and which deliveries the others need.
@@ -142,10 +142,10 @@ pub fn Ledger.assess(self, query: Query) -> Report fails Problem {
     complete: codebook.parts(complete, fields),
     incomplete: codebook.parts(incomplete, fields),
     needed: @deliveries(slices, codebook),
+    complete_rows: Index.of(complete, fields.size),
+    incomplete_rows: Index.of(incomplete, fields.size),
     fields,
     codebook,
-    complete_rows: complete,
-    incomplete_rows: incomplete,
   }
 }
 

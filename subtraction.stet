@@ -277,6 +277,7 @@ fn add_piece(edit blocks: Region, take piece: Piece) {
 // Returns the same values in ascending order, as few ranges as possible.
 pub fn merged(take ranges: Values) -> Values {
   claim every value: Int { allows(result, value) == allows(old ranges, value) }
+  claim are_ascending(result)
 
   ranges.sort_by_int(range => range.low)
 

@@ -277,17 +277,17 @@ proof fn overlaps_by_name(report: Report, asked: Block, conditions: [Condition])
   spec names = report.codebook.names
   claim every words: List<Text> {
     if extends(words, names) and selects(asked, conditions, fields, words) {
-      region.share_a_row(report.incomplete_rows, asked)
+      region.share_a_row(report.incomplete_rows.blocks, asked)
           == has_such_row(report.incomplete, conditions, fields, words)
-        and region.share_a_row(report.complete_rows, asked)
+        and region.share_a_row(report.complete_rows.blocks, asked)
           == has_such_row(report.complete, conditions, fields, words)
     }
   } by {
     shared_row_by_name(
-      report.incomplete, report.incomplete_rows, asked, conditions, fields, names, words,
+      report.incomplete, report.incomplete_rows.blocks, asked, conditions, fields, names, words,
     )
     shared_row_by_name(
-      report.complete, report.complete_rows, asked, conditions, fields, names, words,
+      report.complete, report.complete_rows.blocks, asked, conditions, fields, names, words,
     )
   }
 }
