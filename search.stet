@@ -73,7 +73,7 @@ pub fn Index.of(blocks: [Block], width: Size) -> Index {
     return Index { blocks: proof_only(blocks), hull, groups: none }
   }
 
-  // allow(deep-input): Each level has a fraction of the blocks.
+  // allow(may-not-terminate): Each level has a fraction of the blocks.
   groups = blocks.chunks(max(1, blocks.size.ceil_div(groups_per_level)))
     .map(group => Index.of(group, width))
   Index { blocks: proof_only(blocks), hull, groups }

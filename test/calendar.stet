@@ -1,6 +1,7 @@
 // A calendar has a row for each day, so it should be quick however many fields follow from the day.
-import completeness { Field, Ledger, Query, at_most, exactly, number, rows_of }
-import ./timing { assessed, texts }
+import completeness { Field, Ledger, Query, at_least, at_most, exactly, number, rows_of }
+import random
+import ./timing { assessed, numbered, record_files, texts }
 
 const date_fields: List<Text> = ["year", "quarter", "month", "week", "weekday", "day of month"]
 
@@ -60,4 +61,37 @@ fn with_the_day_last() {
   check(report.needed, ["calendar: day from 1801 to 1826"])
 }
 
-fn main() { with_the_day_last() }
+// The order of the other fields makes no difference to the deliveries.
+fn in_order(fields: [Field], days_with_facts: Size) {
+  var ledger = calendar(fields, days_with_facts)
+  ledger.record("early", "calendar", [at_most("day", 99)])
+  ledger.record("late", "calendar", [at_least("day", 101)])
+  queries: List<(Text, Query)> = [
+    ("rows", rows_of("calendar")),
+    ("by week", totals_by(["year", "week"])),
+    ("by date", totals_by(date_fields)),
+  ]
+
+  for (title, query) in queries {
+    report = assessed("{title}, with facts for {days_with_facts} days", ledger, query)
+    check(report.needed, ["calendar: day = 100"])
+  }
+
+  ledger.add_table("sales", [numbered("branch", 200), number("day", 1, 1826)])
+  record_files(edit ledger, branches: 200, days: 1826, lost: 0.01)
+  monthly = rows_of("calendar").join(rows_of("sales"), on: ["day"]).group(["year", "month"])
+  lost = texts(ledger.assess(rows_of("sales")).needed)
+  check(assessed("joined to sales", ledger, monthly).needed[1..], lost)
+}
+
+fn main() {
+  var fields = calendar_fields(), rng = random.new(1)
+  for days_with_facts in [1826, 1461] {
+    in_order(calendar_fields(), days_with_facts)
+    in_order(calendar_fields().reversed(), days_with_facts)
+    rng.shuffle(edit fields)
+    in_order(fields, days_with_facts)
+  }
+
+  with_the_day_last()
+}
