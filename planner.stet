@@ -75,66 +75,52 @@ fn Planner.plan_table(edit self, table: Str) -> Planned fails Problem {
   claim if succeeds { @has_planned(result, :table(table)) }
 
   fields = @ledger.fields_of(table)
-  whole = @codebook.whole_block(fields)
-  ruled_out = @codebook.ruled_out(@ledger, table, fields)
-  possible: Region = if ruled_out.is_empty() {
-    [whole]
-  } else {
-    region.difference([whole], ruled_out)
-  }
-
-  // The proof finds this by itself, but only after a long search.
-  prove every words: List<Text>, row: Row {
-    if extends(words, @codebook.names) {
-      has(possible, row.values(fields)) == @ledger.can_have(table, row, words)
-    }
-  }
-
+  possible = @codebook.possible_rows(@ledger, table, @ledger.facts_on(table))
   Planned(fields, possible, :table(table))
 }
 
-// Returns the rows of a table that break a standing fact.
-fn Codebook.ruled_out(edit self, ledger: Ledger, table: Str, fields: [Field]) -> Region {
-  proved require ledger.tables.get(table) is some(declared) and identical(declared, fields)
+// Returns the rows of a table that break none of its facts. It takes one field at a time. Otherwise
+// a calendar would try each year, month, week and weekday together, only to find no day for most.
+fn Codebook.possible_rows(edit self, ledger: Ledger, table: Text, facts: [Fact]) -> Region {
+  proved require ledger.tables.has(table) and ledger.lists_facts(table, facts)
   claim extends(@names, old @names)
+  claim have_width(result, ledger.tables[table].size) and none_is_empty(result)
   claim every words: List<Text>, row: Row {
     if extends(words, @names) {
-      has(result, row.values(fields)) == any _, fact in ledger.standing_facts {
-        fact.table == table and not row.obeys(fact, words)
-      }
+      has(result, row.values(ledger.tables[table])) == ledger.can_have(table, row, words)
     }
   }
 
-  var blocks = Region()
-  for _, fact in ledger.standing_facts {
-    invariant extends(@names, old @names) and have_width(blocks, fields.size)
-    invariant every words: List<Text>, row: Row {
-      if extends(words, @names) {
-        has(blocks, row.values(fields)) == any id, earlier in ledger.standing_facts {
-          not _rest.has(id) and earlier.table == table and not row.obeys(earlier, words)
-        }
-      }
-    }
+  fields = ledger.tables[table]
+  whole = @whole_block(fields)
+  var rows: Region = [whole]
+  for field in fields {
+    setting = facts.filter(fact => fact.field == field.name)
+    if setting.is_empty() { continue }
 
-    if fact.table == table { blocks.append(@breaking(fact, fields)) }
+    // Facts don't contradict each other, so a row that has one's value breaks none of the others.
+    with_value = @blocks(setting.map(fact => fact.conditions + [fact.conclusion()]), fields)
+    obeying = region.compacted(with_value, fields.size) + @left_open(setting, whole, fields)
+    rows = region.intersection(rows, obeying)
   }
 
-  region.compacted(blocks, fields.size)
+  rows
 }
 
-// Returns the rows that meet a fact's conditions, but don't have its value.
-fn Codebook.breaking(edit self, fact: Fact, fields: [Field]) -> Region {
-  proved require fact.suits_fields(fields)
+// Returns the rows of `whole` that none of the facts is about.
+fn Codebook.left_open(edit self, facts: [Fact], whole: Block, fields: [Field]) -> Region {
+  proved require whole.size == fields.size
+    and every fact in facts { can_ask(fact.conditions, fields) }
   claim extends(@names, old @names) and have_width(result, fields.size)
   claim every words: List<Text>, row: Row {
     if extends(words, @names) {
-      has(result, row.values(fields)) == not row.obeys(fact, words)
+      has(result, row.values(fields))
+        == (holds(whole, row.values(fields))
+          and every fact in facts { not row.meets(fact.conditions, words) })
     }
   }
 
-  about = @block(fact.conditions, fields)
-  with_value = @block([fact.conclusion()], fields)
-  region.difference([about], [with_value])
+  region.difference([whole], @blocks(facts.map(fact => fact.conditions), fields))
 }
 
 // A filter only narrows what's possible, so it needs no plan of its own.

@@ -70,13 +70,13 @@ fn Codebook.unsettled(edit self, ledger: Ledger, table: Text, facts: [Fact]) -> 
   }
 
   fields = ledger.tables[table]
-  whole: Region = [@whole_block(fields)]
+  whole = @whole_block(fields)
   var rows = Region()
   for at, field in fields {
     invariant extends(@names, old @names) and have_width(rows, fields.size)
     invariant every words: List<Text>, row: Row {
       if extends(words, @names) {
-        has(whole, row.values(fields)) == row.fits(fields, words)
+        holds(whole, row.values(fields)) == row.fits(fields, words)
           and has(rows, row.values(fields))
             == (row.fits(fields, words) and any earlier in fields[..at] {
               ledger.leaves_open(table, earlier.name, row, words)
@@ -84,23 +84,11 @@ fn Codebook.unsettled(edit self, ledger: Ledger, table: Text, facts: [Fact]) -> 
       }
     }
 
-    alternatives = conditions_that_set(field.name, facts)
-    if alternatives.is_empty() { continue }
-
-    rows.append(region.difference(whole, @blocks(alternatives, fields)))
+    setting = facts.filter(fact => fact.field == field.name)
+    if not setting.is_empty() { rows.append(@left_open(setting, whole, fields)) }
   }
 
-  region.difference(rows, @ruled_out(ledger, table, fields))
-}
+  if rows.is_empty() { return [] }
 
-fn conditions_that_set(field: Text, facts: [Fact]) -> List<List<Condition>> {
-  claim every conditions in result {
-    any fact in facts { fact.field == field and fact.conditions == conditions }
-  }
-
-  claim every fact in facts {
-    if fact.field == field { result.has(fact.conditions) }
-  }
-
-  facts.filter(fact => fact.field == field).map(fact => fact.conditions)
+  region.intersection(rows, @possible_rows(ledger, table, facts))
 }
