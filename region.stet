@@ -1,10 +1,10 @@
 // Sets of rows whose fields are whole numbers. A region is a list of blocks, and holds the rows
 // that are in any of them.
 //
-// Everything here is built on `difference`. Its blocks never overlap, and they depend only on which
-// rows it holds, and not on how its arguments were cut up or ordered.
+// The blocks of a difference or an intersection never overlap. They depend only on which rows it
+// holds, and not on how its arguments were cut up or ordered.
 
-part search, subtraction, proofs/region
+part cutting, search, proofs/region
 
 // Both ends are included.
 pub data Range { low: Int, high: Int } where low <= high
@@ -33,7 +33,16 @@ pub fn difference(kept: [Block], removed: [Block]) -> Region {
     if have_width(kept, width) { have_width(result, width) }
   }
 
-  blocks = subtract(kept.map(block => block[..]), removed.map(block => block[..]))
+  on_side(kept, :outside, removed)
+}
+
+fn on_side(kept: [Block], side: Side, mask: [Block]) -> Region {
+  claim is_cut(result, kept, side, mask) and none_is_empty(result)
+  claim every width: Size {
+    if have_width(kept, width) { have_width(result, width) }
+  }
+
+  blocks = cut(kept.map(block => block[..]), side, mask.map(block => block[..]))
   prove every block in blocks {
     holds(block, corner(block)) and has(blocks, corner(block)) and has(kept, corner(block))
   }
@@ -59,7 +68,7 @@ pub fn intersection(a: [Block], b: [Block]) -> Region {
     if have_width(a, width) { have_width(result, width) }
   }
 
-  difference(a, difference(a, b))
+  on_side(a, :inside, b)
 }
 
 // Returns the rows that are also in `frame`. Unlike `intersection`, it takes each block by itself,

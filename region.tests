@@ -27,11 +27,11 @@ test "a block with no fields holds the one empty row" {
 
 // With so few values, generated blocks often overlap. An end of 0 or 4 is left open.
 type Coordinate = Int where 0 <= it <= 4
-type Side = List<(Coordinate, Coordinate)> where it.size <= 2
-type Shape = (Side, Side, Side)
+type Ranges = List<(Coordinate, Coordinate)> where it.size <= 2
+type Shape = (Ranges, Ranges, Ranges)
 
-fn values_of(side: Side) -> Values {
-  side.map(((a, b)) => Range {
+fn values_of(ranges: Ranges) -> Values {
+  ranges.map(((a, b)) => Range {
     low: if min(a, b) == 0 { Int.min_value() } else { min(a, b) },
     high: if max(a, b) == 4 { Int.max_value() } else { max(a, b) },
   })
@@ -62,6 +62,11 @@ test "each row of a difference or an intersection is in one block" (a: [Shape], 
 test "the same rows always give the same blocks" (a: [Shape], b: [Shape]) {
   (first, second) = (blocks_of(a), blocks_of(b))
   expect simplified(intersection(second, first) + difference(first, second)) == simplified(first)
+}
+
+test "an intersection has the blocks that two differences leave" (a: [Shape], b: [Shape]) {
+  (first, second) = (blocks_of(a), blocks_of(b))
+  expect intersection(first, second) == difference(first, difference(first, second))
 }
 
 test "compacting keeps the same rows, in no more blocks" (shapes: [Shape]) {
@@ -96,7 +101,7 @@ fn saved_positions(removed: [Block]) -> Int {
   everything: Block = [[whole_range], [whole_range]]
   (kept_strips, kept_rests) = strips_of([everything[..]])
   (removed_strips, removed_rests) = strips_of(removed.map(block => block[..]))
-  var rests = Rests { kept: kept_rests, removed: removed_rests, solved: Map() }
+  var rests = Rests { side: :outside, kept: kept_rests, mask: removed_rests, solved: Map() }
   _ = sweep(kept_strips, removed_strips, whole_range, edit rests)
   rests.solved.keys().sum(key => key.0.size + key.1.size)
 }

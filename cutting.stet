@@ -1,6 +1,9 @@
-// Subtracts one region from another, a field at a time.
+// Cuts one region along another, the mask, a field at a time.
 
 part of region
+
+// Whether to keep the rows that are in the mask, or those that aren't.
+type Side = inside | outside
 
 // A block without its first field.
 type Rest = [Values]
@@ -11,37 +14,38 @@ type Strip { range: Range, rest: Size }
 // A strip of the answer.
 type Piece { range: Range, rest: Block }
 
-// The distinct rests of each side, and the differences between choices of them. Many windows need
-// the same difference, and the time would multiply with each field if each worked it out again.
+// The distinct rests of each region, and the answers for choices of them. Many windows need
+// the same answer, and the time would multiply with each field if each worked it out again.
 type Rests {
+  side: Side,
   kept: List<Rest>,
-  removed: List<Rest>,
+  mask: List<Rest>,
   solved: Map<(List<Size>, List<Size>), Region>,
   saved_positions: Int = 0,
 }
-  claim every choice, answer in @solved { solves(answer, choice.0, choice.1, @kept, @removed) }
+  claim every choice, answer in @solved { solves(answer, @side, choice.0, choice.1, @kept, @mask) }
   claim every _, answer in @solved { none_is_empty(answer) }
   claim @saved_positions == positions_in(@solved)
   claim @solved.size <= 1 or positions_in(@solved) <= max_saved_positions
 
-// About 8 MB. Past this, the saved differences are forgotten, which changes no answer.
+// About 8 MB. Past this, the saved answers are forgotten, which changes no answer.
 const max_saved_positions = 1_000_000
 
 // Settles the first field, and calls itself through `sweep` for the others.
-fn subtract(kept: [[Values]], removed: [[Values]]) -> Region {
-  claim is_difference(result, kept, removed) and none_is_empty(result)
+fn cut(kept: [[Values]], side: Side, mask: [[Values]]) -> Region {
+  claim is_cut(result, kept, side, mask) and none_is_empty(result)
 
-  if kept.is_empty() { return [] }
+  if kept.is_empty() or (side is :inside and mask.is_empty()) { return [] }
   if kept.all(block => block.is_empty()) {
-    return if removed.any(block => block.is_empty()) { [] } else { [[]] }
+    return if mask.any(block => block.is_empty()) == (side is :inside) { [[]] } else { [] }
   }
 
   (kept_strips, kept_rests) = strips_of(kept)
-  (removed_strips, removed_rests) = strips_of(removed)
-  var rests = Rests { kept: kept_rests, removed: removed_rests, solved: Map() }
+  (mask_strips, mask_rests) = strips_of(mask)
+  var rests = Rests { side, kept: kept_rests, mask: mask_rests, solved: Map() }
 
   // allow(may-not-terminate): Each call either narrows the window or drops a field.
-  gathered(sweep(kept_strips, removed_strips, whole_range, edit rests))
+  gathered(sweep(kept_strips, mask_strips, whole_range, edit rests))
 }
 
 // Ranges that have the same rest are merged. Otherwise nested ones, such as "through day 1" and
@@ -107,30 +111,34 @@ fn by_rest(blocks: [[Values]]) -> Map<Rest, Values> {
   firsts
 }
 
-// Halves the window until no strip starts or ends inside it, and then subtracts the other fields.
+// Halves the window until no strip starts or ends inside it, and then cuts the other fields.
 // The pieces come out in ascending order.
-fn sweep(all_kept: [Strip], all_removed: [Strip], window: Range, edit rests: Rests) -> List<Piece> {
-  claim rests.kept == old rests.kept and rests.removed == old rests.removed
+fn sweep(all_kept: [Strip], all_mask: [Strip], window: Range, edit rests: Rests) -> List<Piece> {
+  claim rests.side == old rests.side
+    and rests.kept == old rests.kept
+    and rests.mask == old rests.mask
   claim every piece in result { has_rows(piece.rest) }
   claim every first: Int, others: List<Int> {
     times_in_pieces(result, first, others) == Int(
       window.has(first)
         and strips_have(all_kept, rests.kept, first, others)
-        and not strips_have(all_removed, rests.removed, first, others)
+        and rests.side.keeps(strips_have(all_mask, rests.mask, first, others))
     )
   }
 
   kept = strips_in(window, all_kept, rests.kept)
   if kept.is_empty() { return [] }
 
-  removed = strips_in(window, all_removed, rests.removed)
-  if middle_edge(kept, removed, window) is some(edge) {
-    below = sweep(kept, removed, Range { low: window.low, high: edge - 1 }, edit rests)
-    above = sweep(kept, removed, Range { low: edge, high: window.high }, edit rests)
+  mask = strips_in(window, all_mask, rests.mask)
+  if rests.side is :inside and mask.is_empty() { return [] }
+
+  if middle_edge(kept, mask, window) is some(edge) {
+    below = sweep(kept, mask, Range { low: window.low, high: edge - 1 }, edit rests)
+    above = sweep(kept, mask, Range { low: edge, high: window.high }, edit rests)
     return below + above
   }
 
-  answer = rests.difference(kept.map(strip => strip.rest), removed.map(strip => strip.rest))
+  answer = rests.answer(kept.map(strip => strip.rest), mask.map(strip => strip.rest))
   answer.map(rest => Piece { range: window, rest })
 }
 
@@ -186,35 +194,35 @@ fn takes_in(outer: Rest, inner: Rest) -> Bool {
   true
 }
 
-fn Rests.difference(edit self, kept: List<Size>, removed: List<Size>) -> Region {
-  claim @kept == old @kept and @removed == old @removed
-  claim solves(result, kept, removed, @kept, @removed) and none_is_empty(result)
+fn Rests.answer(edit self, kept: List<Size>, mask: List<Size>) -> Region {
+  claim @side == old @side and @kept == old @kept and @mask == old @mask
+  claim solves(result, @side, kept, mask, @kept, @mask) and none_is_empty(result)
 
-  if @solved.get((kept, removed)) is some(answer) { return answer }
+  if @solved.get((kept, mask)) is some(answer) { return answer }
 
-  answer = subtract(kept.map(at => @kept[at]), removed.map(at => @removed[at]))
-  positions = kept.size + removed.size
+  answer = cut(kept.map(at => @kept[at]), @side, mask.map(at => @mask[at]))
+  positions = kept.size + mask.size
   if @saved_positions + positions > max_saved_positions {
     @solved.clear()
     @saved_positions = 0
   }
 
-  @solved[(kept, removed)] = answer
+  @solved[(kept, mask)] = answer
   @saved_positions += positions
   answer
 }
 
 // Picks a place inside the window where a strip starts, or has just ended. Any would give the same
 // answer, and the median keeps the recursion shallow.
-fn middle_edge(kept: [Strip], removed: [Strip], window: Range) -> Int? {
+fn middle_edge(kept: [Strip], mask: [Strip], window: Range) -> Int? {
   claim if result is some(edge) {
     window.low < edge <= window.high
   } else {
-    every strip in kept + removed { edge_inside(strip.range, window) is none }
+    every strip in kept + mask { edge_inside(strip.range, window) is none }
   }
 
   var edges = kept.filter_map(strip => edge_inside(strip.range, window))
-  edges.append(removed.filter_map(strip => edge_inside(strip.range, window)))
+  edges.append(mask.filter_map(strip => edge_inside(strip.range, window)))
   edges.sort_by_int(edge => edge)
   edges.get(edges.size / 2)
 }
@@ -305,9 +313,11 @@ fn add_range(edit values: Values, range: Range) {
 // The claims above are written in these terms. A row is split into its `first` field and the
 // `others`.
 
-spec fn is_difference(answer: [Block], kept: [Block], removed: [Block]) -> Bool {
+spec fn Side.keeps(self, is_in_mask: Bool) -> Bool { is_in_mask == (self is :inside) }
+
+spec fn is_cut(answer: [Block], kept: [Block], side: Side, mask: [Block]) -> Bool {
   every row: List<Int> {
-    times(answer, row) == Int(has(kept, row) and not has(removed, row))
+    times(answer, row) == Int(has(kept, row) and side.keeps(has(mask, row)))
   }
 }
 
@@ -331,13 +341,14 @@ spec fn positions_in(solved: Map<(List<Size>, List<Size>), Region>) -> Int {
 
 spec fn solves(
   answer: [Block],
+  side: Side,
   kept: [Size],
-  removed: [Size],
+  mask: [Size],
   kept_rests: [Block],
-  removed_rests: [Block],
+  mask_rests: [Block],
 ) -> Bool {
   every row: List<Int> {
     times(answer, row)
-      == Int(chosen_have(kept, kept_rests, row) and not chosen_have(removed, removed_rests, row))
+      == Int(chosen_have(kept, kept_rests, row) and side.keeps(chosen_have(mask, mask_rests, row)))
   }
 }
