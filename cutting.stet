@@ -31,6 +31,11 @@ type Rests {
 // About 8 MB. Past this, the saved answers are forgotten, which changes no answer.
 const max_saved_positions = 1_000_000
 
+// A hull is only made for this many strips, and from this many ranges for each of them, so that it
+// costs about as much as carrying them down once. Neither changes any answer.
+const min_spanning = 4
+const hull_ranges_per_strip = 8
+
 // Settles the first field, and calls itself through `sweep` for the others.
 fn cut(kept: [[Values]], side: Side, mask: [[Values]]) -> Region {
   claim is_cut(result, kept, side, mask) and none_is_empty(result)
@@ -126,11 +131,15 @@ fn sweep(all_kept: [Strip], all_mask: [Strip], window: Range, edit rests: Rests)
     )
   }
 
-  kept = strips_in(window, all_kept, rests.kept)
+  var kept = strips_in(window, all_kept, rests.kept)
   if kept.is_empty() { return [] }
 
-  mask = strips_in(window, all_mask, rests.mask)
-  if rests.side is :inside and mask.is_empty() { return [] }
+  var mask = strips_in(window, all_mask, rests.mask)
+  if kept.size < all_kept.size { drop_apart(edit mask, rests.mask, kept, rests.kept, window) }
+  if rests.side is :inside {
+    if mask.size < all_mask.size { drop_apart(edit kept, rests.kept, mask, rests.mask, window) }
+    if kept.is_empty() or mask.is_empty() { return [] }
+  }
 
   if middle_edge(kept, mask, window) is some(edge) {
     below = sweep(kept, mask, Range { low: window.low, high: edge - 1 }, edit rests)
@@ -158,6 +167,34 @@ fn strips_in(window: Range, strips: [Strip], rests: [Rest]) -> List<Strip> {
     strip => strip.rest == wide.rest or not takes_in(rests[wide.rest], rests[strip.rest])
   )
   inside
+}
+
+// Drops strips whose rests share no row with those of the `near` ones, if that's likely to pay. Any
+// that span the window would be carried down to every smaller one, as when each of 10,000 managers
+// has one branch, and the statements are about branches.
+fn drop_apart(
+  edit strips: List<Strip>,
+  rests: [Rest],
+  near: [Strip],
+  near_rests: [Rest],
+  window: Range,
+) {
+  claim every strip in strips { (old strips).has(strip) }
+  claim every first: Int, others: List<Int> {
+    if strips_have(near, near_rests, first, others) {
+      strips_have(strips, rests, first, others) == strips_have(old strips, rests, first, others)
+    }
+  }
+
+  spanning = strips.count(strip => strip.range.spans(window))
+  if spanning < min_spanning or near.is_empty() { return }
+
+  blocks = near.map(strip => near_rests[strip.rest])
+  ranges = blocks.sum(block => block.sum(values => values.size))
+  if ranges > spanning * hull_ranges_per_strip { return }
+
+  hull = Hull.of(blocks, blocks[0].size)
+  strips.retain(strip => hull.overlaps(rests[strip.rest]))
 }
 
 // Picks a strip that spans the window. Any would give the same answer. Working up from the middle
