@@ -94,10 +94,8 @@ fn Codebook.possible_rows(edit self, ledger: Ledger, table: Text, facts: [Fact])
   fields = ledger.tables[table]
   whole = @whole_block(fields)
   var rows: Region = [whole]
-  for field in fields {
-    setting = facts.filter(fact => fact.field == field.name)
-    if setting.is_empty() { continue }
-
+  in_order = ledger.by_field(facts)
+  for setting in in_order {
     // Facts don't contradict each other, so a row that has one's value breaks none of the others.
     with_value = @blocks(setting.map(fact => fact.conditions + [fact.conclusion()]), fields)
     obeying = region.compacted(with_value, fields.size) + @left_open(setting, whole, fields)
@@ -105,6 +103,16 @@ fn Codebook.possible_rows(edit self, ledger: Ledger, table: Text, facts: [Fact])
   }
 
   rows
+}
+
+// Groups facts by the field that they set, and puts a group after those that its first fact depends
+// on. Any order gives the same rows, but two fields' values multiply until what links them is
+// taken.
+fn Ledger.by_field(self, facts: [Fact]) -> List<List<Fact>> {
+  var groups = facts.group_by(fact => fact.field).values()
+  depths = Map.of(groups, group => (group[0].field, @fields_behind(group[0]).size))
+  groups.sort_by_int(group => depths[group[0].field])
+  groups
 }
 
 // Returns the rows of `whole` that none of the facts is about.

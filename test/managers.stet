@@ -1,5 +1,5 @@
 // A field that facts set should cost about as little with many values as with few.
-import completeness { Ledger, Query, equals, number, rows_of }
+import completeness { Field, Ledger, Query, equals, number, rows_of }
 import ./timing { assessed, numbered, record_files, texts }
 
 const branches = 10_000
@@ -50,7 +50,34 @@ fn in_order(names: [Text], is_looked_up: Bool) {
   }
 }
 
+// Managers give divisions and deputies give zones, so those two are linked only through the branch.
+fn with_chains_of_facts() {
+  var ledger = Ledger.new(), fields = List<Field>()
+  for name in ["division", "zone", "manager", "deputy", "branch"] {
+    fields.push(numbered(name, 1000))
+  }
+
+  ledger.add_table("sales", fields)
+  links = [("manager", "division"), ("deputy", "zone"), ("branch", "manager"), ("branch", "deputy")]
+  for (source, field) in links {
+    for at in 0..1000 {
+      ledger.record_fact(
+        "{field} {at}",
+        "sales",
+        [equals(source, "{at}")],
+        field,
+        :category("{at}"),
+      )
+    }
+  }
+
+  if texts(assessed("chains of facts", ledger, rows_of("sales")).needed) != ["sales: everything"] {
+    panic("expected one delivery, for the whole table")
+  }
+}
+
 fn main() {
+  with_chains_of_facts()
   for is_looked_up in [false, true] {
     in_order(["branch", "manager", "deputy"], is_looked_up)
     in_order(["manager", "branch", "deputy"], is_looked_up)
