@@ -12,7 +12,7 @@ import ./shortening
 
 part codebook, conditions, facts, fields, meaning, overlap, planner, problem, query, report
 part saving, slices
-part proofs/facts, proofs/planner, proofs/report, proofs/slices
+part proofs/facts, proofs/planner, proofs/report, proofs/saving, proofs/slices
 
 // Says that every row of `table` that meets all the conditions has arrived. With no conditions, it
 // covers the whole table.
@@ -100,6 +100,23 @@ pub fn Ledger.record(edit self, id: Str, table: Str, conditions: [Condition]) fa
 }
 
 fn Ledger.add_statement(edit self, id: Str, take statement: Standing) fails Problem {
+  spec given = old statement
+  proved require if statement.limits_at is some(at) {
+    at < @limits.size and can_state(@tables, statement.table, @limits[at])
+  }
+
+  claim succeeds
+    == (can_state(@tables, given.table, given.conditions)
+      and not (old @standing_facts).has(id)
+      and if (old @standing).get(id) is some(earlier) { earlier.is_same_as(given, @limits) })
+  claim if succeeds {
+    @standing.get(id) is some(found) and found.is_same_as(given, @limits)
+  } else {
+    identical(self, old self)
+  }
+
+  claim @differs_only_at(id, old self) and identical(@standing_facts, old @standing_facts)
+
   check_conditions(statement.conditions, @fields_of(statement.table))
 
   if @standing_facts.has(id) { fail :id_in_use_by_fact(id) }
@@ -143,6 +160,8 @@ fn Standing.listed(self, id: Str, limits: Limits) -> Statement {
 }
 
 fn limits_in(limits: Limits, position: Size?) -> List<Condition> {
+  claim result == limits_at(limits, position)
+
   if position is some(at) { limits[at] } else { [] }
 }
 
@@ -161,7 +180,15 @@ spec fn Ledger.differs_only_at(self, id: Str, other: Ledger) -> Bool {
 
 // The statement's own conditions, and then its limits.
 spec fn Standing.in_full(self, limits: [List<Condition>]) -> [Condition] {
-  if @limits_at is some(at) and at < limits.size { @conditions + limits[at] } else { @conditions }
+  @conditions + limits_at(limits, @limits_at)
+}
+
+spec fn limits_at(limits: [List<Condition>], position: Size?) -> [Condition] {
+  if position is some(at) and at < limits.size { limits[at] } else { [] }
+}
+
+spec fn Standing.is_same_as(self, other: Standing, limits: [List<Condition>]) -> Bool {
+  @table == other.table and @in_full(limits) == other.in_full(limits)
 }
 
 spec fn Standing.suits(self, tables: Tables, limits: [List<Condition>]) -> Bool {

@@ -327,13 +327,24 @@ pub fn merged(take ranges: Values) -> Values {
   ranges.sort_by_int(range => range.low)
 
   var values = Values()
-  for range in ranges { add_range(edit values, range) }
+  for at, range in ranges {
+    invariant are_ascending(values)
+      and if values.last() is some(last) { at > 0 and last.low <= ranges[at - 1].low }
+
+    add_range(edit values, range)
+  }
+
   values
 }
 
 // Extends the last range instead, if the new one starts inside it or just after it.
 fn add_range(edit values: Values, range: Range) {
-  claim values.size > 0
+  claim values.size > 0 and values[values.size - 1].low <= range.low
+  claim if are_ascending(old values)
+      and (if (old values).last() is some(last) { last.low <= range.low }) {
+    are_ascending(values)
+  }
+
   claim every value: Int {
     allows(values, value) == (allows(old values, value) or range.has(value))
   }

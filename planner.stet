@@ -94,21 +94,64 @@ fn Codebook.possible_rows(edit self, ledger: Ledger, table: Text, facts: [Fact])
   fields = ledger.tables[table]
   whole = @whole_block(fields)
   var rows: Region = [whole]
-  in_order = ledger.by_field(facts)
-  for setting in in_order {
-    // Facts don't contradict each other, so a row that has one's value breaks none of the others.
-    with_value = @blocks(setting.map(fact => fact.conditions + [fact.conclusion()]), fields)
-    obeying = region.compacted(with_value, fields.size) + @left_open(setting, whole, fields)
-    rows = region.intersection(rows, obeying)
+  groups = ledger.by_field(facts)
+  for at, setting in groups {
+    invariant extends(@names, old @names) and have_width(rows, fields.size) and none_is_empty(rows)
+    invariant every words: List<Text>, row: Row {
+      if extends(words, @names) {
+        has(rows, row.values(fields))
+          == (row.fits(fields, words) and every group in groups[..at] {
+            every fact in group { row.obeys(fact, words) }
+          })
+      }
+    }
+
+    rows = region.intersection(rows, @obeying(setting, whole, fields))
   }
 
   rows
+}
+
+// Returns the rows of `whole` that break none of the facts about one field, and perhaps some that
+// aren't declared. The facts don't contradict each other, so having one's value is enough.
+fn Codebook.obeying(edit self, facts: [Fact], whole: Block, fields: [Field]) -> Region {
+  proved require whole.size == fields.size and are_in_accord(facts, fields)
+  claim extends(@names, old @names)
+  claim every words: List<Text>, row: Row {
+    if extends(words, @names) and holds(whole, row.values(fields)) and row.fits(fields, words) {
+      has(result, row.values(fields)) == every fact in facts { row.obeys(fact, words) }
+    }
+  }
+
+  alternatives = facts.map(fact => fact.conditions + [fact.conclusion()])
+  prove every row: Row, words: List<Text> {
+    row.meets_any(alternatives, words)
+      == any fact in facts { row.meets(fact.conditions, words) and row.obeys(fact, words) }
+  } by {
+    prove every at, fact in facts {
+      row.meets(alternatives[at], words)
+        == (row.meets(fact.conditions, words) and row.obeys(fact, words))
+    }
+  }
+
+  proof one_value_is_enough(facts, fields)
+  region.compacted(@blocks(alternatives, fields), fields.size) + @left_open(facts, whole, fields)
 }
 
 // Groups facts by the field that they set, and puts a group after those that its first fact depends
 // on. Any order gives the same rows, but two fields' values multiply until what links them is
 // taken.
 fn Ledger.by_field(self, facts: [Fact]) -> List<List<Fact>> {
+  claim every fact: Fact {
+    facts.has(fact) == any group in result { group.has(fact) }
+  }
+
+  claim every group in result {
+    every a in group {
+      every b in group { a.field == b.field }
+    }
+  }
+
   var groups = facts.group_by(fact => fact.field).values()
   depths = Map.of(groups, group => (group[0].field, @fields_behind(group[0]).size))
   groups.sort_by_int(group => depths[group[0].field])
@@ -333,36 +376,34 @@ fn Planner.covered(edit self) -> Map<Text, Region> {
     }
   }
 
-  var covered = Map<Text, Region>(), limited = Map<(Text, Size), Region>()
+  var covered = Map<Text, Region>()
   for table in @tables { covered[table] = [] }
-  for _, statement in @ledger.standing {
+
+  var batches = @blocks_by_limits()
+  spec all = batches
+  spec names = @codebook.names
+  for key, edit blocks in batches {
     invariant @follows(old self)
-      and identical(@tables, old @tables)
+      and extends(@codebook.names, names)
       and every table: Text { covered.has(table) == @tables.has(table) }
     invariant every words: List<Text>, table: Text, source: Row {
       if extends(words, @codebook.names)
           and @tables.has(table)
           and @ledger.tables.get(table) is some(fields) {
-        lists(covered, table, source.values(fields)) == any id, earlier in @ledger.standing {
-          not _rest.has(id) and earlier.table == table and source.meets(earlier.conditions, words)
+        lists(covered, table, source.values(fields)) == any done, rows in all {
+          not _rest.has(done)
+            and done.0 == table
+            and has(rows, source.values(fields))
+            and source.meets(limits_at(@ledger.limits, done.1), words)
         }
       }
     }
 
-    edit blocks = covered.get(statement.table) else continue
-    block = @codebook.block(statement.conditions, @ledger.tables[statement.table])
-    if statement.limits_at is some(at) {
-      limited.get_or_insert((statement.table, at), []).push(block)
-    } else {
-      blocks.push(block)
-    }
-  }
-
-  // Limits can be long, so they're applied to as few blocks as possible.
-  for (table, at), blocks in take limited {
-    fields = @ledger.tables[table]
-    frame = @codebook.block(@ledger.limits[at], fields)
-    covered[table].append(region.cropped(region.compacted(blocks, fields.size), frame))
+    (table, position) = key
+    limits = limits_in(@ledger.limits, position)
+    covered[table].append(
+      @codebook.limited(replace(edit blocks, []), limits, @ledger.tables[table])
+    )
   }
 
   // Facts cut a table along fields that its statements may not mention, and each piece would have
@@ -374,6 +415,73 @@ fn Planner.covered(edit self) -> Map<Text, Region> {
   }
 
   covered
+}
+
+// Returns the rows that meet statements' own conditions, for each table and position of limits.
+fn Planner.blocks_by_limits(edit self) -> Map<(Text, Size?), Region> {
+  claim @follows(old self)
+  claim every key, _ in result { @tables.has(key.0) and @ledger.has_limits_for(key.0, key.1) }
+
+  claim every words: List<Text>, table: Text, position: Size?, source: Row {
+    if extends(words, @codebook.names)
+        and @tables.has(table)
+        and @ledger.tables.get(table) is some(fields) {
+      (result.get((table, position)) is some(blocks) and has(blocks, source.values(fields)))
+        == any _, statement in @ledger.standing {
+          statement.table == table
+            and statement.limits_at == position
+            and source.meets(statement.conditions, words)
+        }
+    }
+  }
+
+  var batches = Map<(Text, Size?), Region>()
+  for _, statement in @ledger.standing {
+    invariant @follows(old self)
+      and every key, _ in batches { @tables.has(key.0) and @ledger.has_limits_for(key.0, key.1) }
+
+    invariant every words: List<Text>, table: Text, position: Size?, source: Row {
+      if extends(words, @codebook.names)
+          and @tables.has(table)
+          and @ledger.tables.get(table) is some(fields) {
+        (batches.get((table, position)) is some(blocks) and has(blocks, source.values(fields)))
+          == any id, earlier in @ledger.standing {
+            not _rest.has(id)
+              and earlier.table == table
+              and earlier.limits_at == position
+              and source.meets(earlier.conditions, words)
+          }
+      }
+    }
+
+    if not @tables.has(statement.table) { continue }
+
+    block = @codebook.block(statement.conditions, @ledger.tables[statement.table])
+    batches.get_or_insert((statement.table, statement.limits_at), []).push(block)
+  }
+
+  batches
+}
+
+// Returns the rows that also meet the limits. Those can be long, so blocks are joined first.
+fn Codebook.limited(
+  edit self,
+  take blocks: Region,
+  limits: [Condition],
+  fields: [Field],
+) -> Region {
+  proved require can_ask(limits, fields)
+  claim extends(@names, old @names)
+  claim every words: List<Text>, row: Row {
+    if extends(words, @names) {
+      has(result, row.values(fields))
+        == (has(old blocks, row.values(fields)) and row.meets(limits, words))
+    }
+  }
+
+  if limits.is_empty() { return blocks }
+
+  region.cropped(region.compacted(blocks, fields.size), @block(limits, fields))
 }
 
 // The claims above are written in these terms, and those of proofs/planner.stet.

@@ -14,18 +14,69 @@ data Batch { table: Text, limits: List<Condition>, statements: List<Entry> }
 data Entry { id: Text, conditions: List<Condition> }
 
 // Returns the statements and facts that stand as JSON, with the declarations of their tables.
-pub fn Ledger.save(self) -> Text { json.encode(@saved()) }
+pub fn Ledger.save(self) -> Text {
+  claim @is_saved_in(result)
+
+  json.encode(@saved())
+}
 
 // Adds the statements and facts that `save` wrote. Their tables have to be declared first, and may
 // have gained values. Each statement covers just the rows that it did when it was saved.
 pub fn Ledger.load(edit self, text: Str) fails Problem {
+  // Each statement covers the rows that it did in either ledger, and no others.
+  claim every earlier: Ledger, id: Text, table: Text, row: Row, words: List<Text> {
+    if succeeds and earlier.is_saved_in(text) {
+      @says(id, table, row, words)
+        == ((old self).says(id, table, row, words) or earlier.says(id, table, row, words))
+    }
+  }
+
+  // The facts are those of both, as they were written.
+  claim every earlier: Ledger, fact: Fact {
+    if succeeds and earlier.is_saved_in(text) {
+      @has_fact(fact) == ((old self).has_fact(fact) or earlier.has_fact(fact))
+    }
+  }
+
+  claim identical(@tables, old @tables) and if fails { identical(self, old self) }
+
   saved = json.decode_saved<Saved>(text) catch e { fail :unreadable("{e}") }
+  prove every written: Saved {
+    if json.spells(text, written) { json.is_copy(saved, written) }
+  }
+
+  prove every earlier: Ledger {
+    if earlier.is_saved_in(text) { saved.is_of(earlier) }
+  } by {
+    prove every written: Saved {
+      if json.spells(text, written) and written.is_of(earlier) { saved.is_of(earlier) }
+    } by {
+      copies_say_the_same(saved, written)
+    }
+  }
+
   self = @with_saved(saved)
 }
 
 fn Ledger.saved(self) -> Saved {
+  claim result.is_of(self)
+
   var groups = Map<(Text, Size?), List<Entry>>()
-  for id in @standing.keys().sorted() {
+  ids = @standing.keys().sorted()
+  for at, id in ids {
+    invariant every key, entries in groups {
+      every entry in entries {
+        @standing.get(entry.id) is some(found)
+          and key == (found.table, found.limits_at)
+          and found.conditions == entry.conditions
+      }
+    }
+
+    invariant every done in ids[..at] {
+      groups.get((@standing[done].table, @standing[done].limits_at)) is some(entries)
+        and any entry in entries { entry.id == done }
+    }
+
     each = @standing[id]
     entry = Entry { id, conditions: each.conditions }
     groups.get_or_insert((each.table, each.limits_at), []).push(entry)
@@ -35,35 +86,133 @@ fn Ledger.saved(self) -> Saved {
     Batch { table, limits: limits_in(@limits, at), statements }
   })
 
+  prove every key, entries in groups {
+    any batch in batches {
+      batch.table == key.0
+        and batch.limits == limits_at(@limits, key.1)
+        and identical(batch.statements, entries)
+    }
+  }
+
+  prove every id, statement in @standing {
+    ids.has(id)
+      and groups.get((statement.table, statement.limits_at)) is some(entries)
+      and any entry in entries { entry.id == id and entry.conditions == statement.conditions }
+  }
+
   facts = @facts()
   var tables = copy @tables
   in_use = Set.of(batches.map(batch => batch.table) + facts.map(fact => fact.table))
   tables.retain((name, _) => in_use.has(name))
-  Saved { tables, batches, facts }
+  prove every id, statement in @standing {
+    any batch in batches {
+      batch.table == statement.table
+        and batch.limits == limits_at(@limits, statement.limits_at)
+        and any entry in batch.statements {
+          entry.id == id and entry.conditions == statement.conditions
+        }
+    }
+  }
+
+  prove every batch in batches {
+    in_use.has(batch.table) and identical(tables.get(batch.table), @tables.get(batch.table))
+  }
+
+  prove every batch in batches {
+    every entry in batch.statements {
+      @standing.get(entry.id) is some(found)
+        and found.table == batch.table
+        and found.conditions == entry.conditions
+        and batch.limits == limits_at(@limits, found.limits_at)
+    }
+  }
+
+  prove every fact: Fact { facts.has(fact) == @has_fact(fact) }
+  saved = Saved { tables, batches, facts }
+  prove every id: Text, table: Text, row: Row, words: List<Text> {
+    if saved.says(id, table, row, words) { @says(id, table, row, words) }
+  }
+
+  prove every id: Text, table: Text, row: Row, words: List<Text> {
+    if @says(id, table, row, words) { saved.says(id, table, row, words) }
+  }
+
+  saved
 }
 
 // This works on a copy, so that a refusal changes nothing.
 fn Ledger.with_saved(self, saved: Saved) -> Ledger fails Problem {
+  claim if succeeds { identical(result.tables, @tables) }
+  claim every id: Text, table: Text, row: Row, words: List<Text> {
+    if succeeds {
+      result.says(id, table, row, words)
+        == (@says(id, table, row, words) or saved.says(id, table, row, words))
+    }
+  }
+
+  claim every fact: Fact {
+    if succeeds {
+      result.has_fact(fact) == (@has_fact(fact) or saved.facts.has(fact))
+    }
+  }
+
   for table, before in saved.tables {
+    invariant every name, was in saved.tables {
+      _rest.has(name) or (@tables.get(name) is some(fields) and grew_from(fields, was))
+    }
+
     if not have_grown(@fields_of(table), before) { fail :changed_table(table) }
   }
 
   var ledger = copy self
-  for batch in saved.batches { ledger.load_batch(batch, saved.fields_of(batch.table)) }
-  for fact in saved.facts {
-    _ = saved.fields_of(fact.table)
-    ledger.record_fact(fact.id, fact.table, fact.conditions, fact.field, fact.value)
+  for at, batch in saved.batches {
+    invariant identical(ledger.tables, @tables)
+      and identical(ledger.standing_facts, @standing_facts)
+    invariant every id: Text, table: Text, row: Row, words: List<Text> {
+      ledger.says(id, table, row, words)
+        == (@says(id, table, row, words) or any done in saved.batches[..at] {
+          saved.fits(table, row, words) and done.says(id, table, row, words)
+        })
+    }
+
+    ledger.load_batch(batch, saved.fields_of(batch.table))
   }
 
+  ledger.load_facts(saved)
   ledger
 }
 
+fn Ledger.load_facts(edit self, saved: Saved) fails Problem {
+  claim identical(self, Ledger { ..old self, standing_facts: @standing_facts })
+  claim every fact: Fact {
+    if succeeds {
+      @has_fact(fact) == ((old self).has_fact(fact) or saved.facts.has(fact))
+    }
+  }
+
+  for at, fact in saved.facts {
+    invariant identical(self, Ledger { ..old self, standing_facts: @standing_facts })
+    invariant every each: Fact {
+      @has_fact(each) == ((old self).has_fact(each) or saved.facts[..at].has(each))
+    }
+
+    _ = saved.fields_of(fact.table)
+    @record_fact(fact.id, fact.table, fact.conditions, fact.field, fact.value)
+  }
+}
+
 fn Saved.fields_of(self, table: Str) -> [Field] fails Problem {
+  claim if succeeds {
+    @tables.get(table) is some(fields) and identical(result, fields)
+  }
+
   @tables.get(table) else fail :unreadable("it lacks the fields of {name_text(table)}")
 }
 
 // Whether the fields are those from `before`, and have at least the same values.
 fn have_grown(fields: [Field], before: [Field]) -> Bool {
+  claim result == grew_from(fields, before)
+
   fields.all(field => position_of(before, field.name) is not none)
     and before.all(
       was => fields.any(field => field.name == was.name and field.domain.has_grown_from(was.domain))
@@ -71,6 +220,8 @@ fn have_grown(fields: [Field], before: [Field]) -> Bool {
 }
 
 fn Domain.has_grown_from(self, before: Domain) -> Bool {
+  claim result == @grew_from(before)
+
   match (self, before) {
     (:listed(values), :listed(earlier)) => values.has_all(earlier)
     (:any_text, :any_text) => true
@@ -81,30 +232,119 @@ fn Domain.has_grown_from(self, before: Domain) -> Bool {
 
 // A statement only gets a limit for a field whose new values it would otherwise cover.
 fn Ledger.load_batch(edit self, batch: Batch, before: [Field]) fails Problem {
-  fields = @fields_of(batch.table)
-  growths = growths_since(before, fields).filter(growth => not growth.is_outside(batch.limits))
+  proved require @tables.get(batch.table) is some(fields) and grew_from(fields, before)
+  claim @differs_only_in_statements(old self)
+  claim every id: Text, table: Text, row: Row, words: List<Text> {
+    if succeeds {
+      @says(id, table, row, words)
+        == ((old self).says(id, table, row, words)
+          or (row.fits(before, words) and batch.says(id, table, row, words)))
+    }
+  }
+
+  spec fields = (old @tables)[batch.table]
+  growths = growths_since(before, @fields_of(batch.table))
+    .filter(growth => not growth.is_outside(batch.limits))
   groups = batch.statements.group_by(
     entry => growths.map(growth => not growth.is_outside(entry.conditions))
   )
 
   for is_needed, entries in groups {
-    var limits = copy batch.limits
-    for at, growth in growths {
-      if is_needed[at] { add_limit(edit limits, growth.limit) }
+    invariant @differs_only_in_statements(old self)
+    invariant every id: Text, table: Text, row: Row, words: List<Text> {
+      @says(id, table, row, words)
+        == ((old self).says(id, table, row, words)
+          or (table == batch.table
+            and row.fits(before, words)
+            and row.meets(batch.limits, words)
+            and any key, done in groups { not _rest.has(key) and any_says(done, id, row, words) }))
+    }
+
+    limits = with_limits(batch.limits, growths, is_needed)
+    prove every entry in entries {
+      every at, growth in growths { is_needed[at] == not growth.is_outside(entry.conditions) }
+    }
+
+    prove every row: Row, words: List<Text> {
+      if row.fits(before, words) { row.fits(fields, words) }
+    }
+
+    prove every row: Row, words: List<Text> {
+      every entry in entries {
+        if row.meets(entry.conditions, words)
+            and row.fits(fields, words)
+            and row.meets(batch.limits, words) {
+          row.meets(limits, words) == row.fits(before, words)
+        }
+      }
+    } by {
+      prove every at, growth in growths {
+        growth.is_exact_for(row, words) and (is_needed[at] or row.meets([growth.limit], words))
+      }
+
+      prove row.fits(before, words) == every growth in growths { row.meets([growth.limit], words) }
     }
 
     @record_all(batch.table, entries, limits)
   }
 }
 
+fn with_limits(earlier: [Condition], growths: [Growth], is_needed: [Bool]) -> List<Condition> {
+  require is_needed.size == growths.size
+  claim every row: Row, words: List<Text> {
+    row.meets(result, words)
+      == (row.meets(earlier, words) and every at, growth in growths {
+        if is_needed[at] { row.meets([growth.limit], words) }
+      })
+  }
+
+  var limits = copy earlier
+  for at, growth in growths {
+    invariant every row: Row, words: List<Text> {
+      row.meets(limits, words)
+        == (row.meets(earlier, words) and every index in 0..at {
+          if is_needed[index] { row.meets([growths[index].limit], words) }
+        })
+    }
+
+    if is_needed[at] { add_limit(edit limits, growth.limit) }
+  }
+
+  limits
+}
+
 fn Ledger.record_all(edit self, table: Str, entries: [Entry], take limits: List<Condition>)
     fails Problem {
+  spec given = old limits
+  claim @differs_only_in_statements(old self)
+  claim every id: Text, name: Text, row: Row, words: List<Text> {
+    if succeeds {
+      @says(id, name, row, words)
+        == ((old self).says(id, name, row, words)
+          or (name == table
+            and row.fits(@tables[table], words)
+            and row.meets(given, words)
+            and any_says(entries, id, row, words)))
+    }
+  }
+
   check_conditions(limits, @fields_of(table))
 
-  limits_at: Size? = if limits.is_empty() { none } else { @limits.size }
+  position: Size? = if limits.is_empty() { none } else { @limits.size }
   if not limits.is_empty() { @limits.push(limits) }
-  for entry in entries {
-    @add_statement(entry.id, Standing { table, conditions: entry.conditions, limits_at })
+  spec all_limits = @limits
+  for at, entry in entries {
+    invariant @differs_only_in_statements(old self) and identical(@limits, all_limits)
+    invariant every id: Text, name: Text, row: Row, words: List<Text> {
+      @says(id, name, row, words)
+        == ((old self).says(id, name, row, words)
+          or (name == table
+            and row.fits(@tables[table], words)
+            and row.meets(given, words)
+            and any_says(entries[..at], id, row, words)))
+    }
+
+    @add_statement(entry.id, Standing { table, conditions: entry.conditions, limits_at: position })
   }
 }
 
@@ -113,9 +353,34 @@ type Growth { before: read Field, limit: Condition }
 
 fn growths_since(before: [Field], fields: [Field]) -> List<Growth> fails Problem {
   from before
+  proved require are_distinct(fields) and grew_from(fields, before)
+  claim every row: Row, words: List<Text> {
+    if succeeds and row.fits(fields, words) {
+      row.fits(before, words) == every growth in result { row.meets([growth.limit], words) }
+    }
+  }
+
+  claim every row: Row, words: List<Text> {
+    if succeeds and row.fits(fields, words) {
+      every growth in result { growth.is_exact_for(row, words) }
+    }
+  }
 
   var growths = List<Growth>()
-  for was in before {
+  for at, was in before {
+    invariant every row: Row, words: List<Text> {
+      if row.fits(fields, words) {
+        row.fits(before[..at], words)
+          == every growth in growths { row.meets([growth.limit], words) }
+      }
+    }
+
+    invariant every row: Row, words: List<Text> {
+      if row.fits(fields, words) {
+        every growth in growths { growth.is_exact_for(row, words) }
+      }
+    }
+
     if field_named(fields, was.name).domain.limit_to(was.domain) is some(allowed) {
       growths.push(Growth { before: was, limit: Condition { field: was.name, allowed } })
     }
@@ -126,6 +391,13 @@ fn growths_since(before: [Field], fields: [Field]) -> List<Growth> fails Problem
 
 // Returns what leaves out the values that are new since `before`, or none if there are none.
 fn Domain.limit_to(self, before: Domain) -> Allowed? {
+  proved require @grew_from(before)
+  claim every value: Int, words: List<Text> {
+    if @admits(value, words) {
+      before.admits(value, words) == if result is some(allowed) { allowed.permits(value, words) }
+    }
+  }
+
   match (self, before) {
     (:listed(values), :listed(earlier)) => all_but(values.difference(earlier).keys().sorted())
     (:numbers(bounds), :numbers(earlier)) if bounds != earlier => :within([earlier])
@@ -135,6 +407,12 @@ fn Domain.limit_to(self, before: Domain) -> Allowed? {
 
 // Whether one of the conditions plainly allows none of the new values.
 fn Growth.is_outside(self, conditions: [Condition]) -> Bool {
+  claim every row: Row, words: List<Text> {
+    if result and row.meets(conditions, words) {
+      @before.domain.admits(row.value(@before.name), words)
+    }
+  }
+
   conditions.any(
     condition => condition.field == @before.name and match (condition.allowed, @before.domain) {
       (:one_of(names), :listed(earlier)) => names.all(name => earlier.has(name))
@@ -146,6 +424,10 @@ fn Growth.is_outside(self, conditions: [Condition]) -> Bool {
 
 // Keeps one limit for each field, so that they're the same however many loads they took.
 fn add_limit(edit limits: List<Condition>, limit: Condition) {
+  claim every row: Row, words: List<Text> {
+    row.meets(limits, words) == (row.meets(old limits, words) and row.meets([limit], words))
+  }
+
   if limits.find_where(each => each.field == limit.field) is some(at)
       and edit limits[at].allowed is :none_of(names)
       and limit.allowed is :none_of(more) {
@@ -155,4 +437,22 @@ fn add_limit(edit limits: List<Condition>, limit: Condition) {
     limits.push(limit)
     limits.sort_by(each => each.field[..])
   }
+}
+
+// The claims above are written in these terms, and those of proofs/saving.stet.
+
+// Whether the statement with this id covers the row, which has values that the table declares.
+spec fn Ledger.says(self, id: Text, table: Text, row: Row, words: [Text]) -> Bool {
+  @standing.get(id) is some(statement)
+    and statement.table == table
+    and @tables.get(table) is some(fields)
+    and row.fits(fields, words)
+    and row.meets(statement.in_full(@limits), words)
+}
+
+spec fn Ledger.has_fact(self, fact: Fact) -> Bool { @standing_facts.get(fact.id) == fact }
+
+// Whether the text is JSON that says what this ledger does, and has its facts.
+spec fn Ledger.is_saved_in(self, text: [u8]) -> Bool {
+  any saved: Saved { json.spells(text, saved) and saved.is_of(self) }
 }

@@ -44,6 +44,10 @@ fn allows_some_of(ascending: Values, range: Range) -> Bool {
   claim result == any value: Int { allows(ascending, value) and range.has(value) }
 
   next = ascending.get(ascending.partition_point(each => each.high < range.low)) else return false
+  prove if next.low <= range.high {
+    allows(ascending, max(next.low, range.low)) and range.has(max(next.low, range.low))
+  }
+
   next.low <= range.high
 }
 
@@ -73,9 +77,19 @@ pub fn Index.of(blocks: [Block], width: Size) -> Index {
     return Index { blocks: proof_only(blocks), hull, groups: none }
   }
 
-  // allow(may-not-terminate): Each level has a fraction of the blocks.
-  groups = blocks.chunks(max(1, blocks.size.ceil_div(groups_per_level)))
-    .map(group => Index.of(group, width))
+  var groups = List<Index>(), start = 0
+  while start < blocks.size {
+    invariant 0 <= start <= blocks.size and every row: List<Int> {
+      has(blocks[..start], row) == any group in groups { has(group.blocks, row) }
+    }
+
+    end = min(start + blocks.size.ceil_div(groups_per_level), blocks.size)
+
+    // allow(may-not-terminate): Each level has a fraction of the blocks.
+    groups.push(Index.of(blocks[start..end], width))
+    start = end
+  }
+
   Index { blocks: proof_only(blocks), hull, groups }
 }
 

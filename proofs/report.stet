@@ -275,6 +275,7 @@ proof fn something_waits(known: Assessment, words: List<Text>) {
 proof fn overlaps_by_name(report: Report, asked: Block, conditions: [Condition]) {
   spec fields = report.fields
   spec names = report.codebook.names
+
   claim every words: List<Text> {
     if extends(words, names) and selects(asked, conditions, fields, words) {
       region.share_a_row(report.incomplete_rows.blocks, asked)
@@ -284,25 +285,28 @@ proof fn overlaps_by_name(report: Report, asked: Block, conditions: [Condition])
     }
   } by {
     shared_row_by_name(
-      report.incomplete, report.incomplete_rows.blocks, asked, conditions, fields, names, words,
+      report.incomplete, report.incomplete_rows, asked, conditions, fields, names, words,
     )
     shared_row_by_name(
-      report.complete, report.complete_rows.blocks, asked, conditions, fields, names, words,
+      report.complete, report.complete_rows, asked, conditions, fields, names, words,
     )
   }
 }
 
 proof fn shared_row_by_name(
   parts: [Part],
-  blocks: [Block],
+  index: Index,
   asked: Block,
   conditions: [Condition],
   fields: [Field],
   names: [Text],
   words: List<Text>,
 ) {
+  spec blocks = index.blocks
+
   require are_distinct(fields) and describes(parts, blocks, fields, names)
   require extends(words, names) and selects(asked, conditions, fields, words)
+
   claim region.share_a_row(blocks, asked) == has_such_row(parts, conditions, fields, words)
 
   prove every values: List<Int> {

@@ -1,0 +1,64 @@
+// Terms and lemmas for the claims in saving.stet.
+
+part of completeness
+
+spec fn Saved.is_of(self, ledger: Ledger) -> Bool {
+  (every id: Text, table: Text, row: Row, words: List<Text> {
+    @says(id, table, row, words) == ledger.says(id, table, row, words)
+  }) and every fact: Fact { @facts.has(fact) == ledger.has_fact(fact) }
+}
+
+spec fn Saved.says(self, id: Text, table: Text, row: Row, words: [Text]) -> Bool {
+  @fits(table, row, words) and any batch in @batches { batch.says(id, table, row, words) }
+}
+
+spec fn Saved.fits(self, table: Text, row: Row, words: [Text]) -> Bool {
+  @tables.get(table) is some(fields) and row.fits(fields, words)
+}
+
+spec fn Batch.says(self, id: Text, table: Text, row: Row, words: [Text]) -> Bool {
+  @table == table and row.meets(@limits, words) and any_says(@statements, id, row, words)
+}
+
+spec fn any_says(entries: [Entry], id: Text, row: Row, words: [Text]) -> Bool {
+  any entry in entries { entry.id == id and row.meets(entry.conditions, words) }
+}
+
+spec fn Ledger.differs_only_in_statements(self, other: Ledger) -> Bool {
+  identical(@tables, other.tables) and identical(@standing_facts, other.standing_facts)
+}
+
+// Whether each field was there before, with no other values, and so the rows from then still fit.
+spec fn grew_from(fields: [Field], before: [Field]) -> Bool {
+  (every field in fields { has_field(before, field.name) }) and every was in before {
+    any field in fields {
+      field.name == was.name and field.domain.grew_from(was.domain)
+    }
+  }
+}
+
+spec fn Domain.grew_from(self, before: Domain) -> Bool {
+  match before {
+    :listed(earlier) => self is :listed(values) and every name in earlier { values.has(name) }
+    :any_text => self is :any_text
+    :numbers(earlier) =>
+      self is :numbers(bounds) and bounds.low <= earlier.low and earlier.high <= bounds.high
+  }
+}
+
+// Whether the row meets the limit just if its value was declared before.
+spec fn Growth.is_exact_for(self, row: Row, words: [Text]) -> Bool {
+  row.meets([@limit], words) == @before.domain.admits(row.value(@before.name), words)
+}
+
+proof fn copies_say_the_same(a: Saved, b: Saved) {
+  require json.is_copy(a, b)
+  claim a.facts == b.facts
+  claim every id: Text, table: Text, row: Row, words: List<Text> {
+    a.says(id, table, row, words) == b.says(id, table, row, words)
+  } by {
+    prove a.batches == b.batches
+    prove a.tables == b.tables
+    prove a.fits(table, row, words) == b.fits(table, row, words)
+  }
+}
