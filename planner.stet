@@ -127,11 +127,6 @@ fn Codebook.obeying(edit self, facts: [Fact], whole: Block, fields: [Field]) -> 
   prove every row: Row, words: List<Text> {
     row.meets_any(alternatives, words)
       == any fact in facts { row.meets(fact.conditions, words) and row.obeys(fact, words) }
-  } by {
-    prove every at, fact in facts {
-      row.meets(alternatives[at], words)
-        == (row.meets(fact.conditions, words) and row.obeys(fact, words))
-    }
   }
 
   proof one_value_is_enough(facts, fields)
@@ -404,6 +399,17 @@ fn Planner.covered(edit self) -> Map<Text, Region> {
     covered[table].append(
       @codebook.limited(replace(edit blocks, []), limits, @ledger.tables[table])
     )
+  }
+
+  // Each statement is in the batch for its table and limits.
+  prove every words: List<Text>, table: Text, source: Row {
+    if extends(words, names) and @tables.has(table) and @ledger.tables.get(table) is some(fields) {
+      @ledger.covers(table, source, words) == any key, rows in all {
+        key.0 == table
+          and has(rows, source.values(fields))
+          and source.meets(limits_at(@ledger.limits, key.1), words)
+      }
+    }
   }
 
   // Facts cut a table along fields that its statements may not mention, and each piece would have

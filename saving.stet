@@ -41,25 +41,27 @@ pub fn Ledger.load(edit self, text: Str) fails Problem {
   claim identical(@tables, old @tables) and if fails { identical(self, old self) }
 
   saved = json.decode_saved<Saved>(text) catch e { fail :unreadable("{e}") }
-  prove every written: Saved {
-    if json.spells(text, written) { json.is_copy(saved, written) }
-  }
-
-  prove every earlier: Ledger {
-    if earlier.is_saved_in(text) { saved.is_of(earlier) }
-  } by {
-    prove every written: Saved {
-      if json.spells(text, written) and written.is_of(earlier) { saved.is_of(earlier) }
-    } by {
-      copies_say_the_same(saved, written)
-    }
-  }
-
+  proof read_as_written(text, saved)
   self = @with_saved(saved)
 }
 
 fn Ledger.saved(self) -> Saved {
   claim result.is_of(self)
+
+  (batches, facts) = (@batches(), @facts())
+  in_use = Set.of(batches.map(batch => batch.table) + facts.map(fact => fact.table))
+  var tables = copy @tables
+  tables.retain((name, _) => in_use.has(name))
+
+  saved = Saved { tables, batches, facts }
+  prove every batch in saved.batches { in_use.has(batch.table) }
+  proof says_the_same(saved, self)
+  saved
+}
+
+// They go in order of their ids, so that what's saved doesn't show what was withdrawn.
+fn Ledger.batches(self) -> List<Batch> {
+  claim @has_batches(result)
 
   var groups = Map<(Text, Size?), List<Entry>>()
   ids = @standing.keys().sorted()
@@ -100,44 +102,7 @@ fn Ledger.saved(self) -> Saved {
       and any entry in entries { entry.id == id and entry.conditions == statement.conditions }
   }
 
-  facts = @facts()
-  var tables = copy @tables
-  in_use = Set.of(batches.map(batch => batch.table) + facts.map(fact => fact.table))
-  tables.retain((name, _) => in_use.has(name))
-  prove every id, statement in @standing {
-    any batch in batches {
-      batch.table == statement.table
-        and batch.limits == limits_at(@limits, statement.limits_at)
-        and any entry in batch.statements {
-          entry.id == id and entry.conditions == statement.conditions
-        }
-    }
-  }
-
-  prove every batch in batches {
-    in_use.has(batch.table) and identical(tables.get(batch.table), @tables.get(batch.table))
-  }
-
-  prove every batch in batches {
-    every entry in batch.statements {
-      @standing.get(entry.id) is some(found)
-        and found.table == batch.table
-        and found.conditions == entry.conditions
-        and batch.limits == limits_at(@limits, found.limits_at)
-    }
-  }
-
-  prove every fact: Fact { facts.has(fact) == @has_fact(fact) }
-  saved = Saved { tables, batches, facts }
-  prove every id: Text, table: Text, row: Row, words: List<Text> {
-    if saved.says(id, table, row, words) { @says(id, table, row, words) }
-  }
-
-  prove every id: Text, table: Text, row: Row, words: List<Text> {
-    if @says(id, table, row, words) { saved.says(id, table, row, words) }
-  }
-
-  saved
+  batches
 }
 
 // This works on a copy, so that a refusal changes nothing.
@@ -166,8 +131,6 @@ fn Ledger.with_saved(self, saved: Saved) -> Ledger fails Problem {
 
   var ledger = copy self
   for at, batch in saved.batches {
-    invariant identical(ledger.tables, @tables)
-      and identical(ledger.standing_facts, @standing_facts)
     invariant every id: Text, table: Text, row: Row, words: List<Text> {
       ledger.says(id, table, row, words)
         == (@says(id, table, row, words) or any done in saved.batches[..at] {
@@ -191,11 +154,11 @@ fn Ledger.load_facts(edit self, saved: Saved) fails Problem {
   }
 
   for at, fact in saved.facts {
-    invariant identical(self, Ledger { ..old self, standing_facts: @standing_facts })
     invariant every each: Fact {
       @has_fact(each) == ((old self).has_fact(each) or saved.facts[..at].has(each))
     }
 
+    // Without its table's fields, a change to that table would have gone unnoticed.
     _ = saved.fields_of(fact.table)
     @record_fact(fact.id, fact.table, fact.conditions, fact.field, fact.value)
   }
@@ -244,9 +207,9 @@ fn Ledger.load_batch(edit self, batch: Batch, before: [Field]) fails Problem {
 
   spec fields = (old @tables)[batch.table]
   growths = growths_since(before, @fields_of(batch.table))
-    .filter(growth => not growth.is_outside(batch.limits))
+    .filter(growth => not growth.is_left_out_by(batch.limits))
   groups = batch.statements.group_by(
-    entry => growths.map(growth => not growth.is_outside(entry.conditions))
+    entry => growths.map(growth => not growth.is_left_out_by(entry.conditions))
   )
 
   for is_needed, entries in groups {
@@ -262,7 +225,7 @@ fn Ledger.load_batch(edit self, batch: Batch, before: [Field]) fails Problem {
 
     limits = with_limits(batch.limits, growths, is_needed)
     prove every entry in entries {
-      every at, growth in growths { is_needed[at] == not growth.is_outside(entry.conditions) }
+      every at, growth in growths { is_needed[at] == not growth.is_left_out_by(entry.conditions) }
     }
 
     prove every row: Row, words: List<Text> {
@@ -289,6 +252,7 @@ fn Ledger.load_batch(edit self, batch: Batch, before: [Field]) fails Problem {
   }
 }
 
+// Returns the earlier limits, with those of the growths that are needed.
 fn with_limits(earlier: [Condition], growths: [Growth], is_needed: [Bool]) -> List<Condition> {
   require is_needed.size == growths.size
   claim every row: Row, words: List<Text> {
@@ -300,19 +264,13 @@ fn with_limits(earlier: [Condition], growths: [Growth], is_needed: [Bool]) -> Li
 
   var limits = copy earlier
   for at, growth in growths {
-    invariant every row: Row, words: List<Text> {
-      row.meets(limits, words)
-        == (row.meets(earlier, words) and every index in 0..at {
-          if is_needed[index] { row.meets([growths[index].limit], words) }
-        })
-    }
-
     if is_needed[at] { add_limit(edit limits, growth.limit) }
   }
 
   limits
 }
 
+// Records statements that share these limits.
 fn Ledger.record_all(edit self, table: Str, entries: [Entry], take limits: List<Condition>)
     fails Problem {
   spec given = old limits
@@ -351,6 +309,7 @@ fn Ledger.record_all(edit self, table: Str, entries: [Entry], take limits: List<
 // A field as it was `before` it gained values, and a condition that leaves those out.
 type Growth { before: read Field, limit: Condition }
 
+// Returns one for each field that has gained values.
 fn growths_since(before: [Field], fields: [Field]) -> List<Growth> fails Problem {
   from before
   proved require are_distinct(fields) and grew_from(fields, before)
@@ -367,20 +326,7 @@ fn growths_since(before: [Field], fields: [Field]) -> List<Growth> fails Problem
   }
 
   var growths = List<Growth>()
-  for at, was in before {
-    invariant every row: Row, words: List<Text> {
-      if row.fits(fields, words) {
-        row.fits(before[..at], words)
-          == every growth in growths { row.meets([growth.limit], words) }
-      }
-    }
-
-    invariant every row: Row, words: List<Text> {
-      if row.fits(fields, words) {
-        every growth in growths { growth.is_exact_for(row, words) }
-      }
-    }
-
+  for was in before {
     if field_named(fields, was.name).domain.limit_to(was.domain) is some(allowed) {
       growths.push(Growth { before: was, limit: Condition { field: was.name, allowed } })
     }
@@ -406,7 +352,7 @@ fn Domain.limit_to(self, before: Domain) -> Allowed? {
 }
 
 // Whether one of the conditions plainly allows none of the new values.
-fn Growth.is_outside(self, conditions: [Condition]) -> Bool {
+fn Growth.is_left_out_by(self, conditions: [Condition]) -> Bool {
   claim every row: Row, words: List<Text> {
     if result and row.meets(conditions, words) {
       @before.domain.admits(row.value(@before.name), words)

@@ -70,7 +70,8 @@ const groups_per_level = 8
 
 pub fn Index.of(blocks: [Block], width: Size) -> Index {
   proved require have_width(blocks, width)
-  claim result.blocks == blocks
+  claim have_width(result.blocks, width)
+  claim every row: List<Int> { has(result.blocks, row) == has(blocks, row) }
 
   hull = Hull.of(blocks.map(block => block[..]), width)
   if blocks.size == 1 {
@@ -79,10 +80,6 @@ pub fn Index.of(blocks: [Block], width: Size) -> Index {
 
   var groups = List<Index>(), start = 0
   while start < blocks.size {
-    invariant 0 <= start <= blocks.size and every row: List<Int> {
-      has(blocks[..start], row) == any group in groups { has(group.blocks, row) }
-    }
-
     end = min(start + blocks.size.ceil_div(groups_per_level), blocks.size)
 
     // allow(may-not-terminate): Each level has a fraction of the blocks.

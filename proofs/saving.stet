@@ -51,6 +51,57 @@ spec fn Growth.is_exact_for(self, row: Row, words: [Text]) -> Bool {
   row.meets([@limit], words) == @before.domain.admits(row.value(@before.name), words)
 }
 
+// Whether the batches have just the statements that stand, each with its limits.
+spec fn Ledger.has_batches(self, batches: [Batch]) -> Bool {
+  (every id, statement in @standing {
+    any batch in batches {
+      any entry in batch.statements {
+        entry.id == id and statement.is_kept_as(entry, batch, @limits)
+      }
+    }
+  })
+    and every batch in batches {
+      every entry in batch.statements {
+        @standing.get(entry.id) is some(statement) and statement.is_kept_as(entry, batch, @limits)
+      }
+    }
+}
+
+spec fn Standing.is_kept_as(self, entry: Entry, batch: Batch, limits: [List<Condition>]) -> Bool {
+  batch.table == @table
+    and batch.limits == limits_at(limits, @limits_at)
+    and entry.conditions == @conditions
+}
+
+proof fn says_the_same(saved: Saved, ledger: Ledger) {
+  require ledger.has_batches(saved.batches) and every batch in saved.batches {
+    identical(saved.tables.get(batch.table), ledger.tables.get(batch.table))
+  }
+
+  claim every id: Text, table: Text, row: Row, words: List<Text> {
+    saved.says(id, table, row, words) == ledger.says(id, table, row, words)
+  } by {
+    cases ledger.says(id, table, row, words)
+  }
+}
+
+// `saved` is what a reader made of the text.
+proof fn read_as_written(text: Text, saved: Saved) {
+  require every written: Saved {
+    if json.spells(text, written) { json.is_copy(saved, written) }
+  }
+
+  claim every ledger: Ledger {
+    if ledger.is_saved_in(text) { saved.is_of(ledger) }
+  } by {
+    prove every written: Saved {
+      if json.spells(text, written) and written.is_of(ledger) { saved.is_of(ledger) }
+    } by {
+      copies_say_the_same(saved, written)
+    }
+  }
+}
+
 proof fn copies_say_the_same(a: Saved, b: Saved) {
   require json.is_copy(a, b)
   claim a.facts == b.facts
