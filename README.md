@@ -37,7 +37,7 @@ demo/main.stet is a longer example, with a join.
 | `ledger.add_table(name, fields)` | Declares a table, with the fields that statements and queries will mention. |
 | `ledger.record(id, table, conditions)` | States that every row that meets all the conditions has arrived. With none, that's the whole table. |
 | `ledger.withdraw(id)` | Takes a statement or a fact back. Whatever the others support stays complete. |
-| `ledger.statements()` | Lists the statements that stand, as plain data that you can save, with `json.encode` for one, and record again. |
+| `ledger.statements()` | Lists the statements that stand, as plain data that you can record again. To keep them, see Saving and loading. |
 
 | Field | Its values | Conditions on it |
 |-|-|-|
@@ -45,7 +45,7 @@ demo/main.stet is a longer example, with a join.
 | `open_category(name)` | Any text, so there may always be others | The same |
 | `number(name, low, high)` | Whole numbers, and the bounds can be left out | `exactly`, `between`, `at_least`, `at_most` |
 
-Ranges include both ends. Answers assume that no row has a value outside those you declared. For the shortest reports, declare the number that deliveries advance along, such as the day, after the other numbers.
+Ranges include both ends. Answers assume that no row has a value outside those you declared. For the shortest reports, declare the number that deliveries advance along, such as the day, after the other numbers. The order seldom affects the time, even for a calendar. The exceptions are under Speed.
 
 ## Facts
 Say that files arrive by branch, and you report by region. One late branch holds up every region, even when the table of branches has arrived, since the package can't see its rows. A fact tells it which region a branch is in.
@@ -80,7 +80,7 @@ waiting for orders: branch = c
 | Call | What it does |
 |-|-|
 | `ledger.record_fact(id, table, conditions, field, value)` | States that every row that meets all the conditions, arrived or not, has that value in that field. The value is `:category("north")` or `:number(2)`. |
-| `ledger.facts()` | Lists the facts that stand, in order of their ids. You can save them as JSON, and record them again in any order. |
+| `ledger.facts()` | Lists the facts that stand, in order of their ids. You can record them again in any order. |
 
 Facts and statements share one set of ids. A fact is about its own table only, and never says that a row has arrived, so a lookup table still needs its statements. Facts work together, so days can give months while months give quarters.
 
@@ -122,6 +122,47 @@ with no region for c, sales: branch = c and region = south and day = 2
 ```
 The last one keeps the region, because c could now have northern rows, and those have arrived. A field is kept only where leaving it out would ask for a row that has arrived or can't affect the result. That never happens if the facts give each of their fields for every row.
 
+## Saving and loading
+A table can't be declared twice. So to open a branch or add a month, save the ledger, declare the tables in a new one, and load it there. Each statement still covers just the rows that it did, so the new ones are asked for.
+
+```stet
+import local/completeness { Ledger, category, equals, none_of, number, rows_of }
+
+fn main() {
+  var january = Ledger.new()
+  january.add_table("sales", [category("branch", ["a", "b", "c"]), number("day", 1, 31)])
+  january.record("c", "sales", [equals("branch", "c")])
+  january.record("rest", "sales", [none_of("branch", ["c"])])
+  text = january.save()
+
+  var february = Ledger.new()
+  february.add_table("sales", [category("branch", ["a", "b", "c", "d"]), number("day", 1, 59)])
+  february.load(text)
+  for delivery in february.assess(rows_of("sales")).needed { Console.print("waiting for {delivery}") }
+}
+```
+```text
+waiting for sales: branch = d
+waiting for sales: branch != d and day from 32 to 59
+```
+
+| Call | What it does |
+|-|-|
+| `ledger.save()` | Returns the statements and facts that stand as JSON, with what their tables declare. Declared values aren't repeated for each statement. |
+| `ledger.load(text)` | Adds them to a ledger whose tables you've declared, under the same ids. A load that's refused changes nothing. |
+
+A listed category may have gained values, a number's bounds may have widened, fields and values may be in another order, and there may be new tables. An unchanged table's statements load exactly as they were recorded. Otherwise `statements()` may show further conditions, so "rest" above is now `branch != c and branch != d and day from 1 to 31`. Facts load as they were written, so a fact about `branch != c` is now about d too.
+
+| A load is refused with | If |
+|-|-|
+| `changed_table(table)` | A table that has a saved statement or fact has changed in any other way. |
+| `unknown_table(table)` | Such a table isn't declared. |
+| The same `Problem` as recording | A statement or a fact would be refused, as when its id is in use, or two facts contradict each other on a new branch. |
+| `unreadable(reason)` | The text isn't JSON of the form that `save` writes. |
+
+- **A bare list of statements is safe only for unchanged tables.** It doesn't say what was declared. If you record `branch != c` from `statements()` again after d has opened, it covers d, though d has sent nothing.
+- **On an open category, `branch != c` covers every other name, now and later,** however it's saved. If a new branch should be waited for, list the branches.
+
 ## Queries
 Start with `rows_of(table)`.
 
@@ -145,16 +186,22 @@ Start with `rows_of(table)`.
 
 To get the deliveries for just one part, assess the query with a filter for it. A call with an unknown name or value fails with a `Problem`, and changes nothing.
 
-Assessing a million statements (3,000 branches for 365 days) takes about 0.2 s, and the program about 600 MB. Statements that each take in the ones before are quick too. These can take far longer:
+## Speed
+Assessing a million statements (3,000 branches for 365 days) takes about 0.3 s, and the program about 600 MB. A listed category of 100,000 products that nothing mentions adds about 0.1 s. Statements that each take in the ones before are quick too. Saving or loading a million takes about 1 s, and `status_of` about a microsecond for a row, even in a result with 100,000 parts. These can take far longer:
 - Many statements that overlap without taking each other in, such as "day 5, except for branch 9". The time grows with the square of their number, or a higher power if they differ in more fields: 8,000 of those, each for a different day and branch, take about 1.5 s.
 - Many statements that each limit a different mix of fields. At worst, the time and the size of the answer grow exponentially with the number of fields.
-- A query that reads one table many times, since each use costs as much as the first. A union of 2,000 filters of a table with 2,000 branches takes about 0.5 s and 250 MB, so prefer `filter_any`.
+- A query that reads one table many times, since each use costs as much as the first. A union of 2,000 filters of a table with 2,000 branches takes about 0.3 s and 250 MB, so prefer `filter_any`.
 - Long lists of scattered values in two fields, where the time and the memory grow with their product. Picking 4,000 of 8,000 values in each takes about 0.3 s and 250 MB.
+- A long list that limits the query, since each delivery repeats it. Joining an open category to a catalog that lists 20,000 products gave 2,857 deliveries, with 420 MB of text, in about 40 s and several GB. A filter with `none_of` 50,000 customers can run out of 7 GB. The values that a table gained before a load can be repeated in the same way, and in `statements()`.
+- A union of many tables whose bounds differ. 10,000 branch tables whose days start on 300 different dates take about 5 s, and 0.1 s if they all start together.
+- A loop that adds a table by `union` and then groups. 1,000 tables take 0.5 s and 10,000 about 90 s, so group once, at the end.
+- A join of many lookup tables that each have a `filter_any`, since the alternatives multiply. With four each, eight lookups take about 8 s, and nine about 40 s and 2.5 GB.
 
-With a million statements, recording a fact for each of 3,000 branches and 365 days and then assessing takes 0.4 to 1.5 s. There's no limit on the number of facts, but these are slower:
-- Many more facts, since each new one is compared with all that stand. 10,000 take about 0.6 s to record and 30,000 about 5 s, or some ten times that if they pick lists of values. One fact for each region, with `one_of` its branches, is quick.
-- Facts that set several unrelated fields of one table or join, since their values multiply. 12 regions, 12 months and 20 kinds of product take 3 to 7 s to assess. Facts that each name a different mix of fields can grow exponentially, as statements do, even if the query filters most rows out.
-- Facts that give a field for only some rows, when many scattered files are missing. With a region for just one of 3,000 branches, assessing takes about twice as long if 1% of the files are lost, and about 3 s if 30% are.
+With a million statements, recording a fact for each of 3,000 branches and 365 days and then assessing takes 0.4 to 1.5 s. Assessing with a manager for each of 10,000 branches takes about 1 s. A five-year calendar, with six fields that follow from the day, takes 0.5 s to record and 0.1 s to assess. There's no limit on the number of facts, but these are slower:
+- Many more facts, since each new one is compared with all that stand. 10,000 take about 0.6 s to record, 30,000 about 5 s and 100,000 over two minutes, or some ten times that if they pick lists of values. Loading them takes as long. One fact for each region, with `one_of` its branches, is quick.
+- Facts that set several unrelated fields of one table or join, since their values multiply. 12 regions, 12 months and 20 kinds of product take 5 to 14 s to assess. A calendar's fields in the table of sales take 5 to 12 ms for each branch that has lost different files, so keep them in a lookup table. Facts that each name a different mix of fields can grow exponentially, as statements do, even if the query filters most rows out.
+- Facts that give a field for only some rows, when many scattered files are missing. With a region for just one of 3,000 branches and 30% of the files lost, assessing takes about 1 s. It can take minutes if fields with hundreds of values are declared before the branch that gives them, and half the branches have no fact. Declare such fields after it.
+- Many numbers that no statement mentions, declared after the day. With ten, a million statements take 1.4 s, or about 9 s if any table has a fact. Declare them before the day, or leave them out.
 
 ## What's proved
 Here a table's rows are those that break no standing fact. For any tables, statements, facts and query, whenever `assess` returns a report:
@@ -171,10 +218,11 @@ And for any ledger:
 - `record_fact` adds just that fact. It refuses it exactly when one of the four reasons under Facts applies.
 - Whatever declared values you pick for the fields that no fact sets, the table can hold a row with them. So a clash between facts can't hide a late branch, though a wrong fact can.
 - `withdraw` removes just that statement or fact, and refuses only an unknown id. `statements()` and `facts()` list exactly those that stand, in order of their ids.
+- If `load` accepts what `save` wrote, each id covers just the rows that it did in the saved ledger, or in this one before the load. The facts are those of both ledgers, as they were written.
 - A call that's refused leaves the ledger as it was.
 
 ### Where the proofs stop
-- The proofs take some definitions on trust. "Covers", "breaks", "could give", "could change" and "needed" are in meaning.stet, and the reasons for refusing a fact are at the ends of facts.stet and overlap.stet. A table row could change a result's row if it could go into it, given any contents of the other tables and any value of a total.
+- The proofs take some definitions on trust. "Covers", "breaks", "could give", "could change" and "needed" are in meaning.stet, the reasons for refusing a fact are at the ends of facts.stet and overlap.stet, and what one statement covers is at the end of saving.stet. A table row could change a result's row if it could go into it, given any contents of the other tables and any value of a total.
 - The proofs are about rows whose values are among those you declared, and about calls that return. Nothing checks that your facts and statements are true.
 - No claim compares two reports. But each report is exact, so it follows that the needed deliveries complete a result, and that a withdrawn statement or fact no longer makes any row complete.
 
@@ -183,7 +231,8 @@ And for any ledger:
 - That `assess` accepts every valid query and refuses the others, which values a result's fields accept, and which `Problem` a refusal gives. The checks of each operation are proved, but not how a whole query puts them together.
 - How rows are cut into slices: that they're short, and the same however the statements and facts were split, ordered, withdrawn or recorded again.
 - That a delivery's conditions name a field that facts set only where they must, and are otherwise those of a table without such fields.
-- The printed text of parts, deliveries and problems, and that what's written as JSON reads back.
+- Which loads are accepted and which are refused, that an unchanged table's statements load in the very words they were recorded in, and the size of what's saved.
+- The printed text of parts, deliveries and problems, and that a part, a delivery, a statement or a fact reads back from JSON by itself.
 - That every call ends without a panic, and how long it takes on large inputs.
 
-Random tables, statements, facts and queries are tried against a plain database that really runs the queries, and traces every possible row of a small world. Examples cover the printed text and the large inputs.
+Random tables, statements, facts and queries are tried against a plain database that really runs the queries, and traces every possible row of a small world. Random ledgers are also saved and loaded while their tables grow. Examples cover the printed text and the large inputs.
