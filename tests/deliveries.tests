@@ -5,18 +5,18 @@ import completeness {
 }
 import json
 import ./chain { branch, day, month, record_months, record_regions, region }
-import ./shop { incomplete, needed }
+import ./report_texts { incomplete, needed }
+import ./sales { sales }
 
-fn sales() -> Ledger {
-  var ledger = Ledger.new()
-  ledger.add_table("sales", [branch(), region(), month(), day()])
+fn with_facts() -> Ledger {
+  var ledger = sales([branch(), region(), month(), day()])
   record_regions(edit ledger, "sales", prefix: "")
   record_months(edit ledger, "sales", prefix: "")
   ledger
 }
 
 fn with_lost_file() -> Ledger {
-  var ledger = sales()
+  var ledger = with_facts()
   ledger.record("a and b", "sales", [one_of("branch", ["a", "b"])])
   ledger.record("early", "sales", [between("day", 1, 44)])
   ledger.record("late", "sales", [between("day", 46, 90)])
@@ -51,16 +51,17 @@ test "a file isn't asked for again when its branch's region is corrected" {
 }
 
 test "a table of which nothing has arrived takes one delivery" {
-  expect needed(sales().assess(monthly())) == ["sales: everything"]
+  expect needed(with_facts().assess(monthly())) == ["sales: everything"]
 
-  report = sales().assess(rows_of("sales").filter([equals("region", "north"), exactly("month", 2)]))
+  report =
+    with_facts().assess(rows_of("sales").filter([equals("region", "north"), exactly("month", 2)]))
   expect needed(report) == ["sales: branch != c and day from 32 to 59"]
   expect incomplete(report)
     == ["branch != c and region = north and month = 2 and day from 32 to 59"]
 }
 
 test "statements may name the fields that deliveries leave out" {
-  var ledger = sales()
+  var ledger = with_facts()
   ledger.record("north", "sales", [equals("region", "north"), at_most("month", 2)])
   ledger.record("c", "sales", [equals("branch", "c"), at_most("day", 50)])
   expect needed(ledger.assess(monthly()))
@@ -68,7 +69,7 @@ test "statements may name the fields that deliveries leave out" {
 }
 
 test "a field comes back once its facts are withdrawn" {
-  var ledger = sales()
+  var ledger = with_facts()
   ledger.withdraw("n")
   ledger.withdraw("s")
   ledger.record("north", "sales", [equals("region", "north")])
@@ -77,7 +78,7 @@ test "a field comes back once its facts are withdrawn" {
 }
 
 test "a table with no facts keeps all its fields" {
-  var ledger = sales()
+  var ledger = with_facts()
   ledger.add_table("refunds", [branch(), region(), month(), day()])
   for table in ["sales", "refunds"] { ledger.record(table, table, [equals("region", "north")]) }
   expect needed(ledger.assess(rows_of("sales").union(rows_of("refunds"))))
@@ -85,7 +86,7 @@ test "a table with no facts keeps all its fields" {
 }
 
 test "a branch that moves is asked for by its days" {
-  var ledger = sales()
+  var ledger = with_facts()
   b = equals("branch", "b")
   ledger.withdraw("n")
   ledger.record_fact("a", "sales", [equals("branch", "a")], "region", :category("north"))
@@ -102,7 +103,7 @@ test "a branch with no region is asked for without one, if all its rows are need
 }
 
 test "it keeps its region where that saves asking for rows that have arrived" {
-  var ledger = sales()
+  var ledger = with_facts()
   ledger.withdraw("s")
   ledger.record("north", "sales", [equals("region", "north"), at_most("month", 2)])
   expect needed(ledger.assess(monthly()))
@@ -110,7 +111,7 @@ test "it keeps its region where that saves asking for rows that have arrived" {
 }
 
 test "or for rows that can't affect the result" {
-  var ledger = sales()
+  var ledger = with_facts()
   ledger.withdraw("s")
   expect needed(ledger.assess(monthly().filter([equals("region", "north")])))
     == ["sales: branch = c and region = north", "sales: branch != c"]

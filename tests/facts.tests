@@ -1,9 +1,10 @@
 // Recording, refusing and withdrawing facts.
 import completeness {
-  Fact, Interval, Condition, Ledger, Value, at_least, at_most, between, equals, exactly, none_of,
-  number, one_of, open_category,
+  Fact, Field, Interval, Condition, Ledger, Value, at_least, at_most, between, equals, exactly,
+  none_of, number, one_of, open_category,
 }
 import ./chain { branch, chain, day, region }
+import ./sales { sales }
 
 fn fact_ids(ledger: Ledger) -> List<Text> { ledger.facts().map(fact => fact.id) }
 
@@ -111,15 +112,13 @@ test "a fact that contradicts others is refused, naming the first" {
   expect ledger.record_fact("y", "branches", [], "region", north) succeeds
 }
 
-fn sales_ledger() -> Ledger {
-  var ledger = Ledger.new()
-  ledger.add_table("sales", [branch(), region(), day(), open_category("product"), number("id")])
-  ledger
+fn every_kind_of_field() -> List<Field> {
+  [branch(), region(), day(), open_category("product"), number("id")]
 }
 
 // Whether it's a contradiction to put the first rows in the north, and the second in the south.
 fn clash(first: [Condition], second: [Condition]) -> Bool {
-  var ledger = sales_ledger()
+  var ledger = sales(every_kind_of_field())
   ledger.record_fact("first", "sales", first, "region", :category("north"))
   ledger.record_fact(
     "second",
@@ -154,7 +153,7 @@ test "a fact that matches no row contradicts nothing" {
 }
 
 test "a contradiction is refused even if other facts rule out its rows" {
-  var ledger = sales_ledger()
+  var ledger = sales(every_kind_of_field())
   ledger.record_fact("only a", "sales", [], "branch", :category("a"))
   ledger.record_fact("b", "sales", [equals("branch", "b")], "region", :category("north"))
   expect ledger.record_fact("x", "sales", [], "region", :category("south")) fails :contradicts_fact(

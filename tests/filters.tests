@@ -1,5 +1,6 @@
 import completeness { at_most, equals, exactly, one_of, rows_of }
-import ./shop { complete, incomplete, needed, shop }
+import ./report_texts { complete, incomplete, needed }
+import ./shop { shop }
 
 test "a filtered result needs only the rows that pass" {
   var ledger = shop()

@@ -1,5 +1,6 @@
 import completeness { at_least, at_most, equals, exactly, none_of, rows_of }
-import ./shop { complete, incomplete, needed, shop }
+import ./report_texts { complete, incomplete, needed }
+import ./shop { shop }
 
 test "a group is complete once all of its rows are covered" {
   var ledger = shop()

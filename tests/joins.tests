@@ -1,7 +1,8 @@
 import completeness {
   Ledger, Query, at_most, between, category, equals, exactly, none_of, number, rows_of,
 }
-import ./shop { complete, needed, shop }
+import ./report_texts { complete, needed }
+import ./shop { shop }
 
 fn sales() -> Query { rows_of("orders").join(rows_of("catalog"), on: ["product"]) }
 

@@ -4,6 +4,7 @@ import completeness {
   open_category, rows_of,
 }
 import random
+import ./report_texts { complete, needed }
 
 test "a filter can pick scattered values from several categories" {
   values = List<Text>.filled_by(400, at => "{at}")
@@ -40,8 +41,7 @@ test "many statements can each take in the ones before" {
   }
 
   report = ledger.assess(rows_of("events").filter([between("sensor", 1, 9)]))
-  expect report.needed.map(delivery => "{delivery}")
-    == ["events: second = 50000 and sensor from 1 to 9"]
+  expect needed(report) == ["events: second = 50000 and sensor from 1 to 9"]
 }
 
 test "a long union is quick however it's put together" {
@@ -61,7 +61,7 @@ test "a long union is quick however it's put together" {
 
   report = ledger.assess(query)
   expect report.needed.size == tables.size
-  expect report.complete.map(done => "{done}") == ["day = 1"]
+  expect complete(report) == ["day = 1"]
 }
 
 test "statements can advance along several numbers at once" {
@@ -72,7 +72,7 @@ test "statements can advance along several numbers at once" {
     ledger.record("{hour}", "events", marks)
   }
 
-  expect ledger.assess(rows_of("events")).complete.map(done => "{done}")
+  expect complete(ledger.assess(rows_of("events")))
     == ["hour from 1 to 4000 and id from 1 to 40000 and version from 1 to 4000"]
 }
 

@@ -4,19 +4,14 @@ import completeness {
   open_category, rows_of,
 }
 import json
-import ./shop { complete, needed }
+import ./report_texts { complete, needed }
+import ./sales { sales }
 
 fn branches(names: [Text]) -> Field { category("branch", names) }
 
 fn days(last: Int) -> Field { number("day", 1, last) }
 
 fn by_branch() -> Query { rows_of("sales").group(["branch"], totals: ["total"]) }
-
-fn sales(fields: [Field]) -> Ledger {
-  var ledger = Ledger.new()
-  ledger.add_table("sales", fields)
-  ledger
-}
 
 // Branch c has arrived, and then so has the delivery that was asked for.
 fn january(is_through_100: Bool = false) -> Ledger {

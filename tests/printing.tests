@@ -2,7 +2,8 @@ import completeness {
   Condition, Delivery, Interval, Ledger, at_least, at_most, between, equals, none_of, one_of,
   open_category, rows_of,
 }
-import ./shop { needed, shop }
+import ./report_texts { needed }
+import ./shop { shop }
 
 fn asked_for(cities: [Text]) -> List<Text> {
   var ledger = Ledger.new()

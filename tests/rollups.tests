@@ -1,11 +1,12 @@
 // What facts do to reports.
 import completeness {
-  Fact, Ledger, Query, Report, Statement, at_least, at_most, equals, exactly, none_of, number,
+  Fact, Ledger, Query, Statement, at_least, at_most, equals, exactly, none_of, number,
   open_category, rows_of, between,
 }
 import json
 import ./chain { branch, chain, chain_tables, day, month, record_months, record_regions, region }
-import ./shop { complete, incomplete, needed }
+import ./report_texts { complete, incomplete, needed, printed }
+import ./sales { sales }
 
 const lost_file = "orders: branch = c and day = 45"
 
@@ -94,10 +95,6 @@ test "a branch can move" {
   ) fails :contradicts_fact("b before")
 }
 
-fn printed(report: Report) -> List<List<Text>> {
-  [complete(report), incomplete(report), needed(report)]
-}
-
 test "a fact that's refused, or that adds nothing, changes no report" {
   var ledger = chain()
   ledger.record_fact("x", "branches", [equals("branch", "a")], "region", :category("north"))
@@ -152,8 +149,7 @@ test "facts work together, and can be saved and recorded again in reverse" {
 }
 
 test "facts about an open category say nothing of the values that they don't name" {
-  var ledger = Ledger.new()
-  ledger.add_table("sales", [open_category("product"), open_category("kind")])
+  var ledger = sales([open_category("product"), open_category("kind")])
   ledger.record_fact("tea", "sales", [equals("product", "tea")], "kind", :category("drink"))
   ledger.record("drinks", "sales", [equals("kind", "drink")])
   report = ledger.assess(rows_of("sales").group(["product"]))

@@ -2,7 +2,8 @@
 // says.
 import completeness { Delivery, Fact, Part, Statement, at_most, equals, rows_of }
 import json { Json }
-import ./shop { needed, shop }
+import ./report_texts { needed }
+import ./shop { shop }
 
 data Saved is Json { statements: List<Statement> }
 

@@ -1,5 +1,5 @@
 // The tables that the example tests share.
-import completeness { Ledger, Report, category, number, open_category }
+import completeness { Ledger, category, number, open_category }
 
 pub fn shop() -> Ledger {
   var ledger = Ledger.new()
@@ -9,9 +9,3 @@ pub fn shop() -> Ledger {
   ledger.add_table("catalog", [open_category("product"), category("kind", ["food", "drink"])])
   ledger
 }
-
-pub fn complete(report: Report) -> List<Text> { report.complete.map(each => "{each}") }
-
-pub fn incomplete(report: Report) -> List<Text> { report.incomplete.map(each => "{each}") }
-
-pub fn needed(report: Report) -> List<Text> { report.needed.map(each => "{each}") }

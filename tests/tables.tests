@@ -2,7 +2,8 @@ import completeness {
   Ledger, at_least, at_most, between, equals, exactly, none_of, number, one_of, open_category,
   rows_of,
 }
-import ./shop { complete, incomplete, needed, shop }
+import ./report_texts { complete, incomplete, needed }
+import ./shop { shop }
 
 test "with no statements, nothing is complete" {
   report = shop().assess(rows_of("orders"))

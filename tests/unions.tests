@@ -1,5 +1,6 @@
 import completeness { Query, at_most, between, equals, exactly, rows_of }
-import ./shop { complete, needed, shop }
+import ./report_texts { complete, needed }
+import ./shop { shop }
 
 fn orders_and_returns() -> Query {
   rows_of("orders").select(["month", "region"]).union(rows_of("returns"))
