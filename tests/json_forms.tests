@@ -1,19 +1,19 @@
-// A program that imports the package saves its statements and facts, and passes on what a report
-// says.
+// The JSON of a statement, a fact, a delivery or a part by itself. loading.tests has a whole
+// ledger's.
 import completeness { Delivery, Fact, Part, Statement, at_most, equals, rows_of }
 import json { Json }
 import ./report_texts { needed }
 import ./shop { shop }
 
-data Saved is Json { statements: List<Statement> }
+data Message is Json { statements: List<Statement> }
 
-test "statements can be saved as JSON and recorded again" {
+test "statements can be written as JSON and recorded again" {
   var ledger = shop()
   ledger.record("q1", "orders", [equals("region", "north"), at_most("month", 3)])
-  text = json.encode(Saved { statements: ledger.statements() })
+  text = json.encode(Message { statements: ledger.statements() })
 
   var restored = shop()
-  for each in json.decode<Saved>(text).statements {
+  for each in json.decode<Message>(text).statements {
     restored.record(each.id, each.table, each.conditions)
   }
 
@@ -30,7 +30,7 @@ test "a statement's JSON keeps its form, since programs will have saved it" {
 }
 
 // With no conditions, it would cover the whole table.
-test "a saved statement that has lost its conditions is refused" {
+test "a statement's JSON that has lost its conditions is refused" {
   expect json.try_decode<Statement>(`{"id":"q1","table":"orders"}`) is none
   expect json.try_decode<Statement>(`{"id":"q1","table":"orders","conditions":null}`) is none
 }
@@ -45,7 +45,7 @@ test "a fact's JSON keeps its form too" {
 }
 
 // With no conditions, it would be about every row.
-test "a saved fact that has lost its conditions is refused" {
+test "a fact's JSON that has lost its conditions is refused" {
   rest = `"id":"f","table":"orders","field":"month","value":{"number":2}}`
   expect json.try_decode<Fact>(`{"conditions":[],` + rest) is not none
   expect json.try_decode<Fact>(`{` + rest) is none
