@@ -1,10 +1,11 @@
 // A ledger is saved, and loaded into one whose tables are declared afresh.
 import completeness {
-  Condition, Field, Ledger, Query, at_most, category, equals, exactly, none_of, number, one_of,
-  open_category, rows_of,
+  Condition, Field, Ledger, Query, at_most, between, category, equals, exactly, none_of, number,
+  one_of, open_category, rows_of,
 }
 import json
-import ./report_texts { complete, needed }
+import ./chain { record_regions, region }
+import ./report_texts { complete, incomplete, needed }
 import ./sales { sales }
 
 fn branches(names: [Text]) -> Field { category("branch", names) }
@@ -12,6 +13,8 @@ fn branches(names: [Text]) -> Field { category("branch", names) }
 fn days(last: Int) -> Field { number("day", 1, last) }
 
 fn by_branch() -> Query { rows_of("sales").group(["branch"], totals: ["total"]) }
+
+fn by_region(rows: Query) -> Query { rows.group(["region"], totals: ["total"]) }
 
 // Branch c has arrived, and then so has the delivery that was asked for.
 fn january(is_through_100: Bool = false) -> Ledger {
@@ -52,6 +55,46 @@ test "days that are declared later are asked for" {
 
   both = reloaded(earlier, [branches(["a", "b", "c", "d"]), days(59)]).assess(by_branch())
   expect needed(both) == ["sales: branch = d", "sales: branch != d and day from 32 to 59"]
+}
+
+test "a loaded statement works together with one that the ledger already has" {
+  var earlier = sales([branches(["a", "b", "c"]), days(31)])
+  earlier.record("all", "sales", [])
+
+  var ledger = sales([branches(["a", "b", "c", "d"]), days(31)])
+  ledger.record("d", "sales", [equals("branch", "d"), at_most("day", 20)])
+  ledger.load(earlier.save())
+  expect ledger.statements().map(each => each.id) == ["all", "d"]
+
+  report = ledger.assess(by_branch())
+  expect complete(report) == ["branch != d"]
+  expect needed(report) == ["sales: branch = d and day from 21 to 31"]
+
+  ledger.withdraw("all")
+  expect needed(ledger.assess(by_branch()))
+    == ["sales: branch = d and day from 21 to 31", "sales: branch != d"]
+}
+
+test "a statement gets one condition for each field, however often that has grown" {
+  var first = sales([category("zone", ["x", "y"]), number("day", 10, 31)])
+  first.record("all", "sales", [])
+  second = reloaded(first, [category("zone", ["x", "y", "z"]), number("day", 10, 59)])
+  third = reloaded(second, [category("zone", ["x", "y", "z", "w"]), days(90)])
+
+  expect third.statements().map(each => each.conditions)
+    == [[between("day", 10, 31), none_of("zone", ["w", "z"])]]
+  expect needed(third.assess(rows_of("sales")))
+    == ["sales: zone in (w, z)", "sales: zone in (x, y) and (day from 1 to 9 or day from 32 to 90)"]
+}
+
+test "an open category's other names stay covered, but only for the earlier days" {
+  var earlier = sales([open_category("branch"), days(31)])
+  earlier.record("rest", "sales", [none_of("branch", ["c"])])
+
+  report = reloaded(earlier, [open_category("branch"), days(59)]).assess(rows_of("sales"))
+  expect needed(report) == ["sales: branch = c", "sales: branch != c and day from 32 to 59"]
+  expect report.status_of([equals("branch", "z"), exactly("day", 31)]) == :complete
+  expect report.status_of([equals("branch", "z"), exactly("day", 32)]) == :incomplete
 }
 
 test "fields and values may be in another order, and there may be new tables" {
@@ -128,9 +171,7 @@ test "a loaded statement can be recorded or loaded again, but not with more rows
   expect ledger.statements() == listed
 }
 
-fn with_regions(names: [Text]) -> List<Field> {
-  [branches(names), category("region", ["north", "south"]), days(31)]
-}
+fn with_regions(names: [Text]) -> List<Field> { [branches(names), region(), days(31)] }
 
 fn regions(north: Condition, south: Condition) -> Ledger {
   var ledger = sales(with_regions(["a", "b", "c"]))
@@ -145,7 +186,7 @@ test "facts load as they were written" {
   ledger = reloaded(earlier, with_regions(["a", "b", "c", "d"]))
   expect ledger.facts() == earlier.facts()
 
-  report = ledger.assess(rows_of("sales").group(["region"], totals: ["total"]))
+  report = ledger.assess(by_region(rows_of("sales")))
   expect report.complete.is_empty() and needed(report) == ["sales: branch = d"]
 }
 
@@ -154,6 +195,64 @@ test "facts that contradict each other on a new branch are refused" {
   var ledger = sales(with_regions(["a", "b", "c", "d"]))
   expect ledger.load(earlier.save()) fails :contradicts_fact("n")
   expect ledger.statements().is_empty() and ledger.facts().is_empty()
+}
+
+test "a fact about all other branches gives a new one its region" {
+  var earlier = sales([branches(["a", "b", "c"]), region()])
+  earlier.record_fact("n", "sales", [none_of("branch", ["c"])], "region", :category("north"))
+  earlier.record_fact("s", "sales", [equals("branch", "c")], "region", :category("south"))
+  earlier.record("all", "sales", [])
+
+  ledger = reloaded(earlier, [branches(["a", "b", "c", "d"]), region()])
+  report = ledger.assess(by_region(rows_of("sales")))
+  expect complete(report) == ["region = south"] and incomplete(report) == ["region = north"]
+  expect needed(report) == ["sales: branch = d"]
+}
+
+// Its statement and its fact both clash with those that the next test loads.
+fn southern(names: [Text]) -> Ledger {
+  var ledger = sales([branches(names), region()])
+  ledger.record("z", "sales", [equals("branch", "a")])
+  ledger.record_fact("mine", "sales", [], "region", :category("south"))
+  ledger
+}
+
+test "a load checks the tables, then the statements and then the facts" {
+  var earlier = sales([branches(["a", "b", "c"]), region()])
+  earlier.record_fact("a", "sales", [equals("branch", "a")], "region", :category("north"))
+  earlier.record("z", "sales", [])
+
+  var fewer = southern(["a", "b"]), ledger = southern(["a", "b", "c"])
+  expect fewer.load(earlier.save()) fails :changed_table("sales")
+  expect ledger.load(earlier.save()) fails :id_in_use("z")
+
+  ledger.withdraw("z")
+  expect ledger.load(earlier.save()) fails :contradicts_fact("mine")
+  expect ledger.statements().is_empty() and ledger.facts().map(fact => fact.id) == ["mine"]
+}
+
+fn with_lookup_table(names: [Text]) -> Ledger {
+  var ledger = Ledger.new()
+  ledger.add_table("orders", [branches(names)])
+  ledger.add_table("branches", [branches(names), region()])
+  ledger
+}
+
+test "a new branch holds up every region, until a fact says which it's in" {
+  var earlier = with_lookup_table(["a", "b", "c"])
+  record_regions(edit earlier, "branches", prefix: "")
+  for table in ["orders", "branches"] { earlier.record(table, table, []) }
+
+  var ledger = with_lookup_table(["a", "b", "c", "d"])
+  ledger.load(earlier.save())
+  query = by_region(rows_of("orders").join(rows_of("branches"), on: ["branch"]))
+  before = ledger.assess(query)
+  expect before.complete.is_empty()
+  expect needed(before) == ["branches: branch = d", "orders: branch = d"]
+
+  ledger.record_fact("d", "branches", [equals("branch", "d")], "region", :category("south"))
+  after = ledger.assess(query)
+  expect complete(after) == ["region = north"] and after.needed == before.needed
 }
 
 test "what's saved doesn't repeat values for each statement, even after its table has grown" {

@@ -1,4 +1,7 @@
-import completeness { at_least, at_most, equals, exactly, none_of, one_of, rows_of }
+import completeness {
+  at_least, at_most, between, equals, exactly, none_of, number, one_of, rows_of,
+}
+import ./sales { sales }
 import ./shop { shop }
 
 test "a zero can be told from a branch that hasn't reported" {
@@ -24,4 +27,15 @@ test "values that no statement names can be asked about, and stay distinct" {
   expect report.status_of([jam, none_of("product", ["figs"])]) == :complete
   expect report.status_of([jam, none_of("product", ["jam"])]) == :outside
   expect report.status_of([one_of("product", ["jam", "tea"])]) == :incomplete
+}
+
+test "a report outlasts a withdrawal, and cuts short a range that's partly out of bounds" {
+  var ledger = sales([number("day", 1, 365)])
+  ledger.record("all", "sales", [])
+  report = ledger.assess(rows_of("sales"))
+  ledger.withdraw("all")
+
+  expect report.status_of([between("day", 360, 370)]) == :complete
+  expect report.status_of([between("day", 366, 370)]) fails :empty_range("day", _)
+  expect ledger.assess(rows_of("sales")).status_of([between("day", 360, 370)]) == :incomplete
 }
