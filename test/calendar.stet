@@ -1,7 +1,7 @@
 // A calendar has a row for each day, so it should be quick however many fields follow from the day.
 import completeness { Field, Ledger, Query, at_least, at_most, exactly, number, rows_of }
 import random
-import ./timing { assessed, numbered, record_files, texts }
+import ./timing { assessed, files, numbered, record_files, texts }
 
 const date_fields: List<Text> = ["year", "quarter", "month", "week", "weekday", "day of month"]
 
@@ -78,7 +78,7 @@ fn in_order(fields: [Field], days_with_facts: Size) {
   }
 
   ledger.add_table("sales", [numbered("branch", 200), number("day", 1, 1826)])
-  record_files(edit ledger, branches: 200, days: 1826, lost: 0.01)
+  record_files(edit ledger, files(branches: 200, days: 1826, lost: 0.01))
   monthly = rows_of("calendar").join(rows_of("sales"), on: ["day"]).group(["year", "month"])
   lost = texts(ledger.assess(rows_of("sales")).needed)
   check(assessed("joined to sales", ledger, monthly).needed[1..], lost)

@@ -3,12 +3,12 @@ import completeness {
   Field, Ledger, Query, Report, equals, none_of, number, open_category, rows_of,
 }
 import random
-import ./timing { assessed, numbered, record_files, texts }
+import ./timing { assessed, files, numbered, record_files, texts }
 
 fn sales(fields: [Field], days: Int, lost: F64) -> Ledger {
   var ledger = Ledger.new()
   ledger.add_table("sales", fields + [number("day", 1, days)])
-  record_files(edit ledger, branches: 3000, days, lost)
+  record_files(edit ledger, files(branches: 3000, days, lost))
   ledger
 }
 

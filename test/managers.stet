@@ -1,6 +1,6 @@
 // A field that facts set should cost about as little with many values as with few.
 import completeness { Field, Ledger, Query, equals, number, rows_of }
-import ./timing { assessed, numbered, record_files, texts }
+import ./timing { assessed, files, numbered, record_files, texts }
 
 const branches = 10_000
 
@@ -19,7 +19,7 @@ fn deliveries_with(managers: Int) -> List<Text> {
   (branch, manager) = (numbered("branch", branches), numbered("manager", managers))
   ledger.add_table("sales", [branch, manager, numbered("product", 4), number("day", 1, 30)])
   assign(edit ledger, "sales", "manager", managers)
-  record_files(edit ledger, branches, days: 30, lost: 0.1, products: 4)
+  record_files(edit ledger, files(branches, days: 30, lost: 0.1, products: 4))
   texts(assessed("{managers} managers", ledger, by_manager(rows_of("sales"))).needed)
 }
 
@@ -39,8 +39,8 @@ fn in_order(names: [Text], is_looked_up: Bool) {
   table = if is_looked_up { "staff" } else { "sales" }
   assign(edit ledger, table, "manager", branches)
   assign(edit ledger, table, "deputy", branches, step: 7)
-  record_files(edit plain, branches, days: 30, lost: 0.1)
-  record_files(edit ledger, branches, days: 30, lost: 0.1)
+  record_files(edit plain, files(branches, days: 30, lost: 0.1))
+  record_files(edit ledger, files(branches, days: 30, lost: 0.1))
 
   lost = texts(plain.assess(rows_of("sales")).needed)
   for query in [rows, by_manager(rows), rows.group(["manager", "deputy", "day"], ["total"])] {

@@ -1,6 +1,6 @@
 // Saves a million statements, and loads them after their table has gained many products.
 import completeness { Ledger, equals, number, rows_of }
-import ./timing { assessed, numbered, record_files, timed }
+import ./timing { assessed, files, numbered, record_files, timed }
 
 fn sales(products: Int) -> Ledger {
   var ledger = Ledger.new()
@@ -11,7 +11,7 @@ fn sales(products: Int) -> Ledger {
 
 fn main() {
   var ledger = sales(products: 10_000)
-  record_files(edit ledger, branches: 3000, days: 365, lost: 0.0)
+  record_files(edit ledger, files(branches: 3000, days: 365))
   first = timed("saving", () => ledger.save())
 
   ledger = sales(products: 20_000)

@@ -27,25 +27,35 @@ pub fn numbered(name: Str, count: Int, step: Int = 1) -> Field {
   category(name, List.filled_by(count, at => "{at * step}"))
 }
 
-// Records a statement about sales for each branch and day, but leaves out a share of them at
-// random. With `products`, there's one for each of those too.
-pub fn record_files(
-  edit ledger: Ledger,
-  branches: Int,
-  days: Int,
-  lost: F64,
-  products: Int? = none,
-) {
-  var rng = random.new(1)
-  for branch in 0..branches {
-    for product in 0..(products else 1) {
-      for day in 1..=days {
-        if rng.chance(lost) { continue }
+// One branch's sales for a day, or just those of one product.
+pub data File { branch: Int, product: Int?, day: Int }
 
-        var conditions: List<Condition> = [equals("branch", "{branch}"), exactly("day", day)]
-        if products is not none { conditions.push(equals("product", "{product}")) }
-        ledger.record("{branch}/{product}/{day}", "sales", conditions)
+// Returns a file for each branch and day, but loses a share of them at random. With `products`,
+// there's one for each of those too.
+pub fn files(branches: Int, days: Int, lost: F64 = 0.0, products: Int? = none) -> List<File> {
+  var arrived = List<File>(), rng = random.new(1)
+  for branch in 0..branches {
+    for at in 0..(products else 1) {
+      product: Int? = if products is none { none } else { at }
+      for day in 1..=days {
+        if not rng.chance(lost) { arrived.push(File { branch, product, day }) }
       }
     }
+  }
+
+  arrived
+}
+
+// Returns every branch's file for the first day, then those for the second, and so on.
+pub fn daily_files(branches: Int, days: Int) -> List<File> {
+  files(branches, days).sorted_by(file => file.day)
+}
+
+// Records a statement about sales for each file.
+pub fn record_files(edit ledger: Ledger, arrived: [File]) {
+  for file in arrived {
+    var conditions: List<Condition> = [equals("branch", "{file.branch}"), exactly("day", file.day)]
+    if file.product is some(product) { conditions.push(equals("product", "{product}")) }
+    ledger.record("{file.branch}/{file.product else 0}/{file.day}", "sales", conditions)
   }
 }
