@@ -10,8 +10,8 @@ import ./region {
 }
 import ./shortening
 
-part codebook, conditions, facts, fields, meaning, overlap, planner, problem, query, report
-part saving, slices
+part codebook, combined_fields, conditions, facts, fields, meaning, overlap, planner, problem, query
+part report, saving, slices
 part proofs/facts, proofs/planner, proofs/report, proofs/saving, proofs/slices
 
 // Says that every row of `table` that meets all the conditions has arrived. With no conditions, it

@@ -40,44 +40,6 @@ fn Domain.is_empty(self) -> Bool {
   }
 }
 
-// Lets the field have the other one's values too.
-fn Field.widen(edit self, other: Field) fails Problem {
-  claim @name == old @name and succeeds == (old @domain).is_like(other.domain)
-  claim if succeeds { @domain.is_union_of(old @domain, other.domain) }
-
-  if edit @domain is :listed(values) and other.domain is :listed(more) {
-    return values.add_all(more)
-  }
-
-  @domain = match (@domain, other.domain) {
-    (:listed(_) | :any_text, :listed(_) | :any_text) => :any_text
-    (:numbers(a), :numbers(b)) =>
-      :numbers(Interval { low: min(a.low, b.low), high: max(a.high, b.high) })
-    else => fail :wrong_kind(@name)
-  }
-}
-
-// Returns the field that a join has for two that it makes equal. It knows the values of both, so
-// that one which only one side has isn't taken for a typing mistake. An open category defers to a
-// listed one, or reports would have to spell out the whole list.
-fn Field.joined_to(self, other: Field) -> Field fails Problem {
-  proved require @name == other.name
-  claim succeeds == @domain.is_like(other.domain)
-  claim if succeeds {
-    result.name == @name and result.domain.is_join_of(@domain, other.domain)
-  }
-
-  match (@domain, other.domain) {
-    (:listed(_), :any_text) => self
-    (:any_text, :listed(_)) => other
-    else => {
-      var field = copy self
-      field.widen(other)
-      field
-    }
-  }
-}
-
 // Regions are cut by their earlier fields first. This order gives "these branches, from this day
 // on", which is usually far shorter than a list of branches for each day.
 fn categories_first(fields: [Field]) -> List<Field> {
@@ -120,27 +82,4 @@ spec fn Domain.has_values(self) -> Bool {
 
 spec fn has_field(fields: [Field], name: Text) -> Bool {
   any field in fields { field.name == name }
-}
-
-// Whether both are categories, or both are numbers.
-spec fn Domain.is_like(self, other: Domain) -> Bool {
-  (self is :numbers(_)) == (other is :numbers(_))
-}
-
-spec fn Domain.is_union_of(self, a: Domain, b: Domain) -> Bool {
-  match (a, b) {
-    (:listed(x), :listed(y)) => self is :listed(both)
-      and every value: Text { both.has(value) == (x.has(value) or y.has(value)) }
-    (:numbers(x), :numbers(y)) =>
-      self is :numbers(both) and both.low == min(x.low, y.low) and both.high == max(x.high, y.high)
-    else => a.is_like(b) and self is :any_text
-  }
-}
-
-spec fn Domain.is_join_of(self, a: Domain, b: Domain) -> Bool {
-  match (a, b) {
-    (:listed(_), :any_text) => identical(self, a)
-    (:any_text, :listed(_)) => identical(self, b)
-    else => @is_union_of(a, b)
-  }
 }

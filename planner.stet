@@ -234,7 +234,7 @@ fn plan_union(take first: Planned, take others: List<Planned>) -> Planned fails 
   claim if succeeds { result.is_union_of([old first] + old others) }
 
   spec all = [first] + others
-  fields = united_fields(first.fields, others)
+  fields = united_fields(first.fields, others.map(other => other.fields[..]))
   prove every each in all { takes_in(fields, each.fields) }
 
   var inputs: List<Input> = [first.into_input(fields)]
@@ -267,43 +267,6 @@ fn carried_from_all(inputs: [Input], width: Size) -> Region {
   inputs.flat_map(input => input.carried(input.plan.possible, width))
 }
 
-fn united_fields(first: [Field], others: [Planned]) -> List<Field> fails Problem {
-  proved require are_distinct(first)
-  claim if succeeds {
-    are_distinct(result)
-      and takes_in(result, first)
-      and every other in others { takes_in(result, other.fields) }
-  }
-
-  var fields = copy first
-  for other in others { widen_all(edit fields, other.fields) }
-  fields
-}
-
-// Lets the fields of a union have the values of one more of its inputs.
-fn widen_all(edit fields: List<Field>, others: [Field]) fails Problem {
-  proved require are_distinct(fields) and are_distinct(others)
-  claim succeeds
-    == ((every other in others { has_field(old fields, other.name) })
-      and every field in old fields {
-        any other in others {
-          other.name == field.name and field.domain.is_like(other.domain)
-        }
-      })
-
-  claim if succeeds {
-    fields.size == (old fields).size
-      and every at, field in fields { field.is_widened((old fields)[at], others) }
-  }
-
-  claim if succeeds {
-    are_distinct(fields) and takes_in(fields, old fields) and takes_in(fields, others)
-  }
-
-  for other in others { _ = field_named(fields, other.name) }
-  for edit field in fields { field.widen(field_named(others, field.name)) }
-}
-
 fn plan_join(take left: Planned, take right: Planned, on: [Text]) -> Planned fails Problem {
   claim if succeeds { result.is_join_of(old left, old right) }
 
@@ -320,37 +283,6 @@ fn plan_join(take left: Planned, take right: Planned, on: [Text]) -> Planned fai
   )
 
   Planned(fields, possible, :inputs([a, b]))
-}
-
-// A name that both sides have is refused unless it's joined on. Treating the two fields as one
-// would overlook the pairs of rows in which they differ.
-fn joined_fields(left: [Field], right: [Field], on: [Text]) -> List<Field> fails Problem {
-  proved require are_distinct(left) and are_distinct(right)
-
-  // The sides share just the keys, and each key is of one kind.
-  claim succeeds
-    == ((every key in on { has_field(left, key) and has_field(right, key) }) and every a in left {
-      every b in right {
-        if a.name == b.name { on.has(a.name) and a.domain.is_like(b.domain) }
-      }
-    })
-
-  claim if succeeds {
-    are_distinct(result) and every field in result { field.is_joined(left, right) }
-  }
-
-  claim if succeeds {
-    every field in left + right { has_field(result, field.name) }
-  }
-
-  keys = on.map(key => field_named(left, key).joined_to(field_named(right, key)))
-  var fields = left.map(field => copy (keys.first_where(key => key.name == field.name) else field))
-  fields.append(right.filter(field => not on.has(field.name)))
-  check_distinct(fields)
-  prove every at, field in left { fields[at].name == field.name }
-  prove every field in left { has_field(fields, field.name) }
-  prove every field in right { has_field(fields, field.name) }
-  categories_first(fields)
 }
 
 // Carries each field over to the one of `result_fields` that has its name, if there is one.
@@ -488,29 +420,4 @@ fn Codebook.limited(
   if limits.is_empty() { return blocks }
 
   region.cropped(region.compacted(blocks, fields.size), @block(limits, fields))
-}
-
-// The claims above are written in these terms, and those of proofs/planner.stet.
-
-spec fn Field.is_widened(self, before: Field, others: [Field]) -> Bool {
-  @name == before.name and any other in others {
-    other.name == @name and @domain.is_union_of(before.domain, other.domain)
-  }
-}
-
-// Whether this is a field of just one side, or joins those of both.
-spec fn Field.is_joined(self, left: [Field], right: [Field]) -> Bool {
-  if not has_field(right, @name) {
-    return any a in left { identical(a, self) }
-  }
-
-  if not has_field(left, @name) {
-    return any b in right { identical(b, self) }
-  }
-
-  any a in left {
-    any b in right {
-      a.name == @name and b.name == @name and @domain.is_join_of(a.domain, b.domain)
-    }
-  }
 }

@@ -144,14 +144,6 @@ spec fn Row.shares(self, other: Row, fields: [Field], kept: [Field]) -> Bool {
   }
 }
 
-// Whether `fields` have the same names as the `others`, and allow all the rows that those do.
-spec fn takes_in(fields: [Field], others: [Field]) -> Bool {
-  (every name: Text { has_field(fields, name) == has_field(others, name) })
-    and every row: Row, words: List<Text> {
-      if row.fits(others, words) { row.fits(fields, words) }
-    }
-}
-
 // Whatever a block holds stands for some row.
 proof fn names_for(values: List<Int>, fields: [Field]) {
   require are_distinct(fields) and values.size == fields.size
