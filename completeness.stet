@@ -10,9 +10,9 @@ import ./region {
 }
 import ./shortening
 
-part codebook, combined_fields, conditions, facts, fields, meaning, overlap, planner, problem, query
-part report, saving, slices
-part proofs/facts, proofs/planner, proofs/report, proofs/saving, proofs/slices
+part codebook, combined_fields, conditions, facts, fields, meaning, overlap, planner
+part possible_rows, problem, query, report, saving, slices
+part proofs/facts, proofs/planner, proofs/possible_rows, proofs/report, proofs/saving, proofs/slices
 
 // Says that every row of `table` that meets all the conditions has arrived. With no conditions, it
 // covers the whole table.

@@ -251,31 +251,3 @@ proof fn united_by_name(inputs: [Input], all: [Planned], fields: [Field]) {
 spec fn Ledger.has_limits_for(self, table: Text, position: Size?) -> Bool {
   can_state(@tables, table, limits_at(@limits, position))
 }
-
-// Whether the facts are all about one of the fields, and no two contradict each other.
-spec fn are_in_accord(facts: [Fact], fields: [Field]) -> Bool {
-  are_distinct(fields) and every a in facts {
-    a.suits_fields(fields) and every b in facts {
-      a.field == b.field
-        and (a.value == b.value
-          or any field in fields { not has_value_for(field, a.conditions + b.conditions) })
-    }
-  }
-}
-
-proof fn one_value_is_enough(facts: [Fact], fields: [Field]) {
-  require are_in_accord(facts, fields)
-  claim every row: Row, words: List<Text> {
-    every a in facts {
-      every b in facts {
-        if row.fits(fields, words)
-            and row.meets(a.conditions, words)
-            and row.meets(b.conditions, words) {
-          row.obeys(a, words) == row.obeys(b, words)
-        }
-      }
-    }
-  } by {
-    met_by_a_row(row, a.conditions, b.conditions, fields, words)
-  }
-}

@@ -2,28 +2,6 @@
 
 part of completeness
 
-// Whether these are just the standing facts about the table.
-spec fn Ledger.lists_facts(self, table: Text, facts: [Fact]) -> Bool {
-  (every fact in facts {
-    fact.table == table and any _, each in @standing_facts { each == fact }
-  })
-    and every _, fact in @standing_facts {
-      if fact.table == table { facts.has(fact) }
-    }
-}
-
-// Whether facts set the field, but none of them is about this row.
-spec fn Ledger.leaves_open(self, table: Text, field: Text, row: Row, words: [Text]) -> Bool {
-  @sets(table, field) and every _, fact in @standing_facts {
-    if fact.table == table and fact.field == field { not row.meets(fact.conditions, words) }
-  }
-}
-
-spec fn Ledger.is_unsettled(self, table: Text, row: Row, words: [Text]) -> Bool {
-  @can_have(table, row, words)
-    and any field in @tables[table] { @leaves_open(table, field.name, row, words) }
-}
-
 // Whether the blocks all have rows, don't overlap, and have only rows that can exist.
 spec fn Ledger.can_have_all(self, table: Text, blocks: [Block], names: [Text]) -> Bool {
   fields = @tables.get(table) else return blocks.size == 0
