@@ -75,7 +75,7 @@ fn Planner.plan_table(edit self, table: Str) -> Planned fails Problem {
   claim if succeeds { @has_planned(result, :table(table)) }
 
   fields = @ledger.fields_of(table)
-  possible = @codebook.possible_rows(@ledger, table, @ledger.facts_on(table))
+  possible = @codebook.possible_rows(@ledger, table, @ledger.facts_by_field(table))
   Planned(fields, possible, :table(table))
 }
 

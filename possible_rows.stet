@@ -2,15 +2,19 @@
 
 part of completeness
 
-fn Ledger.facts_on(self, table: Text) -> List<Fact> {
+// The facts about one table, under the name of the field that they set.
+type FactsByField = Map<Text, List<Fact>>
+
+fn Ledger.facts_by_field(self, table: Text) -> FactsByField {
   claim @lists_facts(table, result)
 
-  @standing_facts.filter_map((_, fact) => if fact.table == table { fact } else { none })
+  facts = @standing_facts.filter_map((_, fact) => if fact.table == table { fact } else { none })
+  facts.group_by(fact => fact.field)
 }
 
 // Returns the rows of a table that break none of its facts. It takes one field at a time. Otherwise
 // a calendar would try each year, month, week and weekday together, only to find no day for most.
-fn Codebook.possible_rows(edit self, ledger: Ledger, table: Text, facts: [Fact]) -> Region {
+fn Codebook.possible_rows(edit self, ledger: Ledger, table: Text, facts: FactsByField) -> Region {
   proved require ledger.tables.has(table) and ledger.lists_facts(table, facts)
   claim extends(@names, old @names)
   claim have_width(result, ledger.tables[table].size) and none_is_empty(result)
@@ -23,42 +27,33 @@ fn Codebook.possible_rows(edit self, ledger: Ledger, table: Text, facts: [Fact])
   fields = ledger.tables[table]
   whole = @whole_block(fields)
   var rows: Region = [whole]
-  groups = ledger.by_field(facts)
-  for at, setting in groups {
+  names = ledger.in_order_of_dependence(facts)
+  for at, name in names {
     invariant extends(@names, old @names) and have_width(rows, fields.size) and none_is_empty(rows)
     invariant every words: List<Text>, row: Row {
       if extends(words, @names) {
         has(rows, row.values(fields))
-          == (row.fits(fields, words) and every group in groups[..at] {
-            every fact in group { row.obeys(fact, words) }
+          == (row.fits(fields, words) and every done in names[..at] {
+            every fact in facts[done] { row.obeys(fact, words) }
           })
       }
     }
 
-    rows = region.intersection(rows, @obeying(setting, whole, fields))
+    rows = region.intersection(rows, @obeying(facts[name], whole, fields))
   }
 
   rows
 }
 
-// Groups facts by the field that they set, and puts a group after those that its first fact depends
-// on. Any order gives the same rows, but two fields' values multiply until what links them is
-// taken.
-fn Ledger.by_field(self, facts: [Fact]) -> List<List<Fact>> {
-  claim every fact: Fact {
-    facts.has(fact) == any group in result { group.has(fact) }
-  }
+// Returns the fields that the facts set, each after those that its first fact depends on. Any order
+// gives the same rows, but two fields' values multiply until what links them is taken.
+fn Ledger.in_order_of_dependence(self, facts: FactsByField) -> List<Text> {
+  claim every name: Text { result.has(name) == facts.has(name) }
 
-  claim every group in result {
-    every a in group {
-      every b in group { a.field == b.field }
-    }
-  }
-
-  var groups = facts.group_by(fact => fact.field).values()
-  depths = Map.of(groups, group => (group[0].field, @fields_behind(group[0]).size))
-  groups.sort_by_int(group => depths[group[0].field])
-  groups
+  var names = facts.keys()
+  depths = Map.of(names, name => (name, @fields_behind(facts[name][0]).size))
+  names.sort_by_int(name => depths[name])
+  names
 }
 
 // Returns the rows of `whole` that break none of the facts about one field, and perhaps some that
@@ -100,7 +95,7 @@ fn Codebook.left_open(edit self, facts: [Fact], whole: Block, fields: [Field]) -
 
 // Returns the rows that can exist, and that meet none of the facts that set some field. There
 // usually are none, so this is far quicker than comparing slices with all the table's other rows.
-fn Codebook.unsettled(edit self, ledger: Ledger, table: Text, facts: [Fact]) -> Region {
+fn Codebook.unsettled(edit self, ledger: Ledger, table: Text, facts: FactsByField) -> Region {
   proved require ledger.tables.has(table) and ledger.lists_facts(table, facts)
   claim extends(@names, old @names) and have_width(result, ledger.tables[table].size)
   claim every words: List<Text>, row: Row {
@@ -124,8 +119,7 @@ fn Codebook.unsettled(edit self, ledger: Ledger, table: Text, facts: [Fact]) -> 
       }
     }
 
-    setting = facts.filter(fact => fact.field == field.name)
-    if not setting.is_empty() { rows.append(@left_open(setting, whole, fields)) }
+    if facts.get(field.name) is some(setting) { rows.append(@left_open(setting, whole, fields)) }
   }
 
   if rows.is_empty() { return [] }
@@ -134,12 +128,10 @@ fn Codebook.unsettled(edit self, ledger: Ledger, table: Text, facts: [Fact]) -> 
 }
 
 // Returns the positions of the fields that the facts set.
-fn set_positions(facts: [Fact], fields: [Field]) -> List<Size> {
+fn set_positions(facts: FactsByField, fields: [Field]) -> List<Size> {
   claim every at in result { at < fields.size }
-  claim every at, field in fields {
-    result.has(at) == any fact in facts { fact.field == field.name }
-  }
+  claim every at, field in fields { result.has(at) == facts.has(field.name) }
 
   positions = List<Size>.filled_by(fields.size, at => at)
-  positions.filter(at => facts.any(fact => fact.field == fields[at].name))
+  positions.filter(at => facts.has(fields[at].name))
 }

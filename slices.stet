@@ -22,7 +22,7 @@ fn Codebook.slices(edit self, ledger: Ledger, table: Text, take missing: Region)
   proved require ledger.can_have_all(table, missing, @names)
   claim extends(@names, old @names) and ledger.are_slices_for(table, result, old missing, @names)
 
-  facts = ledger.facts_on(table)
+  facts = ledger.facts_by_field(table)
   if facts.is_empty() {
     proof slices_without_facts(ledger, table, missing, @names)
     return missing

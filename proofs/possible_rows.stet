@@ -2,13 +2,17 @@
 
 part of completeness
 
-// Whether these are just the standing facts about the table.
-spec fn Ledger.lists_facts(self, table: Text, facts: [Fact]) -> Bool {
-  (every fact in facts {
-    fact.table == table and any _, each in @standing_facts { each == fact }
+// Whether these are just the standing facts about the table, each under the field that it sets.
+spec fn Ledger.lists_facts(self, table: Text, facts: FactsByField) -> Bool {
+  (every field, setting in facts {
+    setting.size > 0 and every fact in setting {
+      fact.table == table
+        and fact.field == field
+        and any _, each in @standing_facts { each == fact }
+    }
   })
     and every _, fact in @standing_facts {
-      if fact.table == table { facts.has(fact) }
+      if fact.table == table { facts.get(fact.field) is some(setting) and setting.has(fact) }
     }
 }
 
