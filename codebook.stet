@@ -9,6 +9,20 @@ type Codebook { codes: Map<Text, Int> = Map(), names: List<Text> = [] }
   claim every code, name in @names { @codes.get(name) == code }
   claim every name, code in @codes { @names.get(code) == name }
 
+// Starts with codes for all the listed values of these tables.
+fn Codebook.for_tables(ledger: Ledger, tables: Set<Text>) -> Codebook {
+  var lists = List<read Set<Text>>()
+  for table in tables {
+    // Planning refuses an unknown table, when it gets there.
+    fields = ledger.tables.get(table) else continue
+    for field in fields {
+      if field.domain is :listed(names) { lists.push(names) }
+    }
+  }
+
+  Codebook.listing(lists)
+}
+
 // Starts with the values of these listed categories. Those that are in the same lists get
 // neighboring codes, so that a list takes few ranges even if others have some of its names.
 fn Codebook.listing(take lists: List<read Set<Text>>) -> Codebook {

@@ -10,8 +10,8 @@ import ./region {
 }
 import ./shortening
 
-part codebook, combined_fields, conditions, facts, fields, meaning, overlap, planner
-part possible_rows, problem, query, report, saving, slices
+part codebook, combined_fields, conditions, covered_rows, facts, fields, meaning, overlap
+part planner, possible_rows, problem, query, report, saving, slices
 part proofs/facts, proofs/planner, proofs/possible_rows, proofs/report, proofs/saving, proofs/slices
 
 // Says that every row of `table` that meets all the conditions has arrived. With no conditions, it

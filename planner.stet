@@ -2,27 +2,7 @@
 
 part of completeness
 
-type Planner { ledger: read Ledger, codebook: Codebook, tables: Set<Text> }
-
-// Starts with the tables that a query reads, and with codes for all their listed values.
-fn Planner.new(ledger: Ledger, step: Step) -> Planner {
-  from ledger
-  claim identical(result.ledger, ledger) and every table: Text {
-    if step.reads(table) { result.tables.has(table) }
-  }
-
-  var tables = Set<Text>(), lists = List<read Set<Text>>()
-  step.add_tables(edit tables)
-  for table in tables {
-    // Planning refuses an unknown table, when it gets there.
-    fields = ledger.tables.get(table) else continue
-    for field in fields {
-      if field.domain is :listed(names) { lists.push(names) }
-    }
-  }
-
-  Planner { ledger, codebook: Codebook.listing(lists), tables }
-}
+type Planner { ledger: read Ledger, codebook: Codebook }
 
 type Planned { fields: List<Field>, plan: Plan }
   claim are_distinct(@fields) and @plan.width == @fields.size and @plan.is_well_formed()
@@ -200,134 +180,4 @@ fn Planned.into_input(take self, result_fields: [Field]) -> Input {
   claim carries(result, old self, result_fields) and result.fits_into(result_fields.size)
 
   Input { positions: @fields.map(field => position_of(result_fields, field.name)), plan: @plan }
-}
-
-// Returns the rows that statements cover, for each of the query's tables.
-fn Planner.covered(edit self) -> Map<Text, Region> {
-  claim @follows(old self)
-  claim every words: List<Text>, table: Text, source: Row {
-    if extends(words, @codebook.names)
-        and (old @tables).has(table)
-        and @ledger.tables.get(table) is some(fields) {
-      lists(result, table, source.values(fields)) == @ledger.covers(table, source, words)
-    }
-  }
-
-  var covered = Map<Text, Region>()
-  for table in @tables { covered[table] = [] }
-
-  var batches = @blocks_by_limits()
-  spec all = batches
-  spec names = @codebook.names
-  for key, edit blocks in batches {
-    invariant @follows(old self)
-      and extends(@codebook.names, names)
-      and every table: Text { covered.has(table) == @tables.has(table) }
-    invariant every words: List<Text>, table: Text, source: Row {
-      if extends(words, @codebook.names)
-          and @tables.has(table)
-          and @ledger.tables.get(table) is some(fields) {
-        lists(covered, table, source.values(fields)) == any done, rows in all {
-          not _rest.has(done)
-            and done.0 == table
-            and has(rows, source.values(fields))
-            and source.meets(limits_at(@ledger.limits, done.1), words)
-        }
-      }
-    }
-
-    (table, position) = key
-    limits = limits_in(@ledger.limits, position)
-    covered[table].append(
-      @codebook.limited(replace(edit blocks, []), limits, @ledger.tables[table])
-    )
-  }
-
-  // Each statement is in the batch for its table and limits.
-  prove every words: List<Text>, table: Text, source: Row {
-    if extends(words, names) and @tables.has(table) and @ledger.tables.get(table) is some(fields) {
-      @ledger.covers(table, source, words) == any key, rows in all {
-        key.0 == table
-          and has(rows, source.values(fields))
-          and source.meets(limits_at(@ledger.limits, key.1), words)
-      }
-    }
-  }
-
-  // Facts cut a table along fields that its statements may not mention, and each piece would have
-  // to go through all of those statements.
-  if not @ledger.standing_facts.is_empty() {
-    for table, edit blocks in covered {
-      blocks = region.compacted(replace(edit blocks, []), @ledger.tables[table].size)
-    }
-  }
-
-  covered
-}
-
-// Returns the rows that meet statements' own conditions, for each table and position of limits.
-fn Planner.blocks_by_limits(edit self) -> Map<(Text, Size?), Region> {
-  claim @follows(old self)
-  claim every key, _ in result { @tables.has(key.0) and @ledger.has_limits_for(key.0, key.1) }
-
-  claim every words: List<Text>, table: Text, position: Size?, source: Row {
-    if extends(words, @codebook.names)
-        and @tables.has(table)
-        and @ledger.tables.get(table) is some(fields) {
-      (result.get((table, position)) is some(blocks) and has(blocks, source.values(fields)))
-        == any _, statement in @ledger.standing {
-          statement.table == table
-            and statement.limits_at == position
-            and source.meets(statement.conditions, words)
-        }
-    }
-  }
-
-  var batches = Map<(Text, Size?), Region>()
-  for _, statement in @ledger.standing {
-    invariant @follows(old self)
-      and every key, _ in batches { @tables.has(key.0) and @ledger.has_limits_for(key.0, key.1) }
-
-    invariant every words: List<Text>, table: Text, position: Size?, source: Row {
-      if extends(words, @codebook.names)
-          and @tables.has(table)
-          and @ledger.tables.get(table) is some(fields) {
-        (batches.get((table, position)) is some(blocks) and has(blocks, source.values(fields)))
-          == any id, earlier in @ledger.standing {
-            not _rest.has(id)
-              and earlier.table == table
-              and earlier.limits_at == position
-              and source.meets(earlier.conditions, words)
-          }
-      }
-    }
-
-    if not @tables.has(statement.table) { continue }
-
-    block = @codebook.block(statement.conditions, @ledger.tables[statement.table])
-    batches.get_or_insert((statement.table, statement.limits_at), []).push(block)
-  }
-
-  batches
-}
-
-// Returns the rows that also meet the limits. Those can be long, so blocks are joined first.
-fn Codebook.limited(
-  edit self,
-  take blocks: Region,
-  limits: [Condition],
-  fields: [Field],
-) -> Region {
-  proved require can_ask(limits, fields)
-  claim extends(@names, old @names)
-  claim every words: List<Text>, row: Row {
-    if extends(words, @names) {
-      has(result, row.values(fields))
-        == (has(old blocks, row.values(fields)) and row.meets(limits, words))
-    }
-  }
-
-  if limits.is_empty() { return blocks }
-
-  region.cropped(region.compacted(blocks, fields.size), @block(limits, fields))
 }

@@ -123,11 +123,14 @@ pub fn Ledger.assess(self, query: Query) -> Report fails Problem {
     }
   }
 
-  var planner = Planner(self, query.step)
+  var tables = Set<Text>()
+  query.step.add_tables(edit tables)
+  var planner = Planner { ledger: self, codebook: Codebook.for_tables(self, tables) }
   planned = planner.plan(query.step)
-  covered = planner.covered()
-  outcome = flow.outcome(planned.plan, covered)
+
   var codebook = take planner.codebook
+  covered = @prepared_for_cutting(codebook.covered_rows(self, tables))
+  outcome = flow.outcome(planned.plan, covered)
   proof in_query_terms(
     Assessment { ledger: self, step: query.step, planned, covered, outcome },
     codebook.names,

@@ -2,11 +2,9 @@
 
 part of completeness
 
-// Whether this planner has kept the codes and the tables of an earlier one.
+// Whether this planner has kept the ledger and the codes of an earlier one.
 spec fn Planner.follows(self, earlier: Planner) -> Bool {
-  identical(@ledger, earlier.ledger)
-    and extends(@codebook.names, earlier.codebook.names)
-    and identical(@tables, earlier.tables)
+  identical(@ledger, earlier.ledger) and extends(@codebook.names, earlier.codebook.names)
 }
 
 spec fn Planner.has_planned(self, planned: Planned, step: Step) -> Bool {
