@@ -10,9 +10,10 @@ import ./region {
 }
 import ./shortening
 
-part codebook, combined_fields, conditions, covered_rows, facts, fields, meaning, overlap
-part planner, possible_rows, problem, query, report, saving, slices
-part proofs/facts, proofs/planner, proofs/possible_rows, proofs/report, proofs/saving, proofs/slices
+part codebook, combined_fields, conditions, covered_rows, facts, fields, limits, meaning
+part overlap, planner, possible_rows, problem, query, report, saving, slices
+part proofs/covered_rows, proofs/facts, proofs/planner, proofs/possible_rows, proofs/report
+part proofs/saving, proofs/slices
 
 // Says that every row of `table` that meets all the conditions has arrived. With no conditions, it
 // covers the whole table.
@@ -21,19 +22,15 @@ pub data Statement is Json { id: Text, table: Text, conditions: List<Condition> 
 type Tables = Map<Text, List<Field>>
 type Facts = Map<Text, Fact>
 
-// Each list keeps some loaded statements from covering the values that were declared after them.
-// They're shared, since a million statements may all have to leave out a thousand new products.
-type Limits = List<List<Condition>>
-
-// A statement as the ledger keeps it. Its rows also have to meet the limits at `limits_at`.
-data Standing { table: Text, conditions: List<Condition>, limits_at: Size? }
+// A statement as the ledger keeps it. It covers the rows in its scope that meet its conditions.
+data Standing { scope: Scope, conditions: List<Condition> }
 
 // The tables, and the statements and facts that stand. It keeps no conclusions, so none can outlive
 // a withdrawal.
 pub type Ledger {
   tables: Tables,
   standing: Map<Text, Standing>,
-  limits: Limits,
+  limits: SharedLimits,
   standing_facts: Facts,
 }
   claim every _, fields in @tables { can_declare(fields) }
@@ -49,7 +46,7 @@ pub type Ledger {
 pub fn Ledger.new() -> Ledger {
   claim result.tables.is_empty() and result.standing.is_empty() and result.standing_facts.is_empty()
 
-  Ledger { tables: Map(), standing: Map(), limits: [], standing_facts: Map() }
+  Ledger { tables: Map(), standing: Map(), limits: SharedLimits {}, standing_facts: Map() }
 }
 
 // Declares a table. It needs only the fields that statements and queries will mention.
@@ -83,12 +80,12 @@ pub fn Ledger.record(edit self, id: Str, table: Str, conditions: [Condition]) fa
     == (can_state(@tables, table, conditions)
       and not (old @standing_facts).has(id)
       and if (old @standing).get(id) is some(earlier) {
-        earlier.table == table and earlier.in_full(@limits) == conditions
+        earlier.scope.table == table and earlier.in_full(@limits) == conditions
       })
 
   claim if succeeds {
     @standing.get(id) is some(found)
-      and found.table == table
+      and found.scope.table == table
       and found.in_full(@limits) == conditions
   } else {
     identical(self, old self)
@@ -96,17 +93,16 @@ pub fn Ledger.record(edit self, id: Str, table: Str, conditions: [Condition]) fa
 
   claim @differs_only_at(id, old self) and identical(@standing_facts, old @standing_facts)
 
-  @add_statement(id, Standing { table, conditions, limits_at: none })
+  @add_statement(id, Standing { scope: Scope.unlimited(table), conditions })
 }
 
 fn Ledger.add_statement(edit self, id: Str, take statement: Standing) fails Problem {
   spec given = old statement
-  proved require if statement.limits_at is some(at) {
-    at < @limits.size and can_state(@tables, statement.table, @limits[at])
-  }
+  proved require statement.scope == Scope.unlimited(statement.scope.table)
+    or statement.scope.suits(@tables, @limits)
 
   claim succeeds
-    == (can_state(@tables, given.table, given.conditions)
+    == (can_state(@tables, given.scope.table, given.conditions)
       and not (old @standing_facts).has(id)
       and if (old @standing).get(id) is some(earlier) { earlier.is_same_as(given, @limits) })
   claim if succeeds {
@@ -117,7 +113,7 @@ fn Ledger.add_statement(edit self, id: Str, take statement: Standing) fails Prob
 
   claim @differs_only_at(id, old self) and identical(@standing_facts, old @standing_facts)
 
-  check_conditions(statement.conditions, @fields_of(statement.table))
+  check_conditions(statement.conditions, @fields_of(statement.scope.table))
 
   if @standing_facts.has(id) { fail :id_in_use_by_fact(id) }
   if @standing.get(id) is some(earlier) {
@@ -146,7 +142,7 @@ pub fn Ledger.statements(self) -> List<Statement> {
     and result.is_sorted_by(statement => statement.id)
   claim every statement in result {
     @standing.get(statement.id) is some(found)
-      and found.table == statement.table
+      and found.scope.table == statement.table
       and found.in_full(@limits) == statement.conditions
   }
 
@@ -155,14 +151,8 @@ pub fn Ledger.statements(self) -> List<Statement> {
   statements
 }
 
-fn Standing.listed(self, id: Str, limits: Limits) -> Statement {
-  Statement { id, table: @table, conditions: @conditions + limits_in(limits, @limits_at) }
-}
-
-fn limits_in(limits: Limits, position: Size?) -> List<Condition> {
-  claim result == limits_at(limits, position)
-
-  if position is some(at) { limits[at] } else { [] }
+fn Standing.listed(self, id: Str, limits: SharedLimits) -> Statement {
+  Statement { id, table: @scope.table, conditions: @conditions + limits.get(@scope) }
 }
 
 fn Ledger.fields_of(self, table: Str) -> [Field] fails Problem {
@@ -179,21 +169,16 @@ spec fn Ledger.differs_only_at(self, id: Str, other: Ledger) -> Bool {
 }
 
 // The statement's own conditions, and then its limits.
-spec fn Standing.in_full(self, limits: [List<Condition>]) -> [Condition] {
-  @conditions + limits_at(limits, @limits_at)
+spec fn Standing.in_full(self, limits: SharedLimits) -> [Condition] {
+  @conditions + @scope.limits(limits)
 }
 
-spec fn limits_at(limits: [List<Condition>], position: Size?) -> [Condition] {
-  if position is some(at) and at < limits.size { limits[at] } else { [] }
+spec fn Standing.is_same_as(self, other: Standing, limits: SharedLimits) -> Bool {
+  @scope.table == other.scope.table and @in_full(limits) == other.in_full(limits)
 }
 
-spec fn Standing.is_same_as(self, other: Standing, limits: [List<Condition>]) -> Bool {
-  @table == other.table and @in_full(limits) == other.in_full(limits)
-}
-
-spec fn Standing.suits(self, tables: Tables, limits: [List<Condition>]) -> Bool {
-  can_state(tables, @table, @conditions)
-    and if @limits_at is some(at) { at < limits.size and can_state(tables, @table, limits[at]) }
+spec fn Standing.suits(self, tables: Tables, limits: SharedLimits) -> Bool {
+  @scope.suits(tables, limits) and can_state(tables, @scope.table, @conditions)
 }
 
 spec fn can_declare(fields: [Field]) -> Bool {

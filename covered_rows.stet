@@ -12,12 +12,16 @@ fn Codebook.covered_rows(edit self, ledger: Ledger, tables: Set<Text>) -> Map<Te
   }
 
   var covered = Map<Text, Region>()
-  for table in tables { covered[table] = [] }
+  for table in tables {
+    invariant every _, blocks in covered { blocks.is_empty() }
 
-  var batches = @blocks_by_limits(ledger, tables)
-  spec all = batches
+    covered[table] = []
+  }
+
+  var by_scope = @blocks_by_scope(ledger, tables)
+  spec all = by_scope
   spec names = @names
-  for key, edit blocks in batches {
+  for scope, edit blocks in by_scope {
     invariant extends(@names, old @names)
       and extends(@names, names)
       and every table: Text { covered.has(table) == tables.has(table) }
@@ -25,76 +29,64 @@ fn Codebook.covered_rows(edit self, ledger: Ledger, tables: Set<Text>) -> Map<Te
       if extends(words, @names) and tables.has(table) and ledger.tables.get(table) is some(fields) {
         lists(covered, table, source.values(fields)) == any done, rows in all {
           not _rest.has(done)
-            and done.0 == table
+            and done.table == table
             and has(rows, source.values(fields))
-            and source.meets(limits_at(ledger.limits, done.1), words)
+            and source.meets(done.limits(ledger.limits), words)
         }
       }
     }
 
-    (table, position) = key
-    limits = limits_in(ledger.limits, position)
-    covered[table].append(@limited(replace(edit blocks, []), limits, ledger.tables[table]))
-  }
-
-  // Each statement is in the batch for its table and limits.
-  prove every words: List<Text>, table: Text, source: Row {
-    if extends(words, names) and tables.has(table) and ledger.tables.get(table) is some(fields) {
-      ledger.covers(table, source, words) == any key, rows in all {
-        key.0 == table
-          and has(rows, source.values(fields))
-          and source.meets(limits_at(ledger.limits, key.1), words)
-      }
+    prove all.get(scope) == blocks
+    spec before = covered
+    limits = ledger.limits.get(scope)
+    rows = @limited(replace(edit blocks, []), limits, ledger.tables[scope.table])
+    spec added = rows
+    covered[scope.table].append(rows)
+    prove every table: Text, row: List<Int> {
+      lists(covered, table, row)
+        == (lists(before, table, row) or (table == scope.table and has(added, row)))
     }
   }
 
+  proof covered_by_scope(ledger, all, tables, names)
   covered
 }
 
-// Returns the rows that meet statements' own conditions, for each table and position of limits.
-fn Codebook.blocks_by_limits(
-  edit self,
-  ledger: Ledger,
-  tables: Set<Text>,
-) -> Map<(Text, Size?), Region> {
+// Returns the rows that meet the statements' own conditions, for each scope in these tables.
+fn Codebook.blocks_by_scope(edit self, ledger: Ledger, tables: Set<Text>) -> Map<Scope, Region> {
   claim extends(@names, old @names)
-  claim every key, _ in result { tables.has(key.0) and ledger.has_limits_for(key.0, key.1) }
-
-  claim every words: List<Text>, table: Text, position: Size?, source: Row {
-    if extends(words, @names) and tables.has(table) and ledger.tables.get(table) is some(fields) {
-      (result.get((table, position)) is some(blocks) and has(blocks, source.values(fields)))
-        == any _, statement in ledger.standing {
-          statement.table == table
-            and statement.limits_at == position
-            and source.meets(statement.conditions, words)
-        }
-    }
+  claim every scope, _ in result {
+    tables.has(scope.table) and scope.suits(ledger.tables, ledger.limits)
   }
 
-  var batches = Map<(Text, Size?), Region>()
-  for _, statement in ledger.standing {
-    invariant extends(@names, old @names)
-      and every key, _ in batches { tables.has(key.0) and ledger.has_limits_for(key.0, key.1) }
+  claim every words: List<Text> {
+    if extends(words, @names) { ledger.has_blocks(result, tables, words) }
+  }
 
-    invariant every words: List<Text>, table: Text, position: Size?, source: Row {
-      if extends(words, @names) and tables.has(table) and ledger.tables.get(table) is some(fields) {
-        (batches.get((table, position)) is some(blocks) and has(blocks, source.values(fields)))
+  var by_scope = Map<Scope, Region>()
+  for _, statement in ledger.standing {
+    invariant extends(@names, old @names) and every scope, _ in by_scope {
+      tables.has(scope.table) and scope.suits(ledger.tables, ledger.limits)
+    }
+
+    invariant every words: List<Text>, scope: Scope, source: Row {
+      if extends(words, @names)
+          and tables.has(scope.table)
+          and ledger.tables.get(scope.table) is some(fields) {
+        (by_scope.get(scope) is some(blocks) and has(blocks, source.values(fields)))
           == any id, earlier in ledger.standing {
-            not _rest.has(id)
-              and earlier.table == table
-              and earlier.limits_at == position
-              and source.meets(earlier.conditions, words)
+            not _rest.has(id) and earlier.scope == scope and source.meets(earlier.conditions, words)
           }
       }
     }
 
-    if not tables.has(statement.table) { continue }
+    if not tables.has(statement.scope.table) { continue }
 
-    block = @block(statement.conditions, ledger.tables[statement.table])
-    batches.get_or_insert((statement.table, statement.limits_at), []).push(block)
+    block = @block(statement.conditions, ledger.tables[statement.scope.table])
+    by_scope.get_or_insert(statement.scope, []).push(block)
   }
 
-  batches
+  by_scope
 }
 
 // Returns the rows that also meet the limits. Those can be long, so blocks are joined first.

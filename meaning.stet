@@ -157,7 +157,7 @@ spec fn Step.reads(self, table: Text) -> Bool {
 // Whether a statement that stands says that this row of the table has arrived, if it exists.
 spec fn Ledger.covers(self, table: Text, source: Row, words: [Text]) -> Bool {
   any _, statement in @standing {
-    statement.table == table and source.meets(statement.in_full(@limits), words)
+    statement.scope.table == table and source.meets(statement.in_full(@limits), words)
   }
 }
 

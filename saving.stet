@@ -8,7 +8,7 @@ data Saved { tables: Tables, batches: List<Batch>, facts: List<Fact> }
 Saved is Json { is_saved = true }
 Field is Json
 
-// Statements about one table that have the same limits.
+// The statements that share a scope, as they're saved.
 data Batch { table: Text, limits: List<Condition>, statements: List<Entry> }
 
 data Entry { id: Text, conditions: List<Condition> }
@@ -63,42 +63,41 @@ fn Ledger.saved(self) -> Saved {
 fn Ledger.batches(self) -> List<Batch> {
   claim @has_batches(result)
 
-  var groups = Map<(Text, Size?), List<Entry>>()
+  var by_scope = Map<Scope, List<Entry>>()
   ids = @standing.keys().sorted()
   for at, id in ids {
-    invariant every key, entries in groups {
+    invariant every scope, entries in by_scope {
       every entry in entries {
         @standing.get(entry.id) is some(found)
-          and key == (found.table, found.limits_at)
+          and found.scope == scope
           and found.conditions == entry.conditions
       }
     }
 
     invariant every done in ids[..at] {
-      groups.get((@standing[done].table, @standing[done].limits_at)) is some(entries)
+      by_scope.get(@standing[done].scope) is some(entries)
         and any entry in entries { entry.id == done }
     }
 
     each = @standing[id]
-    entry = Entry { id, conditions: each.conditions }
-    groups.get_or_insert((each.table, each.limits_at), []).push(entry)
+    by_scope.get_or_insert(each.scope, []).push(Entry { id, conditions: each.conditions })
   }
 
-  batches = groups.map(((table, at), statements) => {
-    Batch { table, limits: limits_in(@limits, at), statements }
+  batches = by_scope.map((scope, statements) => {
+    Batch { table: scope.table, limits: @limits.get(scope), statements }
   })
 
-  prove every key, entries in groups {
+  prove every scope, entries in by_scope {
     any batch in batches {
-      batch.table == key.0
-        and batch.limits == limits_at(@limits, key.1)
+      batch.table == scope.table
+        and batch.limits == scope.limits(@limits)
         and identical(batch.statements, entries)
     }
   }
 
   prove every id, statement in @standing {
     ids.has(id)
-      and groups.get((statement.table, statement.limits_at)) is some(entries)
+      and by_scope.get(statement.scope) is some(entries)
       and any entry in entries { entry.id == id and entry.conditions == statement.conditions }
   }
 
@@ -288,8 +287,7 @@ fn Ledger.record_all(edit self, table: Str, entries: [Entry], take limits: List<
 
   check_conditions(limits, @fields_of(table))
 
-  position: Size? = if limits.is_empty() { none } else { @limits.size }
-  if not limits.is_empty() { @limits.push(limits) }
+  scope = @limits.add(table, limits)
   spec all_limits = @limits
   for at, entry in entries {
     invariant @differs_only_in_statements(old self) and identical(@limits, all_limits)
@@ -302,7 +300,7 @@ fn Ledger.record_all(edit self, table: Str, entries: [Entry], take limits: List<
             and any_says(entries[..at], id, row, words)))
     }
 
-    @add_statement(entry.id, Standing { table, conditions: entry.conditions, limits_at: position })
+    @add_statement(entry.id, Standing { scope, conditions: entry.conditions })
   }
 }
 
@@ -390,7 +388,7 @@ fn add_limit(edit limits: List<Condition>, limit: Condition) {
 // Whether the statement with this id covers the row, which has values that the table declares.
 spec fn Ledger.says(self, id: Text, table: Text, row: Row, words: [Text]) -> Bool {
   @standing.get(id) is some(statement)
-    and statement.table == table
+    and statement.scope.table == table
     and @tables.get(table) is some(fields)
     and row.fits(fields, words)
     and row.meets(statement.in_full(@limits), words)

@@ -245,7 +245,3 @@ proof fn united_by_name(inputs: [Input], all: [Planned], fields: [Field]) {
 
   prove every at, input in inputs { stands_for(input, all[at], fields) }
 }
-
-spec fn Ledger.has_limits_for(self, table: Text, position: Size?) -> Bool {
-  can_state(@tables, table, limits_at(@limits, position))
-}

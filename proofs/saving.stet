@@ -67,9 +67,9 @@ spec fn Ledger.has_batches(self, batches: [Batch]) -> Bool {
     }
 }
 
-spec fn Standing.is_kept_as(self, entry: Entry, batch: Batch, limits: [List<Condition>]) -> Bool {
-  batch.table == @table
-    and batch.limits == limits_at(limits, @limits_at)
+spec fn Standing.is_kept_as(self, entry: Entry, batch: Batch, limits: SharedLimits) -> Bool {
+  batch.table == @scope.table
+    and batch.limits == @scope.limits(limits)
     and entry.conditions == @conditions
 }
 
