@@ -192,7 +192,8 @@ fn Domain.has_grown_from(self, before: Domain) -> Bool {
   }
 }
 
-// A statement only gets a limit for a field whose new values it would otherwise cover.
+// Records a batch whose table had the fields `before`. Its statements may need different limits
+// now, so it's split into groups that need the same.
 fn Ledger.load_batch(edit self, batch: Batch, before: [Field]) fails Problem {
   proved require @tables.get(batch.table) is some(fields) and grew_from(fields, before)
   claim @differs_only_in_statements(old self)
@@ -207,11 +208,8 @@ fn Ledger.load_batch(edit self, batch: Batch, before: [Field]) fails Problem {
   spec fields = (old @tables)[batch.table]
   growths = growths_since(before, @fields_of(batch.table))
     .filter(growth => not growth.is_left_out_by(batch.limits))
-  groups = batch.statements.group_by(
-    entry => growths.map(growth => not growth.is_left_out_by(entry.conditions))
-  )
-
-  for is_needed, entries in groups {
+  groups = batch.statements.group_by(entry => needing_limits(growths, entry.conditions))
+  for needed, entries in groups {
     invariant @differs_only_in_statements(old self)
     invariant every id: Text, table: Text, row: Row, words: List<Text> {
       @says(id, table, row, words)
@@ -222,51 +220,11 @@ fn Ledger.load_batch(edit self, batch: Batch, before: [Field]) fails Problem {
             and any key, done in groups { not _rest.has(key) and any_says(done, id, row, words) }))
     }
 
-    limits = with_limits(batch.limits, growths, is_needed)
-    prove every entry in entries {
-      every at, growth in growths { is_needed[at] == not growth.is_left_out_by(entry.conditions) }
-    }
-
-    prove every row: Row, words: List<Text> {
-      if row.fits(before, words) { row.fits(fields, words) }
-    }
-
-    prove every row: Row, words: List<Text> {
-      every entry in entries {
-        if row.meets(entry.conditions, words)
-            and row.fits(fields, words)
-            and row.meets(batch.limits, words) {
-          row.meets(limits, words) == row.fits(before, words)
-        }
-      }
-    } by {
-      prove every at, growth in growths {
-        growth.is_exact_for(row, words) and (is_needed[at] or row.meets([growth.limit], words))
-      }
-
-      prove row.fits(before, words) == every growth in growths { row.meets([growth.limit], words) }
-    }
-
+    prove every entry in entries { needed == needing_limits(growths, entry.conditions) }
+    limits = with_limits(batch.limits, growths, needed)
+    proof limited_to_saved_rows(batch.limits, limits, entries, growths, needed, before, fields)
     @record_all(batch.table, entries, limits)
   }
-}
-
-// Returns the earlier limits, with those of the growths that are needed.
-fn with_limits(earlier: [Condition], growths: [Growth], is_needed: [Bool]) -> List<Condition> {
-  require is_needed.size == growths.size
-  claim every row: Row, words: List<Text> {
-    row.meets(result, words)
-      == (row.meets(earlier, words) and every at, growth in growths {
-        if is_needed[at] { row.meets([growth.limit], words) }
-      })
-  }
-
-  var limits = copy earlier
-  for at, growth in growths {
-    if is_needed[at] { add_limit(edit limits, growth.limit) }
-  }
-
-  limits
 }
 
 // Records statements that share these limits.
@@ -301,85 +259,6 @@ fn Ledger.record_all(edit self, table: Str, entries: [Entry], take limits: List<
     }
 
     @add_statement(entry.id, Standing { scope, conditions: entry.conditions })
-  }
-}
-
-// A field as it was `before` it gained values, and a condition that leaves those out.
-type Growth { before: read Field, limit: Condition }
-
-// Returns one for each field that has gained values.
-fn growths_since(before: [Field], fields: [Field]) -> List<Growth> fails Problem {
-  from before
-  proved require are_distinct(fields) and grew_from(fields, before)
-  claim every row: Row, words: List<Text> {
-    if succeeds and row.fits(fields, words) {
-      row.fits(before, words) == every growth in result { row.meets([growth.limit], words) }
-    }
-  }
-
-  claim every row: Row, words: List<Text> {
-    if succeeds and row.fits(fields, words) {
-      every growth in result { growth.is_exact_for(row, words) }
-    }
-  }
-
-  var growths = List<Growth>()
-  for was in before {
-    if field_named(fields, was.name).domain.limit_to(was.domain) is some(allowed) {
-      growths.push(Growth { before: was, limit: Condition { field: was.name, allowed } })
-    }
-  }
-
-  growths
-}
-
-// Returns what leaves out the values that are new since `before`, or none if there are none.
-fn Domain.limit_to(self, before: Domain) -> Allowed? {
-  proved require @grew_from(before)
-  claim every value: Int, words: List<Text> {
-    if @admits(value, words) {
-      before.admits(value, words) == if result is some(allowed) { allowed.permits(value, words) }
-    }
-  }
-
-  match (self, before) {
-    (:listed(values), :listed(earlier)) => all_but(values.difference(earlier).keys().sorted())
-    (:numbers(bounds), :numbers(earlier)) if bounds != earlier => :within([earlier])
-    else => none
-  }
-}
-
-// Whether one of the conditions plainly allows none of the new values.
-fn Growth.is_left_out_by(self, conditions: [Condition]) -> Bool {
-  claim every row: Row, words: List<Text> {
-    if result and row.meets(conditions, words) {
-      @before.domain.admits(row.value(@before.name), words)
-    }
-  }
-
-  conditions.any(
-    condition => condition.field == @before.name and match (condition.allowed, @before.domain) {
-      (:one_of(names), :listed(earlier)) => names.all(name => earlier.has(name))
-      (:within(intervals), :numbers(earlier)) => intervals.all(each => earlier.spans(each))
-      else => false
-    }
-  )
-}
-
-// Keeps one limit for each field, so that they're the same however many loads they took.
-fn add_limit(edit limits: List<Condition>, limit: Condition) {
-  claim every row: Row, words: List<Text> {
-    row.meets(limits, words) == (row.meets(old limits, words) and row.meets([limit], words))
-  }
-
-  if limits.find_where(each => each.field == limit.field) is some(at)
-      and edit limits[at].allowed is :none_of(names)
-      and limit.allowed is :none_of(more) {
-    names.extend(more)
-    names.sort()
-  } else {
-    limits.push(limit)
-    limits.sort_by(each => each.field[..])
   }
 }
 

@@ -46,11 +46,6 @@ spec fn Domain.grew_from(self, before: Domain) -> Bool {
   }
 }
 
-// Whether the row meets the limit just if its value was declared before.
-spec fn Growth.is_exact_for(self, row: Row, words: [Text]) -> Bool {
-  row.meets([@limit], words) == @before.domain.admits(row.value(@before.name), words)
-}
-
 // Whether the batches have just the statements that stand, each with its limits.
 spec fn Ledger.has_batches(self, batches: [Batch]) -> Bool {
   (every id, statement in @standing {
@@ -111,5 +106,44 @@ proof fn copies_say_the_same(a: Saved, b: Saved) {
     prove a.batches == b.batches
     prove a.tables == b.tables
     prove a.fits(table, row, words) == b.fits(table, row, words)
+  }
+}
+
+// With the limits that they need, the entries cover just the rows that they did `before`.
+proof fn limited_to_saved_rows(
+  earlier: [Condition],
+  limits: [Condition],
+  entries: [Entry],
+  growths: [Growth],
+  needed: [Size],
+  before: [Field],
+  fields: [Field],
+) {
+  require are_distinct(fields) and grew_from(fields, before)
+  require every row: Row, words: List<Text> {
+    row.meets(limits, words) == (row.meets(earlier, words) and row.keeps_to(growths, needed, words))
+  }
+
+  require every row: Row, words: List<Text> {
+    if row.fits(fields, words) and row.meets(earlier, words) {
+      (every growth in growths { growth.is_exact_for(row, words) })
+        and row.fits(before, words) == every growth in growths { row.meets([growth.limit], words) }
+    }
+  }
+
+  require every entry in entries {
+    every at, growth in growths { needed.has(at) or growth.is_avoided_by(entry.conditions) }
+  }
+
+  claim every id: Text, row: Row, words: List<Text> {
+    if any_says(entries, id, row, words) {
+      (row.fits(fields, words) and row.meets(limits, words))
+        == (row.fits(before, words) and row.meets(earlier, words))
+    }
+  } by {
+    prove if row.fits(before, words) { row.fits(fields, words) }
+    prove if row.fits(fields, words) and row.meets(earlier, words) {
+      every at, growth in growths { needed.has(at) or row.meets([growth.limit], words) }
+    }
   }
 }
