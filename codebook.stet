@@ -45,26 +45,127 @@ fn Codebook.listing(take lists: List<read Set<Text>>) -> Codebook {
   codebook
 }
 
-fn Codebook.code(edit self, name: Str) -> Int {
-  claim @names.get(result) == name
-  claim @names == old @names or @names == old @names + [name]
+// What gives names their codes while conditions are turned into a block.
+trait Coder {
+  // The names that have codes, in order of those.
+  spec words(self) -> [Text]
+    claim result.all_distinct(word => word)
 
-  if @codes.get(name) is some(code) { return code }
+  // Returns the name's code. A new name gets the next one.
+  code(edit self, name: Str) -> Int
+    claim extends(@words(), (old self).words()) and @words().get(result) == name
+}
 
-  @codes[name] = @names.size
-  @names.push(name)
-  @names.size - 1
+Codebook is Coder {
+  spec fn words(self) -> [Text] { @names }
+
+  fn code(edit self, name: Str) -> Int {
+    claim @names.get(result) == name
+    claim @names == old @names or @names == old @names + [name]
+
+    if @codes.get(name) is some(code) { return code }
+
+    @codes[name] = @names.size
+    @names.push(name)
+    @names.size - 1
+  }
+}
+
+// Gives codes to new names without changing a finished codebook, or copying it. A report needs this
+// when it's asked about values that nothing has named, which still have to be told apart.
+type Supplement { finished: read Codebook, new_names: Codebook = Codebook {} }
+  claim (@finished.names + @new_names.names).all_distinct(word => word)
+
+Supplement is Coder {
+  spec fn words(self) -> [Text] { @finished.names + @new_names.names }
+
+  fn code(edit self, name: Str) -> Int {
+    @finished.codes.get(name) else (@finished.names.size + @new_names.code(name))
+  }
 }
 
 // Returns the rows that meet all the conditions, which have been checked against the fields.
-fn Codebook.block(edit self, conditions: [Condition], fields: [Field]) -> Block {
+fn Coder.block(edit self, conditions: [Condition], fields: [Field]) -> Block {
   proved require can_ask(conditions, fields)
-  claim extends(@names, old @names) and result.size == fields.size
+  claim extends(@words(), (old self).words()) and result.size == fields.size
   claim every words: List<Text> {
-    if extends(words, @names) { selects(result, conditions, fields, words) }
+    if extends(words, @words()) { selects(result, conditions, fields, words) }
   }
 
-  block_of(conditions, fields, Codebook {}, edit self)
+  var block = Block()
+  block.reserve_exact(fields.size)
+  for at, field in fields {
+    invariant extends(@words(), (old self).words()) and block.size == at
+    invariant every words: List<Text>, index: Size {
+      if index < at and extends(words, @words()) {
+        is_choice(block[index], conditions, fields[index].name, words)
+      }
+    }
+
+    block.push(@values_for(field.name, conditions))
+  }
+
+  block
+}
+
+// Returns the values of one field that meet all the conditions on it.
+fn Coder.values_for(edit self, field: Str, conditions: [Condition]) -> Values {
+  claim extends(@words(), (old self).words())
+  claim every words: List<Text> {
+    if extends(words, @words()) { is_choice(result, conditions, field, words) }
+  }
+
+  var values: Values? = none
+  for at, condition in conditions {
+    invariant every words: List<Text> {
+      if extends(words, @words()) {
+        is_choice(values else [whole_range], conditions[..at], field, words)
+      }
+    }
+
+    if condition.field != field { continue }
+
+    allowed = @values_of(condition.allowed)
+    values = if values is some(earlier) { region.shared(earlier, allowed) } else { allowed }
+  }
+
+  values else [whole_range]
+}
+
+fn Coder.values_of(edit self, allowed: Allowed) -> Values {
+  claim extends(@words(), (old self).words())
+  claim every words: List<Text>, value: Int {
+    if extends(words, @words()) { allows(result, value) == allowed.permits(value, words) }
+  }
+
+  match allowed {
+    :one_of(names) => @codes_of(names)
+    :none_of(names) => region.without([whole_range], @codes_of(names))
+    :within(intervals) => intervals.map(each => Range { low: each.low, high: each.high })
+  }
+}
+
+fn Coder.codes_of(edit self, names: [Text]) -> Values {
+  claim extends(@words(), (old self).words()) and result.size == names.size
+  claim every words: List<Text>, value: Int {
+    if extends(words, @words()) {
+      allows(result, value) == (words.get(value) is some(word) and names.has(word))
+    }
+  }
+
+  var values = Values()
+  values.reserve_exact(names.size)
+  for at, name in names {
+    invariant extends(@words(), (old self).words()) and values.size == at
+    invariant every index, range in values {
+      range.low == range.high and @words().get(range.low) == names[index]
+    }
+
+    code = @code(name)
+    values.push(Range { low: code, high: code })
+  }
+
+  values
 }
 
 // Returns the rows that meet all the conditions of at least one alternative.
@@ -92,8 +193,7 @@ fn Codebook.blocks(edit self, alternatives: [List<Condition>], fields: [Field]) 
   blocks
 }
 
-// The same as `block`, for a codebook that's finished. A new name borrows one of the codes that
-// aren't in use.
+// The same as `block`, for a codebook that's finished.
 fn Codebook.look_up_block(self, conditions: [Condition], fields: [Field]) -> Block {
   proved require can_ask(conditions, fields)
   claim result.size == fields.size
@@ -103,118 +203,8 @@ fn Codebook.look_up_block(self, conditions: [Condition], fields: [Field]) -> Blo
     }
   }
 
-  var new_names = Codebook {}
-  block_of(conditions, fields, self, edit new_names)
-}
-
-// A name that isn't `known` goes in `added`, whose codes follow on from the known ones.
-fn block_of(
-  conditions: [Condition],
-  fields: [Field],
-  known: Codebook,
-  edit added: Codebook,
-) -> Block {
-  proved require can_ask(conditions, fields) and are_apart(known, added)
-  claim extends(known.names + added.names, known.names + old added.names)
-    and result.size == fields.size
-  claim every words: List<Text> {
-    if extends(words, known.names + added.names) { selects(result, conditions, fields, words) }
-  }
-
-  var block = Block()
-  block.reserve_exact(fields.size)
-  for at, field in fields {
-    invariant extends(known.names + added.names, known.names + old added.names) and block.size == at
-    invariant every words: List<Text>, index: Size {
-      if index < at and extends(words, known.names + added.names) {
-        is_choice(block[index], conditions, fields[index].name, words)
-      }
-    }
-
-    block.push(values_for(field.name, conditions, known, edit added))
-  }
-
-  block
-}
-
-// Returns the values of one field that meet all the conditions on it.
-fn values_for(
-  field: Str,
-  conditions: [Condition],
-  known: Codebook,
-  edit added: Codebook,
-) -> Values {
-  proved require are_apart(known, added)
-  claim extends(known.names + added.names, known.names + old added.names)
-  claim every words: List<Text> {
-    if extends(words, known.names + added.names) { is_choice(result, conditions, field, words) }
-  }
-
-  var values: Values? = none
-  for at, condition in conditions {
-    invariant every words: List<Text> {
-      if extends(words, known.names + added.names) {
-        is_choice(values else [whole_range], conditions[..at], field, words)
-      }
-    }
-
-    if condition.field != field { continue }
-
-    allowed = values_of(condition.allowed, known, edit added)
-    values = if values is some(earlier) { region.shared(earlier, allowed) } else { allowed }
-  }
-
-  values else [whole_range]
-}
-
-fn values_of(allowed: Allowed, known: Codebook, edit added: Codebook) -> Values {
-  proved require are_apart(known, added)
-  claim extends(known.names + added.names, known.names + old added.names)
-  claim every words: List<Text>, value: Int {
-    if extends(words, known.names + added.names) {
-      allows(result, value) == allowed.permits(value, words)
-    }
-  }
-
-  match allowed {
-    :one_of(names) => codes_of(names, known, edit added)
-    :none_of(names) => region.without([whole_range], codes_of(names, known, edit added))
-    :within(intervals) => intervals.map(each => Range { low: each.low, high: each.high })
-  }
-}
-
-fn codes_of(names: [Text], known: Codebook, edit added: Codebook) -> Values {
-  proved require are_apart(known, added)
-  claim extends(known.names + added.names, known.names + old added.names)
-    and result.size == names.size
-  claim every words: List<Text>, value: Int {
-    if extends(words, known.names + added.names) {
-      allows(result, value) == (words.get(value) is some(word) and names.has(word))
-    }
-  }
-
-  var values = Values()
-  values.reserve_exact(names.size)
-  for at, name in names {
-    invariant extends(known.names + added.names, known.names + old added.names)
-      and values.size == at
-    invariant every index, range in values {
-      range.low == range.high and (known.names + added.names).get(range.low) == names[index]
-    }
-
-    code = code_of(name, known, edit added)
-    values.push(Range { low: code, high: code })
-  }
-
-  values
-}
-
-fn code_of(name: Str, known: Codebook, edit added: Codebook) -> Int {
-  proved require are_apart(known, added)
-  claim extends(known.names + added.names, known.names + old added.names)
-  claim (known.names + added.names).get(result) == name
-
-  known.codes.get(name) else (known.names.size + added.code(name))
+  var supplement = Supplement { finished: self }
+  supplement.block(conditions, fields)
 }
 
 // Returns every row that the fields allow. Their listed values have to have codes already.
@@ -344,10 +334,6 @@ spec fn Row.values(self, fields: [Field]) -> [Int] {
   claim every value in result { Int.min_value() <= value <= Int.max_value() }
 
   fields.map(field => @value(field.name))
-}
-
-spec fn are_apart(known: Codebook, added: Codebook) -> Bool {
-  (known.names + added.names).all_distinct(word => word)
 }
 
 // Whether the block holds just the rows that meet the conditions.
