@@ -9,7 +9,8 @@ type Codebook { codes: Map<Text, Int> = Map(), names: List<Text> = [] }
   claim every code, name in @names { @codes.get(name) == code }
   claim every name, code in @codes { @names.get(code) == name }
 
-// Starts with codes for all the listed values of these tables.
+// Starts with codes for all the listed values of these tables. `whole_block` relies on that, and
+// giving them out together keeps each list's codes close.
 fn Codebook.for_tables(ledger: Ledger, tables: Set<Text>) -> Codebook {
   var lists = List<read Set<Text>>()
   for table in tables {
@@ -26,17 +27,18 @@ fn Codebook.for_tables(ledger: Ledger, tables: Set<Text>) -> Codebook {
 // Starts with the values of these listed categories. Those that are in the same lists get
 // neighboring codes, so that a list takes few ranges even if others have some of its names.
 fn Codebook.listing(take lists: List<read Set<Text>>) -> Codebook {
-  // Each list in turn moves its names to new groups, which leaves the longest in one piece.
+  // Each list in turn moves its names to new groups, one for each group that they come from. Groups
+  // get their codes in the order they were made, which leaves the longest list in one piece.
   lists.sort_by_int(names => names.size)
-  var groups = Map<Str, Int>(), count = 0
+  in_no_list = 0
+  var groups = Map<Str, Int>(), next_group = in_no_list + 1
   for names in lists {
-    var moved = Map<Int, Int>()
+    var moved_to = Map<Int, Int>()
     for name in names {
-      edit group = groups.get_or_insert(name, 0)
-      group = moved.get_or_insert(group, count + moved.size + 1)
+      edit group = groups.get_or_insert(name, in_no_list)
+      group = moved_to.get_or_insert(group, next_group)
+      if group == next_group { next_group += 1 }
     }
-
-    count += moved.size
   }
 
   var entries = groups.entry_list(), codebook = Codebook {}
@@ -207,7 +209,8 @@ fn Codebook.look_up_block(self, conditions: [Condition], fields: [Field]) -> Blo
   supplement.block(conditions, fields)
 }
 
-// Returns every row that the fields allow. Their listed values have to have codes already.
+// Returns every row that the fields allow. They have to come from the tables that were given to
+// `for_tables`, or from a result of those, so that their listed values have codes.
 fn Codebook.whole_block(self, fields: [Field]) -> Block {
   claim result.size == fields.size and if can_declare(fields) { has_rows(result) }
   claim every at, field in fields { are_all_of(result[at], field.domain, @names) }
@@ -223,7 +226,7 @@ fn Codebook.all_values(self, domain: Domain) -> Values {
 
   match domain {
     :listed(names) => {
-      codes = names.map(name => @codes.get(name) else panic("a listed value has no code"))
+      codes = names.map(name => @codes.get(name) else panic("`for_tables` missed a listed value"))
       region.merged(codes.map(code => Range { low: code, high: code }))
     }
     :any_text => [whole_range]
@@ -297,8 +300,7 @@ fn Codebook.narrowing(self, values: Values, all: Values, domain: Domain) -> Allo
       if intervals == [bounds] { none } else { :within(intervals) }
     }
     :any_text => {
-      has_unnamed_values = values.any(range => range.low < 0)
-      if not has_unnamed_values { return :one_of(@names_in(values)) }
+      if not has_unnamed_values(values) { return :one_of(@names_in(values)) }
 
       all_but(@names_in(region.without(all, values)))
     }
@@ -310,6 +312,10 @@ fn Codebook.narrowing(self, values: Values, all: Values, domain: Domain) -> Allo
     }
   }
 }
+
+// Whether these values of an open category include those that nobody has named. No condition can
+// tell those apart, so they're all in or all out, and a negative number is never a name's code.
+fn has_unnamed_values(values: Values) -> Bool { values.any(range => range.low < 0) }
 
 fn all_but(names: [Text]) -> Allowed? {
   if names.is_empty() { none } else { :none_of(names) }
