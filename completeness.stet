@@ -10,10 +10,10 @@ import ./region {
 }
 import ./shortening
 
-part codebook, combined_fields, conditions, covered_rows, facts, fields, limits, meaning
-part overlap, planner, possible_rows, problem, query, report, saving, slices
-part proofs/covered_rows, proofs/facts, proofs/planner, proofs/possible_rows, proofs/report
-part proofs/saving, proofs/slices
+part codebook, combined_fields, conditions, contradictions, covered_rows, deliveries, facts, fields
+part limits, meaning, planner, possible_rows, problem, query, report, saving
+part proofs/covered_rows, proofs/deliveries, proofs/facts, proofs/planner, proofs/possible_rows
+part proofs/report, proofs/saving
 
 // Says that every row of `table` that meets all the conditions has arrived. With no conditions, it
 // covers the whole table.

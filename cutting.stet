@@ -21,15 +21,15 @@ type Rests {
   kept: List<Rest>,
   mask: List<Rest>,
   solved: Map<(List<Size>, List<Size>), Region>,
-  saved_positions: Int = 0,
+  cached_positions: Int = 0,
 }
   claim every choice, answer in @solved { solves(answer, @side, choice.0, choice.1, @kept, @mask) }
   claim every _, answer in @solved { none_is_empty(answer) }
-  claim @saved_positions == positions_in(@solved)
-  claim @solved.size <= 1 or positions_in(@solved) <= max_saved_positions
+  claim @cached_positions == positions_in(@solved)
+  claim @solved.size <= 1 or positions_in(@solved) <= max_cached_positions
 
-// About 8 MB. Past this, the saved answers are forgotten, which changes no answer.
-const max_saved_positions = 1_000_000
+// About 8 MB. Past this, the cached answers are forgotten, which changes no answer.
+const max_cached_positions = 1_000_000
 
 // A hull is only made for this many strips, and from this many ranges for each of them, so that it
 // costs about as much as carrying them down once. Neither changes any answer.
@@ -239,13 +239,13 @@ fn Rests.answer(edit self, kept: List<Size>, mask: List<Size>) -> Region {
 
   answer = cut(kept.map(at => @kept[at]), @side, mask.map(at => @mask[at]))
   positions = kept.size + mask.size
-  if @saved_positions + positions > max_saved_positions {
+  if @cached_positions + positions > max_cached_positions {
     @solved.clear()
-    @saved_positions = 0
+    @cached_positions = 0
   }
 
   @solved[(kept, mask)] = answer
-  @saved_positions += positions
+  @cached_positions += positions
   answer
 }
 

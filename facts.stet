@@ -82,45 +82,6 @@ fn Fact.conclusion(self) -> Condition {
   }
 }
 
-// Returns the first id, in order, of the standing facts that this one contradicts.
-fn Ledger.first_contradicted_by(self, fact: Fact) -> Text? {
-  proved require fact.suits(@tables)
-  claim if result is some(id) {
-    @standing_facts.get(id) is some(other) and fact.clashes_with(other, @tables)
-  }
-
-  claim every id, other in @standing_facts {
-    if fact.clashes_with(other, @tables) { result is some(first) and first <= id }
-  }
-
-  var first: Text? = none
-  for id, other in @standing_facts {
-    invariant every key, earlier in @standing_facts {
-      if not _rest.has(key) and fact.clashes_with(earlier, @tables) {
-        first is some(found) and found <= key
-      }
-    }
-
-    if first is some(found) and found < id { continue }
-    if fact.contradicts(other, @tables) { first = id }
-  }
-
-  first
-}
-
-// Other facts are ignored, even if they rule out every row that these two disagree about. They
-// might be withdrawn.
-fn Fact.contradicts(self, other: Fact, tables: Tables) -> Bool {
-  proved require @suits(tables) and other.suits(tables) and are_distinct(tables[@table])
-  claim result == @clashes_with(other, tables)
-
-  @table == other.table
-    and @field == other.field
-    and @value != other.value
-    and not are_plainly_apart(@conditions, other.conditions)
-    and can_be_met(@conditions + other.conditions, tables[@table])
-}
-
 // Returns the fields that the fact's conditions name, and whatever those depend on.
 fn Ledger.fields_behind(self, fact: Fact) -> List<Text> {
   claim has_fields_behind(result, fact, @standing_facts)

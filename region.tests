@@ -96,17 +96,17 @@ test "a grid of single rows is compacted into one block" {
   expect compacted(grid, 2) == [[[span(0, 2)], [span(0, 3)]]]
 }
 
-// How many positions are in the keys of the saved differences, after `removed` is swept.
-fn saved_positions(removed: [Block]) -> Int {
+// How many positions are in the keys of the cached answers, after everything is cut along the mask.
+fn cached_positions(mask: [Block]) -> Int {
   everything: Block = [[whole_range], [whole_range]]
   (kept_strips, kept_rests) = strips_of([everything[..]])
-  (removed_strips, removed_rests) = strips_of(removed.map(block => block[..]))
-  var rests = Rests { side: :outside, kept: kept_rests, mask: removed_rests, solved: Map() }
-  _ = sweep(kept_strips, removed_strips, whole_range, edit rests)
+  (mask_strips, mask_rests) = strips_of(mask.map(block => block[..]))
+  var rests = Rests { side: :outside, kept: kept_rests, mask: mask_rests, solved: Map() }
+  _ = sweep(kept_strips, mask_strips, whole_range, edit rests)
   rests.solved.keys().sum(key => key.0.size + key.1.size)
 }
 
-test "saved differences don't fill memory when each day lacks a different branch" {
+test "cached answers don't fill memory when each day lacks a different branch" {
   days = Region.filled_by(2000, day => [without([whole_range], [span(day, day)]), [span(day, day)]])
-  expect saved_positions(days) <= 1_000_000
+  expect cached_positions(days) <= 1_000_000
 }

@@ -163,60 +163,6 @@ fn Codebook.parts(self, blocks: [Block], fields: [Field]) -> List<Part> {
   @describe(blocks, fields).map(conditions => Part { conditions })
 }
 
-fn Ledger.deliveries(self, missing: Map<Text, Region>, codebook: Codebook) -> List<Delivery> {
-  proved require every table, blocks in missing {
-    every block in blocks {
-      @tables.get(table) is some(fields) and is_within(block, fields, codebook.names)
-    }
-  }
-
-  claim every delivery in result { can_state(@tables, delivery.table, delivery.conditions) }
-  claim result.is_empty() == every _, blocks in missing { blocks.is_empty() }
-  claim every words: List<Text>, table: Text, source: Row {
-    if extends(words, codebook.names)
-        and @tables.get(table) is some(fields)
-        and source.fits(fields, words) {
-      times_needed(result, table, source, words)
-        == times(missing.get(table) else [], source.values(fields))
-    }
-  }
-
-  var needed = List<Delivery>()
-  tables = missing.keys().sorted()
-  for at, name in tables {
-    invariant every delivery in needed { can_state(@tables, delivery.table, delivery.conditions) }
-    invariant needed.is_empty() == every earlier in tables[..at] { missing[earlier].is_empty() }
-    invariant every words: List<Text>, table: Text, source: Row {
-      if extends(words, codebook.names)
-          and @tables.get(table) is some(fields)
-          and source.fits(fields, words) {
-        times_needed(needed, table, source, words)
-          == if tables[..at].has(table) { times(missing[table], source.values(fields)) } else { 0 }
-      }
-    }
-
-    needed.append(codebook.deliveries(name, missing[name], @tables[name]))
-  }
-
-  needed
-}
-
-fn Codebook.deliveries(self, table: Text, blocks: [Block], fields: [Field]) -> List<Delivery> {
-  proved require every block in blocks { is_within(block, fields, @names) }
-  claim result.size == blocks.size
-  claim every delivery in result {
-    delivery.table == table and can_ask(delivery.conditions, fields)
-  }
-
-  claim every words: List<Text>, source: Row {
-    if extends(words, @names) and source.fits(fields, words) {
-      times_needed(result, table, source, words) == times(blocks, source.values(fields))
-    }
-  }
-
-  @describe(blocks, fields).map(conditions => Delivery { table, conditions })
-}
-
 Part is Shown {
   fn text(self) -> Text { conditions_text(@conditions) }
 }

@@ -8,10 +8,10 @@ part proofs/shortening
 
 // `whole` has every row of declared values, and `set_fields` the positions of the fields that facts
 // set. Each row that can exist is either `unsettled`, or the only one with its combination.
-pub data Table { whole: Block, set_fields: List<Size>, unsettled: Region }
+pub data Layout { whole: Block, set_fields: List<Size>, unsettled: Region }
 
 // Returns slices that have the `missing` rows, and no others that can exist.
-pub fn Table.shortened(self, missing: [Block]) -> Region {
+pub fn Layout.shortened(self, missing: [Block]) -> Region {
   proved require @has_slices(missing) and have_width(@unsettled, @whole.size)
   proved require every at in @set_fields { at < @whole.size }
   claim @has_slices(result) and @is_shortening(result, missing)
@@ -24,7 +24,7 @@ pub fn Table.shortened(self, missing: [Block]) -> Region {
 
 // Leaves each of the `fields` in turn out of the combinations where that takes in no `unwanted`
 // row. The others are cut separately, or the cut could bring the field back for all of them.
-fn Table.leave_out(self, fields: [Size], rows: [Block], unwanted: [Block]) -> Region {
+fn Layout.leave_out(self, fields: [Size], rows: [Block], unwanted: [Block]) -> Region {
   proved require @has_slices(rows) and have_width(unwanted, @whole.size)
   proved require every at in fields { at < @whole.size and @set_fields.has(at) }
   proved require every row: List<Int> { not (has(rows, row) and has(unwanted, row)) }
@@ -62,7 +62,7 @@ fn Table.leave_out(self, fields: [Size], rows: [Block], unwanted: [Block]) -> Re
 }
 
 // Gives each block all the values of these fields.
-fn Table.widened(self, blocks: [Block], fields: [Size]) -> Region {
+fn Layout.widened(self, blocks: [Block], fields: [Size]) -> Region {
   proved require @has_slices(blocks)
   claim have_width(result, @whole.size)
   claim every row: List<Int> {
@@ -89,7 +89,7 @@ fn Table.widened(self, blocks: [Block], fields: [Size]) -> Region {
 // The claims above are written in these terms.
 
 // Whether the blocks all have rows, don't overlap, and have only declared values.
-pub spec fn Table.has_slices(self, blocks: [Block]) -> Bool {
+pub spec fn Layout.has_slices(self, blocks: [Block]) -> Bool {
   have_width(blocks, @whole.size)
     and none_is_empty(blocks)
     and every row: List<Int> { times(blocks, row) <= Int(holds(@whole, row)) }
@@ -97,7 +97,7 @@ pub spec fn Table.has_slices(self, blocks: [Block]) -> Bool {
 
 // Whether the slices have the missing rows and no other unsettled ones. They have no combination
 // that isn't missing, and the whole of each that is, unless it has such an unsettled row.
-pub spec fn Table.is_shortening(self, slices: [Block], missing: [Block]) -> Bool {
+pub spec fn Layout.is_shortening(self, slices: [Block], missing: [Block]) -> Bool {
   (every row: List<Int> {
     if has(missing, row) or has(@unsettled, row) { has(slices, row) == has(missing, row) }
   })

@@ -35,21 +35,21 @@ spec data Split {
   held: Region,
 }
 
-spec fn Split.is_by_first_of(self, fields: [Size], table: Table) -> Bool {
+spec fn Split.is_by_first_of(self, fields: [Size], layout: Layout) -> Bool {
   fields.size > 0
-    and (every at in fields { at < table.whole.size and table.set_fields.has(at) })
+    and (every at in fields { at < layout.whole.size and layout.set_fields.has(at) })
     and (every row: List<Int> {
-      if has(@rows, row) { holds(table.whole, row) }
+      if has(@rows, row) { holds(layout.whole, row) }
     })
     and (every row: List<Int> {
-      has(@wider, row) == (holds(table.whole, row) and has_one_like(@rows, row, fields[..1]))
+      has(@wider, row) == (holds(layout.whole, row) and has_one_like(@rows, row, fields[..1]))
     })
     and (every row: List<Int> {
       has(@taken_in, row) == (has(@unwanted, row) and has(@wider, row))
     })
     and (every row: List<Int> {
       has(@must_keep, row)
-        == (holds(table.whole, row) and has_one_like(@taken_in, row, table.set_fields))
+        == (holds(layout.whole, row) and has_one_like(@taken_in, row, layout.set_fields))
     })
     and (every row: List<Int> {
       has(@freed, row) == (has(@wider, row) and not has(@must_keep, row))
@@ -59,30 +59,30 @@ spec fn Split.is_by_first_of(self, fields: [Size], table: Table) -> Bool {
     })
 }
 
-proof fn halves_of(table: Table, fields: [Size], split: Split) {
-  require split.is_by_first_of(fields, table)
+proof fn halves_of(layout: Layout, fields: [Size], split: Split) {
+  require split.is_by_first_of(fields, layout)
 
   // The halves have different combinations, so their slices can't overlap.
   claim every row: List<Int> {
-    if has_one_like(split.freed, row, table.set_fields) {
-      not has(split.must_keep, row) and has_one_like(split.rows, row, table.set_fields)
+    if has_one_like(split.freed, row, layout.set_fields) {
+      not has(split.must_keep, row) and has_one_like(split.rows, row, layout.set_fields)
     }
   } by {
-    like_a_freed_row(table, fields, split, row)
+    like_a_freed_row(layout, fields, split, row)
   }
 
   claim every row: List<Int> {
-    if holds(table.whole, row) and has_one_like(split.held, row, table.set_fields) {
-      has(split.must_keep, row) and has_one_like(split.rows, row, table.set_fields)
+    if holds(layout.whole, row) and has_one_like(split.held, row, layout.set_fields) {
+      has(split.must_keep, row) and has_one_like(split.rows, row, layout.set_fields)
     }
   } by {
-    like_a_held_row(table, fields, split, row)
+    like_a_held_row(layout, fields, split, row)
   }
 
   claim every row: List<Int> {
-    if holds(table.whole, row)
+    if holds(layout.whole, row)
         and has_one_like(split.rows, row, fields)
-        and not has_one_like(split.unwanted, row, table.set_fields) {
+        and not has_one_like(split.unwanted, row, layout.set_fields) {
       has_one_like(split.freed, row, fields[1..])
     }
   } by {
@@ -91,50 +91,50 @@ proof fn halves_of(table: Table, fields: [Size], split: Split) {
         has_one_like(split.freed, row, fields[1..])
       }
     } by {
-      freed_on_the_way(table, fields, split, row, other)
+      freed_on_the_way(layout, fields, split, row, other)
     }
   }
 }
 
-proof fn like_a_freed_row(table: Table, fields: [Size], split: Split, row: List<Int>) {
-  require split.is_by_first_of(fields, table) and has_one_like(split.freed, row, table.set_fields)
-  claim not has(split.must_keep, row) and has_one_like(split.rows, row, table.set_fields)
+proof fn like_a_freed_row(layout: Layout, fields: [Size], split: Split, row: List<Int>) {
+  require split.is_by_first_of(fields, layout) and has_one_like(split.freed, row, layout.set_fields)
+  claim not has(split.must_keep, row) and has_one_like(split.rows, row, layout.set_fields)
 
   prove every other: List<Int> {
-    if has(split.freed, other) and differ_only_in(table.set_fields, row, other) {
-      not has(split.must_keep, row) and has_one_like(split.rows, row, table.set_fields)
+    if has(split.freed, other) and differ_only_in(layout.set_fields, row, other) {
+      not has(split.must_keep, row) and has_one_like(split.rows, row, layout.set_fields)
     }
   } by {
-    like_the_same(split.taken_in, table.set_fields, table.set_fields, row, other)
-    like_the_same(split.rows, fields[..1], table.set_fields, row, other)
+    like_the_same(split.taken_in, layout.set_fields, layout.set_fields, row, other)
+    like_the_same(split.rows, fields[..1], layout.set_fields, row, other)
   }
 }
 
-proof fn like_a_held_row(table: Table, fields: [Size], split: Split, row: List<Int>) {
-  require split.is_by_first_of(fields, table)
-    and holds(table.whole, row)
-    and has_one_like(split.held, row, table.set_fields)
-  claim has(split.must_keep, row) and has_one_like(split.rows, row, table.set_fields)
+proof fn like_a_held_row(layout: Layout, fields: [Size], split: Split, row: List<Int>) {
+  require split.is_by_first_of(fields, layout)
+    and holds(layout.whole, row)
+    and has_one_like(split.held, row, layout.set_fields)
+  claim has(split.must_keep, row) and has_one_like(split.rows, row, layout.set_fields)
 }
 
 // The way from `other` to `row` changes the first field, and then the rest.
 proof fn freed_on_the_way(
-  table: Table,
+  layout: Layout,
   fields: [Size],
   split: Split,
   row: List<Int>,
   other: List<Int>,
 ) {
-  require split.is_by_first_of(fields, table) and holds(table.whole, row)
+  require split.is_by_first_of(fields, layout) and holds(layout.whole, row)
   require has(split.rows, other) and differ_only_in(fields, row, other)
-  require not has_one_like(split.unwanted, row, table.set_fields)
+  require not has_one_like(split.unwanted, row, layout.set_fields)
   claim has_one_like(split.freed, row, fields[1..])
 
   spec halfway = other.with_item_at(fields[0], row[fields[0]])
-  prove holds(table.whole, other) and holds(table.whole, halfway)
+  prove holds(layout.whole, other) and holds(layout.whole, halfway)
   prove differ_only_in(fields[..1], halfway, other)
     and differ_only_in(fields[1..], row, halfway)
-    and differ_only_in(table.set_fields, row, halfway)
+    and differ_only_in(layout.set_fields, row, halfway)
 }
 
 // Rows that differ only in some `fields` are like the same rows.

@@ -1,4 +1,4 @@
-// Terms and lemmas for the claims in slices.stet.
+// Terms and lemmas for the claims in deliveries.stet.
 
 part of completeness
 
@@ -61,7 +61,7 @@ spec fn Ledger.may_ask(
     and if @can_have(table, source, words) { count == Int(has(missing, source.values(fields))) }
 }
 
-spec fn Ledger.has_layout(self, table: Text, layout: shortening.Table, words: [Text]) -> Bool {
+spec fn Ledger.has_layout(self, table: Text, layout: shortening.Layout, words: [Text]) -> Bool {
   @tables.get(table) is some(fields)
     and layout.whole.size == fields.size
     and (every at, field in fields { layout.set_fields.has(at) == @sets(table, field.name) })
@@ -137,7 +137,7 @@ proof fn slices_without_facts(ledger: Ledger, table: Text, missing: [Block], nam
 proof fn ready_to_shorten(
   ledger: Ledger,
   table: Text,
-  layout: shortening.Table,
+  layout: shortening.Layout,
   missing: [Block],
   names: List<Text>,
 ) {
@@ -156,7 +156,7 @@ proof fn ready_to_shorten(
 proof fn shortened_by_name(
   ledger: Ledger,
   table: Text,
-  layout: shortening.Table,
+  layout: shortening.Layout,
   slices: [Block],
   missing: [Block],
   names: List<Text>,
@@ -195,7 +195,7 @@ proof fn shortened_by_name(
 proof fn row_of_a_shortening(
   ledger: Ledger,
   table: Text,
-  layout: shortening.Table,
+  layout: shortening.Layout,
   slices: [Block],
   missing: [Block],
   source: Row,

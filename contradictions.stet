@@ -1,7 +1,46 @@
-// Works out whether any row meets a list of conditions. It goes by names, since giving codes to a
-// field's values would cost too much for each pair of facts.
+// Finds the facts that a new one contradicts, by whether any row meets the conditions of both. It
+// goes by names, since giving codes to a field's values would cost too much for each pair of facts.
 
 part of completeness
+
+// Returns the first id, in order, of the standing facts that this one contradicts.
+fn Ledger.first_contradicted_by(self, fact: Fact) -> Text? {
+  proved require fact.suits(@tables)
+  claim if result is some(id) {
+    @standing_facts.get(id) is some(other) and fact.clashes_with(other, @tables)
+  }
+
+  claim every id, other in @standing_facts {
+    if fact.clashes_with(other, @tables) { result is some(first) and first <= id }
+  }
+
+  var first: Text? = none
+  for id, other in @standing_facts {
+    invariant every key, earlier in @standing_facts {
+      if not _rest.has(key) and fact.clashes_with(earlier, @tables) {
+        first is some(found) and found <= key
+      }
+    }
+
+    if first is some(found) and found < id { continue }
+    if fact.contradicts(other, @tables) { first = id }
+  }
+
+  first
+}
+
+// Other facts are ignored, even if they rule out every row that these two disagree about. They
+// might be withdrawn.
+fn Fact.contradicts(self, other: Fact, tables: Tables) -> Bool {
+  proved require @suits(tables) and other.suits(tables) and are_distinct(tables[@table])
+  claim result == @clashes_with(other, tables)
+
+  @table == other.table
+    and @field == other.field
+    and @value != other.value
+    and not are_plainly_apart(@conditions, other.conditions)
+    and can_be_met(@conditions + other.conditions, tables[@table])
+}
 
 // Whether some row of declared values meets all the conditions.
 fn can_be_met(conditions: [Condition], fields: [Field]) -> Bool {
