@@ -222,7 +222,7 @@ And for any ledger:
 - A call that's refused leaves the ledger as it was.
 
 ### Where the proofs stop
-- The proofs take some definitions on trust. "Covers", "breaks", "could give", "could change" and "needed" are in meaning.stet, the reasons for refusing a fact are at the ends of facts.stet and contradictions.stet, and what one statement covers is at the end of saving.stet. A table row could change a result's row if it could go into it, given any contents of the other tables and any value of a total.
+- The proofs take some definitions on trust. They're all in meaning.stet. A table row could change a result's row if it could go into it, given any contents of the other tables and any value of a total.
 - The proofs are about rows whose values are among those you declared, and about calls that return. Nothing checks that your facts and statements are true.
 - No claim compares two reports. But each report is exact, so it follows that the needed deliveries complete a result, and that a withdrawn statement or fact no longer makes any row complete.
 

@@ -159,19 +159,7 @@ fn Ledger.fields_of(self, table: Str) -> [Field] fails Problem {
   @tables.get(table) else fail :unknown_table(table)
 }
 
-// Whether the ledgers have the same tables, and the same statement or fact under every other id.
-spec fn Ledger.differs_only_at(self, id: Str, other: Ledger) -> Bool {
-  identical(@tables, other.tables) and identical(@limits, other.limits) and every each: Text {
-    each == id
-      or (@standing.get(each) == other.standing.get(each)
-        and @standing_facts.get(each) == other.standing_facts.get(each))
-  }
-}
-
-// The statement's own conditions, and then its limits.
-spec fn Standing.in_full(self, limits: SharedLimits) -> [Condition] {
-  @conditions + @scope.limits(limits)
-}
+// The claims above are written in these terms, and those of meaning.stet.
 
 spec fn Standing.is_same_as(self, other: Standing, limits: SharedLimits) -> Bool {
   @scope.table == other.scope.table and @in_full(limits) == other.in_full(limits)
@@ -179,12 +167,4 @@ spec fn Standing.is_same_as(self, other: Standing, limits: SharedLimits) -> Bool
 
 spec fn Standing.suits(self, tables: Tables, limits: SharedLimits) -> Bool {
   @scope.suits(tables, limits) and can_state(tables, @scope.table, @conditions)
-}
-
-spec fn can_declare(fields: [Field]) -> Bool {
-  are_distinct(fields) and every field in fields { field.domain.has_values() }
-}
-
-spec fn can_state(tables: Tables, table: Text, conditions: [Condition]) -> Bool {
-  tables.get(table) is some(fields) and can_ask(conditions, fields)
 }

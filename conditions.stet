@@ -137,27 +137,3 @@ fn conditions_text(conditions: [Condition]) -> Text {
 
   conditions.map(condition => "{condition}").join(" and ")
 }
-
-// The claims above are written in these terms.
-
-// Whether each condition is about one of the fields, and suits it.
-spec fn can_ask(conditions: [Condition], fields: [Field]) -> Bool {
-  every condition in conditions {
-    any field in fields {
-      field.name == condition.field and condition.allowed.suits(field.domain)
-    }
-  }
-}
-
-spec fn Allowed.suits(self, domain: Domain) -> Bool {
-  match self {
-    :one_of(values) | :none_of(values) => domain is :any_text
-      or (domain is :listed(known) and every value in values { known.has(value) })
-    :within(intervals) => domain is :numbers(bounds) and every each in intervals {
-      each.low <= each.high
-        and each.low <= bounds.high
-        and bounds.low <= each.high
-        and bounds.low <= bounds.high
-    }
-  }
-}

@@ -155,47 +155,7 @@ fn are_plainly_apart(first: [Condition], second: [Condition]) -> Bool {
   )
 }
 
-// The claims above are written in these terms.
-
-// Whether a declared value of the field meets all the conditions on it. A value that nobody has
-// named does, unless a condition lists those that it allows.
-spec fn has_value_for(field: Field, conditions: [Condition]) -> Bool {
-  if field.domain is :numbers(bounds) {
-    return any n: Int {
-      bounds.low <= n <= bounds.high and allows_number(conditions, field.name, n)
-    }
-  }
-
-  (field.domain is :any_text and not lists_names(conditions, field.name)) or any name: Text {
-    field.domain.has_name(name) and allows_name(conditions, field.name, name)
-  }
-}
-
-spec fn Domain.has_name(self, name: Text) -> Bool {
-  self is :any_text or (self is :listed(known) and known.has(name))
-}
-
-spec fn allows_number(conditions: [Condition], field: Text, n: Int) -> Bool {
-  every condition in conditions {
-    if condition.field == field and condition.allowed is :within(intervals) {
-      any each in intervals { each.low <= n <= each.high }
-    }
-  }
-}
-
-spec fn allows_name(conditions: [Condition], field: Text, name: Text) -> Bool {
-  every condition in conditions {
-    condition.field != field or match condition.allowed {
-      :one_of(names) => names.has(name)
-      :none_of(names) => not names.has(name)
-      :within(_) => true
-    }
-  }
-}
-
-spec fn lists_names(conditions: [Condition], field: Text) -> Bool {
-  any condition in conditions { condition.field == field and condition.allowed is :one_of(_) }
-}
+// The claims above are written in these terms, and those of meaning.stet.
 
 spec fn all_suit(conditions: [Condition], field: Text, domain: Domain) -> Bool {
   every condition in conditions {

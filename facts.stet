@@ -135,76 +135,3 @@ fn add_fields(edit names: List<Text>, conditions: [Condition]) {
     if not names.has(condition.field) { names.push(condition.field) }
   }
 }
-
-// The claims above are written in these terms.
-
-spec fn Ledger.sets(self, table: Text, field: Text) -> Bool {
-  any _, fact in @standing_facts { fact.table == table and fact.field == field }
-}
-
-// Whether `words` has no word twice, and has each one that a fact gives, so that rows can have it.
-spec fn Ledger.has_words_in(self, words: [Text]) -> Bool {
-  words.all_distinct(word => word) and every _, fact in @standing_facts {
-    if fact.value is :category(name) { words.has(name) }
-  }
-}
-
-spec fn Ledger.accepts(self, fact: Fact) -> Bool {
-  fact.suits(@tables)
-    and not @standing.has(fact.id)
-    and (if @standing_facts.get(fact.id) is some(earlier) { earlier == fact })
-    and (every _, other in @standing_facts { not fact.clashes_with(other, @tables) })
-    and any names: List<Text> {
-      has_fields_behind(names, fact, @standing_facts) and not names.has(fact.field)
-    }
-}
-
-// Whether they give one field different values, and some row of declared values meets both.
-spec fn Fact.clashes_with(self, other: Fact, tables: Tables) -> Bool {
-  @table == other.table
-    and @field == other.field
-    and @value != other.value
-    and tables.get(@table) is some(fields)
-    and every field in fields { has_value_for(field, @conditions + other.conditions) }
-}
-
-// Whether `names` has the fields that the fact's conditions name, and all that those depend on.
-spec fn has_fields_behind(names: [Text], fact: Fact, facts: Facts) -> Bool {
-  fact.names_only(names) and every _, other in facts {
-    if other.table == fact.table and names.has(other.field) { other.names_only(names) }
-  }
-}
-
-spec fn Fact.names_only(self, names: [Text]) -> Bool {
-  every condition in @conditions { names.has(condition.field) }
-}
-
-// Whether each of these fields depends on one of them, so that some field depends on itself.
-spec fn is_circle(names: [Text], table: Text, facts: Facts) -> Bool {
-  names.size > 0 and every name in names {
-    any _, fact in facts {
-      fact.table == table and fact.field == name and fact.names_any(names)
-    }
-  }
-}
-
-spec fn Fact.names_any(self, names: [Text]) -> Bool {
-  any condition in @conditions { names.has(condition.field) }
-}
-
-// Whether its table has its field and its value, and its conditions could be a statement's.
-spec fn Fact.suits(self, tables: Tables) -> Bool {
-  tables.get(@table) is some(fields) and @suits_fields(fields)
-}
-
-spec fn Fact.suits_fields(self, fields: [Field]) -> Bool {
-  can_ask(@conditions, fields)
-    and any field in fields { field.name == @field and field.domain.has(@value) }
-}
-
-spec fn Domain.has(self, value: Value) -> Bool {
-  match value {
-    :category(name) => @has_name(name)
-    :number(n) => self is :numbers(bounds) and bounds.low <= n <= bounds.high
-  }
-}

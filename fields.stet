@@ -68,17 +68,7 @@ fn check_distinct(fields: [Field]) fails Problem {
   }
 }
 
-// The claims above are written in these terms.
-
-spec fn are_distinct(fields: [Field]) -> Bool { fields.all_distinct(field => field.name) }
-
-spec fn Domain.has_values(self) -> Bool {
-  match self {
-    :listed(values) => values.size > 0
-    :any_text => true
-    :numbers(bounds) => bounds.low <= bounds.high
-  }
-}
+// The claims above are written in these terms, and those of meaning.stet.
 
 spec fn has_field(fields: [Field], name: Text) -> Bool {
   any field in fields { field.name == name }

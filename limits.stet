@@ -135,11 +135,7 @@ fn add_limit(edit limits: List<Condition>, limit: Condition) {
   }
 }
 
-// The claims above are written in these terms.
-
-spec fn Scope.limits(self, shared: SharedLimits) -> [Condition] {
-  if @list_at is some(at) and at < shared.lists.size { shared.lists[at] } else { [] }
-}
+// The claims above are written in these terms, and those of meaning.stet.
 
 spec fn SharedLimits.has(self, scope: Scope) -> Bool {
   if scope.list_at is some(at) { at < @lists.size }

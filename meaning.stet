@@ -1,7 +1,10 @@
-// What conditions and queries mean, in the terms that a caller uses. The claims are written in
-// these, and nothing here runs or knows about plans and blocks.
+// The definitions that the public calls' claims are written in, which a reader has to take on
+// trust. Nothing here runs, or knows about plans and blocks. Other spec functions only serve the
+// proofs.
 
 part of completeness
+
+// Rows, and the conditions, declarations and facts that they meet.
 
 // A row has a number under each name. For a category, that's the position of its value in a list of
 // `words`, and any other number stands for a value that isn't in the list.
@@ -91,6 +94,8 @@ spec fn Ledger.can_have(self, table: Text, row: Row, words: [Text]) -> Bool {
     }
 }
 
+// What a query could give, and which rows of its tables could change that.
+
 // Whether some contents of the tables would give the result this row. Only the names of the
 // result's own fields count, and a total could have any value. The two sides of a join share
 // just its keys, so a joined row is one that both could give.
@@ -154,6 +159,17 @@ spec fn Step.reads(self, table: Text) -> Bool {
   }
 }
 
+// What statements cover, and what a result still needs.
+
+// A statement's own conditions, and then its limits.
+spec fn Standing.in_full(self, limits: SharedLimits) -> [Condition] {
+  @conditions + @scope.limits(limits)
+}
+
+spec fn Scope.limits(self, shared: SharedLimits) -> [Condition] {
+  if @list_at is some(at) and at < shared.lists.size { shared.lists[at] } else { [] }
+}
+
 // Whether a statement that stands says that this row of the table has arrived, if it exists.
 spec fn Ledger.covers(self, table: Text, source: Row, words: [Text]) -> Bool {
   any _, statement in @standing {
@@ -195,4 +211,218 @@ spec fn Ledger.lacks_all_like(self, step: Step, table: Text, source: Row, words:
       @lacks(step, table, other, words)
     }
   }
+}
+
+// What a report says.
+
+spec fn times_in(parts: [Part], row: Row, words: [Text]) -> Int {
+  parts.count(each => row.meets(each.conditions, words))
+}
+
+spec fn times_needed(needed: [Delivery], table: Text, source: Row, words: [Text]) -> Int {
+  needed.count(delivery => delivery.table == table and source.meets(delivery.conditions, words))
+}
+
+spec fn Report.has_status(self, status: Status, conditions: [Condition], words: [Text]) -> Bool {
+  if has_such_row(@incomplete, conditions, @fields, words) { return status is :incomplete }
+  if has_such_row(@complete, conditions, @fields, words) {
+    status is :complete
+  } else {
+    status is :outside
+  }
+}
+
+// Whether some row in these parts meets the conditions.
+spec fn has_such_row(
+  parts: [Part],
+  conditions: [Condition],
+  fields: [Field],
+  words: [Text],
+) -> Bool {
+  any row: Row {
+    row.fits(fields, words) and row.meets(conditions, words) and times_in(parts, row, words) > 0
+  }
+}
+
+// Which tables and conditions are accepted.
+
+spec fn can_declare(fields: [Field]) -> Bool {
+  are_distinct(fields) and every field in fields { field.domain.has_values() }
+}
+
+spec fn are_distinct(fields: [Field]) -> Bool { fields.all_distinct(field => field.name) }
+
+spec fn Domain.has_values(self) -> Bool {
+  match self {
+    :listed(values) => values.size > 0
+    :any_text => true
+    :numbers(bounds) => bounds.low <= bounds.high
+  }
+}
+
+spec fn can_state(tables: Tables, table: Text, conditions: [Condition]) -> Bool {
+  tables.get(table) is some(fields) and can_ask(conditions, fields)
+}
+
+// Whether each condition is about one of the fields, and suits it.
+spec fn can_ask(conditions: [Condition], fields: [Field]) -> Bool {
+  every condition in conditions {
+    any field in fields {
+      field.name == condition.field and condition.allowed.suits(field.domain)
+    }
+  }
+}
+
+spec fn Allowed.suits(self, domain: Domain) -> Bool {
+  match self {
+    :one_of(values) | :none_of(values) => domain is :any_text
+      or (domain is :listed(known) and every value in values { known.has(value) })
+    :within(intervals) => domain is :numbers(bounds) and every each in intervals {
+      each.low <= each.high
+        and each.low <= bounds.high
+        and bounds.low <= each.high
+        and bounds.low <= bounds.high
+    }
+  }
+}
+
+// Which facts are accepted.
+
+spec fn Ledger.accepts(self, fact: Fact) -> Bool {
+  fact.suits(@tables)
+    and not @standing.has(fact.id)
+    and (if @standing_facts.get(fact.id) is some(earlier) { earlier == fact })
+    and (every _, other in @standing_facts { not fact.clashes_with(other, @tables) })
+    and any names: List<Text> {
+      has_fields_behind(names, fact, @standing_facts) and not names.has(fact.field)
+    }
+}
+
+// Whether its table has its field and its value, and its conditions could be a statement's.
+spec fn Fact.suits(self, tables: Tables) -> Bool {
+  tables.get(@table) is some(fields) and @suits_fields(fields)
+}
+
+spec fn Fact.suits_fields(self, fields: [Field]) -> Bool {
+  can_ask(@conditions, fields)
+    and any field in fields { field.name == @field and field.domain.has(@value) }
+}
+
+spec fn Domain.has(self, value: Value) -> Bool {
+  match value {
+    :category(name) => @has_name(name)
+    :number(n) => self is :numbers(bounds) and bounds.low <= n <= bounds.high
+  }
+}
+
+spec fn Domain.has_name(self, name: Text) -> Bool {
+  self is :any_text or (self is :listed(known) and known.has(name))
+}
+
+// Whether they give one field different values, and some row of declared values meets both.
+spec fn Fact.clashes_with(self, other: Fact, tables: Tables) -> Bool {
+  @table == other.table
+    and @field == other.field
+    and @value != other.value
+    and tables.get(@table) is some(fields)
+    and every field in fields { has_value_for(field, @conditions + other.conditions) }
+}
+
+// Whether a declared value of the field meets all the conditions on it. A value that nobody has
+// named does, unless a condition lists those that it allows.
+spec fn has_value_for(field: Field, conditions: [Condition]) -> Bool {
+  if field.domain is :numbers(bounds) {
+    return any n: Int {
+      bounds.low <= n <= bounds.high and allows_number(conditions, field.name, n)
+    }
+  }
+
+  (field.domain is :any_text and not lists_names(conditions, field.name)) or any name: Text {
+    field.domain.has_name(name) and allows_name(conditions, field.name, name)
+  }
+}
+
+spec fn allows_number(conditions: [Condition], field: Text, n: Int) -> Bool {
+  every condition in conditions {
+    if condition.field == field and condition.allowed is :within(intervals) {
+      any each in intervals { each.low <= n <= each.high }
+    }
+  }
+}
+
+spec fn allows_name(conditions: [Condition], field: Text, name: Text) -> Bool {
+  every condition in conditions {
+    condition.field != field or match condition.allowed {
+      :one_of(names) => names.has(name)
+      :none_of(names) => not names.has(name)
+      :within(_) => true
+    }
+  }
+}
+
+spec fn lists_names(conditions: [Condition], field: Text) -> Bool {
+  any condition in conditions { condition.field == field and condition.allowed is :one_of(_) }
+}
+
+// Whether `names` has the fields that the fact's conditions name, and all that those depend on.
+spec fn has_fields_behind(names: [Text], fact: Fact, facts: Facts) -> Bool {
+  fact.names_only(names) and every _, other in facts {
+    if other.table == fact.table and names.has(other.field) { other.names_only(names) }
+  }
+}
+
+spec fn Fact.names_only(self, names: [Text]) -> Bool {
+  every condition in @conditions { names.has(condition.field) }
+}
+
+// Whether each of these fields depends on one of them, so that some field depends on itself.
+spec fn is_circle(names: [Text], table: Text, facts: Facts) -> Bool {
+  names.size > 0 and every name in names {
+    any _, fact in facts {
+      fact.table == table and fact.field == name and fact.names_any(names)
+    }
+  }
+}
+
+spec fn Fact.names_any(self, names: [Text]) -> Bool {
+  any condition in @conditions { names.has(condition.field) }
+}
+
+// What a ledger holds, and what a change or a load keeps.
+
+spec fn Ledger.sets(self, table: Text, field: Text) -> Bool {
+  any _, fact in @standing_facts { fact.table == table and fact.field == field }
+}
+
+// Whether `words` has no word twice, and has each one that a fact gives, so that rows can have it.
+spec fn Ledger.has_words_in(self, words: [Text]) -> Bool {
+  words.all_distinct(word => word) and every _, fact in @standing_facts {
+    if fact.value is :category(name) { words.has(name) }
+  }
+}
+
+// Whether the ledgers have the same tables, and the same statement or fact under every other id.
+spec fn Ledger.differs_only_at(self, id: Str, other: Ledger) -> Bool {
+  identical(@tables, other.tables) and identical(@limits, other.limits) and every each: Text {
+    each == id
+      or (@standing.get(each) == other.standing.get(each)
+        and @standing_facts.get(each) == other.standing_facts.get(each))
+  }
+}
+
+// Whether the statement with this id covers the row, which has values that the table declares.
+spec fn Ledger.says(self, id: Text, table: Text, row: Row, words: [Text]) -> Bool {
+  @standing.get(id) is some(statement)
+    and statement.scope.table == table
+    and @tables.get(table) is some(fields)
+    and row.fits(fields, words)
+    and row.meets(statement.in_full(@limits), words)
+}
+
+spec fn Ledger.has_fact(self, fact: Fact) -> Bool { @standing_facts.get(fact.id) == fact }
+
+// Whether the text is JSON that says what this ledger does, and has its facts. It only links `save`
+// to `load`, so `is_of` needn't be trusted.
+spec fn Ledger.is_saved_in(self, text: [u8]) -> Bool {
+  any saved: Saved { json.spells(text, saved) and saved.is_of(self) }
 }

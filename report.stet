@@ -173,35 +173,6 @@ Delivery is Shown {
 
 // The claims above are written in these terms, and those of meaning.stet.
 
-spec fn times_in(parts: [Part], row: Row, words: [Text]) -> Int {
-  parts.count(each => row.meets(each.conditions, words))
-}
-
-spec fn times_needed(needed: [Delivery], table: Text, source: Row, words: [Text]) -> Int {
-  needed.count(delivery => delivery.table == table and source.meets(delivery.conditions, words))
-}
-
-spec fn Report.has_status(self, status: Status, conditions: [Condition], words: [Text]) -> Bool {
-  if has_such_row(@incomplete, conditions, @fields, words) { return status is :incomplete }
-  if has_such_row(@complete, conditions, @fields, words) {
-    status is :complete
-  } else {
-    status is :outside
-  }
-}
-
-// Whether some row in these parts meets the conditions.
-spec fn has_such_row(
-  parts: [Part],
-  conditions: [Condition],
-  fields: [Field],
-  words: [Text],
-) -> Bool {
-  any row: Row {
-    row.fits(fields, words) and row.meets(conditions, words) and times_in(parts, row, words) > 0
-  }
-}
-
 // Whether the parts and the blocks have the same rows.
 spec fn describes(parts: [Part], blocks: [Block], fields: [Field], names: [Text]) -> Bool {
   have_width(blocks, fields.size) and every words: List<Text>, row: Row {

@@ -261,21 +261,3 @@ fn Ledger.record_all(edit self, table: Str, entries: [Entry], take limits: List<
     @add_statement(entry.id, Standing { scope, conditions: entry.conditions })
   }
 }
-
-// The claims above are written in these terms, and those of proofs/saving.stet.
-
-// Whether the statement with this id covers the row, which has values that the table declares.
-spec fn Ledger.says(self, id: Text, table: Text, row: Row, words: [Text]) -> Bool {
-  @standing.get(id) is some(statement)
-    and statement.scope.table == table
-    and @tables.get(table) is some(fields)
-    and row.fits(fields, words)
-    and row.meets(statement.in_full(@limits), words)
-}
-
-spec fn Ledger.has_fact(self, fact: Fact) -> Bool { @standing_facts.get(fact.id) == fact }
-
-// Whether the text is JSON that says what this ledger does, and has its facts.
-spec fn Ledger.is_saved_in(self, text: [u8]) -> Bool {
-  any saved: Saved { json.spells(text, saved) and saved.is_of(self) }
-}
