@@ -29,23 +29,7 @@ pub fn outcome(plan: Plan, covered: Map<Text, Region>) -> Outcome {
   }
 
   // Nothing else is incomplete, or asked for.
-  claim if plan.is_well_formed() {
-    every row: List<Int> {
-      if has(result.incomplete, row) {
-        any table: Text, source: List<Int> {
-          draws_on(plan, row, table, source) and not lists(covered, table, source)
-        }
-      }
-    }
-  }
-
-  claim if plan.is_well_formed() {
-    every table: Text, source: List<Int> {
-      if lists(result.missing, table, source) {
-        any row: List<Int> { draws_on(plan, row, table, source) }
-      }
-    }
-  }
+  claim if plan.is_well_formed() { result.is_exact(plan, covered) }
 
   // No block is empty.
   claim none_is_empty(result.complete) and none_is_empty(result.incomplete)
@@ -62,8 +46,6 @@ pub fn outcome(plan: Plan, covered: Map<Text, Region>) -> Outcome {
       times(blocks, source) <= Int(not lists(covered, table, source))
     }
   }
-
-  claim if plan.is_well_formed() { result.is_exact(plan, covered) }
 
   found = gaps(plan, plan.possible, covered)
   incomplete = region.simplified(found.flat_map(gap => gap.affected))
@@ -363,7 +345,7 @@ pub spec fn Input.leads_to(self, row: [Int], table: Text, source: [Int]) -> Bool
   }
 }
 
-// Sums up the claims on `outcome`, for the lemmas of its callers.
+// Whether a row is incomplete just if an uncovered row could change it, and just those are missing.
 pub spec fn Outcome.is_exact(self, plan: Plan, covered: Map<Text, Region>) -> Bool {
   have_width(@complete, plan.width)
     and have_width(@incomplete, plan.width)

@@ -4,7 +4,7 @@
 // The blocks of a difference or an intersection never overlap. They depend only on which rows it
 // holds, and not on how its arguments were cut up or ordered.
 
-part cutting, search, proofs/region
+part cutting, search, proofs/search
 
 // Both ends are included.
 pub data Range { low: Int, high: Int } where low <= high

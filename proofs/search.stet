@@ -1,4 +1,4 @@
-// Lemmas for the claims in region.stet.
+// Lemmas for the claims in search.stet.
 
 part of region
 
