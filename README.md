@@ -1,9 +1,17 @@
 # completeness
-A Stet package that tracks which slices of a dataset have fully arrived, and works out which filtered, joined or grouped results can already be trusted.
+This Stet package tracks which slices of a dataset have fully arrived, and works out which filtered, joined or grouped results can already be trusted.
 
 A total of zero may mean that nothing happened, or that a branch hasn't reported. Record statements such as "all northern orders through March are present", and describe your query. You get back the parts of its result that are complete, and the deliveries that the rest still needs. The package never sees your rows, so having rows can't make anything complete.
 
-Add it to a program with `stet add DIR local/completeness`, where DIR is this folder.
+## A first report
+Create a program and add the package to it, where DIR is the path of this folder.
+
+```sh
+stet new sales tool empty
+cd sales
+stet add DIR local/completeness
+```
+Replace src/main.stet with this, and run it with `stet run`. It declares a table, records what has arrived, and asks which regions' totals for the first quarter can be trusted.
 
 ```stet
 import local/completeness { Ledger, at_most, category, equals, number, rows_of }
@@ -29,7 +37,7 @@ complete: region = north
 waiting for orders: region = south and month from 2 to 3
 north is now incomplete
 ```
-demo/main.stet is a longer example, with a join.
+For a longer example with a join, run `stet run demo/main.stet` in this folder.
 
 ## Tables and statements
 | Call | What it does |
@@ -45,7 +53,9 @@ demo/main.stet is a longer example, with a join.
 | `open_category(name)` | Any text, so there may always be others | The same |
 | `number(name, low, high)` | Whole numbers, and the bounds can be left out | `exactly`, `between`, `at_least`, `at_most` |
 
-Ranges include both ends. Answers assume that no row has a value outside those you declared. For the shortest reports, declare the number that deliveries advance along, such as the day, after the other numbers. The order seldom affects the time, even for a calendar. The exceptions are under Speed.
+Ranges include both ends. Answers assume that no row has a value outside those you declared. For the shortest reports, declare the number that deliveries advance along, such as the day, after the other numbers. The order seldom affects the time, and the exceptions are under Speed.
+
+**A range that's partly out of bounds is cut short, and isn't refused.** If days 1 to 365 are declared and have arrived, days 360 to 370 are called complete, which would hide a leap year's last day.
 
 ## Facts
 Say that files arrive by branch, and you report by region. One late branch holds up every region, even when the table of branches has arrived, since the package can't see its rows. A fact tells it which region a branch is in.
@@ -76,6 +86,8 @@ waiting for orders: branch = c
 ```
 
 **Facts are taken on trust.** The package assumes that a row that breaks one can't exist, so it never waits for such a row. If branch c is really in the north, the total above is called complete while c's orders are missing. When a branch moves, withdraw its fact. If the table has a day, you can then record one fact for the days before the move, and one for those after.
+
+**Correcting a fact can complete a result, if a statement names the field that it sets.** Say that the north has arrived, and c is asked for because a fact puts it in the south. Correct that fact to the north, and the result is complete, though nothing came from c. Statements by branch avoid this.
 
 | Call | What it does |
 |-|-|
@@ -161,6 +173,7 @@ A listed category may have gained values, a number's bounds may have widened, fi
 | `unreadable(reason)` | The text isn't JSON of the form that `save` writes. |
 
 - **A bare list of statements is safe only for unchanged tables.** It doesn't say what was declared. If you record `branch != c` from `statements()` again after d has opened, it covers d, though d has sent nothing.
+- **A bare list of facts decodes from JSON as a list of statements.** If you mix up the two files and record those, they say that the facts' rows have arrived. `save` and `load` keep the two apart.
 - **On an open category, `branch != c` covers every other name, now and later,** however it's saved. If a new branch should be waited for, list the branches.
 
 ## Queries
@@ -174,6 +187,9 @@ Start with `rows_of(table)`.
 | `.group(keys, totals: names)` | A row for each group. A total is any number that's worked out from the group's rows. |
 | `.select(fields)`, `.rename(field, new_name)` | The rows with fewer fields, or with a new name for one. |
 
+- **A filter with an empty list makes a result complete,** since no row can pass it. So check that a list of branches has loaded before you give it to `one_of`.
+- **A table is asked for even if only a dropped total reads it.** If you join a table's grand total to your rows and then `select` it away, the result still waits for that whole table.
+
 ## Reports
 `ledger.assess(query)` returns a report. Its parts and deliveries are lists of conditions, which you can print, read as data or write as JSON. In JSON an open end is the smallest or the largest Int, which JavaScript would round.
 
@@ -186,25 +202,30 @@ Start with `rows_of(table)`.
 
 To get the deliveries for just one part, assess the query with a filter for it. A call with an unknown name or value fails with a `Problem`, and changes nothing.
 
-## Speed
-Assessing a million statements (3,000 branches for 365 days) takes about 0.3 s, and the program about 600 MB. A listed category of 100,000 products that nothing mentions adds about 0.1 s. Statements that each take in the ones before are quick too. Saving or loading a million takes about 1 s, and `status_of` about a microsecond for a row, even in a result with 100,000 parts. These can take far longer:
-- Many statements that overlap without taking each other in, such as "day 5, except for branch 9". The time grows with the square of their number, or a higher power if they differ in more fields: 8,000 of those, each for a different day and branch, take about 1.5 s.
-- Many statements that each limit a different mix of fields. At worst, the time and the size of the answer grow exponentially with the number of fields.
-- A query that reads one table many times, since each use costs as much as the first. A union of 2,000 filters of a table with 2,000 branches takes about 0.3 s and 250 MB, so prefer `filter_any`.
-- Long lists of scattered values in two fields, where the time and the memory grow with their product. Picking 4,000 of 8,000 values in each takes about 0.3 s and 250 MB.
-- A long list that limits the query, since each delivery repeats it. Joining an open category to a catalog that lists 20,000 products gave 2,857 deliveries, with 420 MB of text, in about 40 s and several GB. A filter with `none_of` 50,000 customers can run out of 7 GB. The values that a table gained before a load can be repeated in the same way, and in `statements()`.
-- A union of many tables whose bounds differ. 10,000 branch tables whose days start on 300 different dates take about 5 s, and 0.1 s if they all start together.
-- A loop that adds a table by `union` and then groups. 1,000 tables take 0.5 s and 10,000 about 90 s, so group once, at the end.
-- A join of many lookup tables that each have a `filter_any`, since the alternatives multiply. With four each, eight lookups take about 8 s, and nine about 40 s and 2.5 GB.
+A printed name or value is quoted if it could be misread. But **a zero-width space isn't quoted, so two different values can look alike.** Have a program compare a delivery's conditions, and not its text.
 
-With a million statements, recording a fact for each of 3,000 branches and 365 days and then assessing takes 0.4 to 1.5 s. Assessing with a manager for each of 10,000 branches takes about 1 s. A five-year calendar, with six fields that follow from the day, takes 0.5 s to record and 0.1 s to assess. There's no limit on the number of facts, but these are slower:
-- Many more facts, since each new one is compared with all that stand. 10,000 take about 0.6 s to record, 30,000 about 5 s and 100,000 over two minutes, or some ten times that if they pick lists of values. Loading them takes as long. One fact for each region, with `one_of` its branches, is quick.
-- Facts that set several unrelated fields of one table or join, since their values multiply. 12 regions, 12 months and 20 kinds of product take 5 to 14 s to assess. A calendar's fields in the table of sales take 5 to 12 ms for each branch that has lost different files, so keep them in a lookup table. Facts that each name a different mix of fields can grow exponentially, as statements do, even if the query filters most rows out.
-- Facts that give a field for only some rows, when many scattered files are missing. With a region for just one of 3,000 branches and 30% of the files lost, assessing takes about 1 s. It can take minutes if fields with hundreds of values are declared before the branch that gives them, and half the branches have no fact. Declare such fields after it.
-- Many numbers that no statement mentions, declared after the day. With ten, a million statements take 1.4 s, or about 9 s if any table has a fact. Declare them before the day, or leave them out.
+## Speed
+Ordinary ledgers are quick. With a million statements, such as one for each of 3,000 branches and 365 days, assessing, saving and loading each take about a second or less, and the statements need about 600 MB. A few thousand facts, a five-year calendar, a listed category of 100,000 products, and statements that each take in the ones before add little to that. `status_of` takes about a microsecond for a row.
+
+The package sets no limits, and these inputs can take far longer.
+
+| What's slow | How slow | What to do |
+|-|-|-|
+| Many statements overlap without taking each other in, as with "day 5, except for branch 9". | The time grows with the square of their number, or faster if they differ in more fields. | Record one statement for each file. |
+| Many statements or facts each name a different mix of fields. | The time and the answer can grow exponentially, even if the query filters most rows out. | Keep to the same few fields. |
+| Many numbers that no statement mentions are declared after the day. | Ten take a million statements to over a second, or to 9 s if any table has a fact. | Declare them before the day, or leave them out. |
+| Two fields each have a long list of scattered values. | The time and the memory grow with their product. | Keep one of the lists short. |
+| A long list limits the query, so each delivery repeats it. Values that a table gained before a load can repeat too, even in `statements()`. | Joining an open category to 20,000 listed products takes 40 s and several GB. `none_of` 50,000 customers can run out of 7 GB. | Make the category open on both sides of the join, and keep long lists out of filters. |
+| A query reads one table many times. | Each use takes as much time and memory as the first. | Use `filter_any` in place of a union of filters. |
+| A union has many tables whose bounds differ. | 10,000 tables take 5 s. | Declare the same bounds for all of them. |
+| A loop adds a table by `union` and then groups. | 10,000 tables take 90 s. | Group once, at the end. |
+| Many joined lookup tables each have a `filter_any`. | The alternatives multiply, so nine tables with four each take 40 s and 2.5 GB. | Use fewer alternatives, or `filter` with `one_of`. |
+| There are tens of thousands of facts. | Recording or loading 100,000 takes over two minutes, or ten times that if they pick lists of values. | Record one fact for each region, with `one_of` its branches. |
+| Facts set several unrelated fields of one table or join. | Their values multiply, so 12 regions, 12 months and 20 kinds take up to 14 s. A calendar's fields in the table of sales cost up to 12 ms for each branch that has lost different files. | Record only the facts that you need, and keep a calendar in a lookup table. |
+| Facts give a field for only some rows, and many scattered files are missing. | It can take minutes if such fields have hundreds of values, and are declared before the branch that gives them. | Declare them after it. |
 
 ## What's proved
-Here a table's rows are those that break no standing fact. For any tables, statements, facts and query, whenever `assess` returns a report:
+Here a table's rows are those that break no standing fact. These hold for any tables, statements, facts and query, whenever `assess` returns a report:
 - A row of the result is incomplete if a table row that no statement covers could change it, and otherwise it's complete. Each row that the query could give is in exactly one part.
 - A table row is in exactly one delivery if it's uncovered and could change the result, and otherwise it's in none. `record` accepts each delivery as it is, under an unused id.
 - Deliveries don't overlap, even in rows that break a fact.
@@ -212,7 +233,7 @@ Here a table's rows are those that break no standing fact. For any tables, state
 - `is_complete()` is true just when no uncovered row could change the result.
 - `status_of` says `incomplete` if an incomplete part has a row that meets the conditions, or else `complete` if a complete part has one, or else `outside`. It refuses only conditions that don't suit the result's fields.
 
-And for any ledger:
+These hold for any ledger:
 - `add_table` adds just that table. It refuses only a name that's taken, a repeated field, or a field with no values.
 - `record` adds just that statement. It refuses only an unknown table, conditions that don't suit the table, or an id that a fact or a different statement has.
 - `record_fact` adds just that fact. It refuses it exactly when one of the four reasons under Facts applies.
@@ -222,17 +243,20 @@ And for any ledger:
 - A call that's refused leaves the ledger as it was.
 
 ### Where the proofs stop
-- The proofs take some definitions on trust. They're all in meaning.stet. A table row could change a result's row if it could go into it, given any contents of the other tables and any value of a total.
+- The proofs take some definitions on trust, such as "covers", "could change" and the reasons for refusing a fact. They're all in meaning.stet. A table row could change a result's row if it could go into it, given any contents of the other tables and any value of a total.
 - The proofs are about rows whose values are among those you declared, and about calls that return. Nothing checks that your facts and statements are true.
 - No claim compares two reports. But each report is exact, so it follows that the needed deliveries complete a result, and that a withdrawn statement or fact no longer makes any row complete.
 
 ## What's only tested
-- That those definitions match what queries really do, and which facts should be refused.
-- That `assess` accepts every valid query and refuses the others, which values a result's fields accept, and which `Problem` a refusal gives. The checks of each operation are proved, but not how a whole query puts them together.
-- How rows are cut into slices: that they're short, and the same however the statements and facts were split, ordered, withdrawn or recorded again.
-- That a delivery's conditions name a field that facts set only where they must, and are otherwise those of a table without such fields.
-- Which loads are accepted and which are refused, that an unchanged table's statements load in the very words they were recorded in, and the size of what's saved.
-- The printed text of parts, deliveries and problems, and that a part, a delivery, a statement or a fact reads back from JSON by itself.
-- That every call ends without a panic, and how long it takes on large inputs.
+Tests check these on many inputs, but no proof covers them.
+- The definitions in meaning.stet match what queries really do, and which facts should be refused.
+- `assess` accepts every valid query and refuses the others, a result's fields accept the right values, and each refusal gives the right `Problem`. The checks of each operation are proved, but not how a whole query puts them together.
+- Slices are short, and they're the same however the statements and facts were split, ordered, withdrawn or recorded again.
+- A delivery's conditions name a field that facts set only where they must, and are otherwise those of a table without such fields.
+- The right loads are accepted and refused, an unchanged table's statements load in the very words they were recorded in, and what's saved doesn't repeat the declared values.
+- Parts, deliveries and problems print as they should, and a part, a delivery, a statement or a fact reads back from JSON by itself.
+- Every call ends without a panic, and the quick cases under Speed take a few seconds at most.
 
 Random tables, statements, facts and queries are tried against a plain database that really runs the queries, and traces every possible row of a small world. Random ledgers are also saved and loaded while their tables grow. Examples cover the printed text and the large inputs.
+
+To check it all yourself, run `stet prove --thorough` and then `stet test --thorough --scripts` in this folder.
