@@ -97,7 +97,6 @@ fn Coder.block(edit self, conditions: [Condition], fields: [Field]) -> Block {
   var block = Block()
   block.reserve_exact(fields.size)
   for at, field in fields {
-    invariant extends(@words(), (old self).words()) and block.size == at
     invariant every words: List<Text>, index: Size {
       if index < at and extends(words, @words()) {
         is_choice(block[index], conditions, fields[index].name, words)

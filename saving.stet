@@ -54,7 +54,6 @@ fn Ledger.saved(self) -> Saved {
   tables.retain((name, _) => in_use.has(name))
 
   saved = Saved { tables, batches, facts }
-  prove every batch in saved.batches { in_use.has(batch.table) }
   proof says_the_same(saved, self)
   saved
 }
@@ -246,9 +245,7 @@ fn Ledger.record_all(edit self, table: Str, entries: [Entry], take limits: List<
   check_conditions(limits, @fields_of(table))
 
   scope = @limits.add(table, limits)
-  spec all_limits = @limits
   for at, entry in entries {
-    invariant @differs_only_in_statements(old self) and identical(@limits, all_limits)
     invariant every id: Text, name: Text, row: Row, words: List<Text> {
       @says(id, name, row, words)
         == ((old self).says(id, name, row, words)

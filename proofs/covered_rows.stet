@@ -38,6 +38,7 @@ proof fn covered_by_scope(
       }
     }
   } by {
+    // Each statement's block is under its scope.
     prove every _, statement in ledger.standing {
       if statement.scope.table == table and source.meets(statement.conditions, words) {
         by_scope.get(statement.scope) is some(rows)

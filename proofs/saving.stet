@@ -75,8 +75,6 @@ proof fn says_the_same(saved: Saved, ledger: Ledger) {
 
   claim every id: Text, table: Text, row: Row, words: List<Text> {
     saved.says(id, table, row, words) == ledger.says(id, table, row, words)
-  } by {
-    cases ledger.says(id, table, row, words)
   }
 }
 
@@ -139,11 +137,6 @@ proof fn limited_to_saved_rows(
     if any_says(entries, id, row, words) {
       (row.fits(fields, words) and row.meets(limits, words))
         == (row.fits(before, words) and row.meets(earlier, words))
-    }
-  } by {
-    prove if row.fits(before, words) { row.fits(fields, words) }
-    prove if row.fits(fields, words) and row.meets(earlier, words) {
-      every at, growth in growths { needed.has(at) or row.meets([growth.limit], words) }
     }
   }
 }
